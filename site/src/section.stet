@@ -1,0 +1,66 @@
+// One short piece of the hose, and the rule for when it kinks.
+
+pub const mains_pressure = 400_000
+
+pub type Pascals = Int where 0 <= it <= mains_pressure
+pub type Percent = Int where 0 <= it <= 100
+pub type Degrees = Int where 0 <= it <= 180
+
+// An empty hose kinks when it's bent further than this. Pressure lets it take more.
+const limp_limit = 40
+const pascals_per_degree = 5000
+
+// A kink keeps its depth until the bend has eased this far below the limit. Otherwise it would
+// flutter, since closing raises the very pressure that opens it.
+const crease_memory = 6
+
+const kink_per_tick = 5
+
+pub type Wall = sound | holed | taped | nozzle
+
+// What the world is doing to a section from the outside.
+pub data Handling { bend: Degrees = 0, squash: Percent = 0, is_thumbed: Bool = false }
+
+// A section's hole comes just before the place where it's kinked or squashed.
+pub data Section { wall: Wall = :sound, kink: Percent = 0, handling: Handling = Handling {} }
+
+// The sharpest bend that this much pressure can hold open.
+pub fn bend_limit(pressure: Pascals) -> Degrees { limp_limit + pressure / pascals_per_degree }
+
+pub proof fn pressure_never_weakens_the_hose(low: Pascals, high: Pascals) {
+  claim if low <= high { 40 <= bend_limit(low) <= bend_limit(high) <= 120 }
+}
+
+// How much of the bore is left for water to pass through.
+pub fn Section.opening(self) -> Percent { 100 - max(@kink, @handling.squash) }
+
+pub fn Section.is_blocked(self) -> Bool {
+  claim result == (@kink == 100 or @handling.squash == 100)
+
+  @opening() == 0
+}
+
+// A thumb or a foot seals a pinhole.
+pub fn Section.is_leaking(self) -> Bool {
+  @wall == :holed and not @handling.is_thumbed and @handling.squash == 0
+}
+
+// The section after one tick of this handling, with this pressure inside it.
+pub fn Section.handled(self, handling: Handling, pressure: Pascals) -> Section {
+  claim result.wall == @wall and result.handling == handling
+  claim (result.kink > @kink) == (handling.bend > bend_limit(pressure) and @kink < 100)
+
+  // Nobody is left with a kink that they can't get out by straightening the hose.
+  claim if handling.bend <= 30 { result.kink == 0 or result.kink < @kink }
+
+  limit = bend_limit(pressure)
+  kink = if handling.bend > limit {
+    min(@kink + kink_per_tick, 100)
+  } else if handling.bend < limit - crease_memory {
+    max(@kink - kink_per_tick, 0)
+  } else {
+    @kink
+  }
+
+  Section { wall: @wall, kink, handling }
+}
