@@ -1,0 +1,113 @@
+// The water in the hose, counted in whole milliliters. Water can't be compressed, so whatever
+// enters during a tick pushes the same amount out during that tick.
+import ./flow
+import ./section { Handling, Pascals, Percent, Section, bend_limit }
+import ./shares
+
+pub const ticks_per_second = 60
+
+// Sections are numbered from 0 at the spigot to `nozzle` at the free end.
+pub const nozzle = 60
+pub const section_count = nozzle + 1
+
+pub type Place = Int where 0 <= it <= nozzle
+
+type Sixtieths = Int where 0 <= it < ticks_per_second
+
+pub type Plumbing {
+  pub readonly sections: List<Section>,
+  pub readonly pressures: List<Pascals>,
+  // The milliliters that left each section during the last tick.
+  pub readonly released: List<Int>,
+  pub readonly entered: Int = 0,
+  pub readonly left_by_nozzle: Int = 0,
+  pub readonly left_by_leaks: Int = 0,
+  // The part of a milliliter that's waiting at the spigot.
+  waiting: Sixtieths = 0,
+  ticks: Size = 0,
+}
+  claim @sections.size == section_count
+  claim @pressures.size == section_count and @released.size == section_count
+  // The water that left the nozzle and the leaks adds up to the whole units that entered.
+  claim @entered == @left_by_nozzle + @left_by_leaks
+  claim every units in @released { units >= 0 }
+  // Nothing beyond a full blockage gets any water or any pressure.
+  claim every j in 0..section_count {
+    every i in 0..j {
+      if @sections[i].is_blocked() { @released[j] == 0 and @pressures[j] == 0 }
+    }
+  }
+
+pub fn Plumbing.new() -> Plumbing {
+  var sections = List.filled(section_count, Section {})
+  sections[nozzle].wall = :nozzle
+  Plumbing {
+    sections,
+    pressures: List.filled(section_count, 0),
+    released: List.filled(section_count, 0),
+  }
+}
+
+// Lets the water run for one tick, with the spigot this far open.
+pub fn Plumbing.tick(edit self, spigot: Percent, handlings: [Handling]) {
+  require handlings.size == section_count
+
+  // The totals count just what came out.
+  claim @left_by_nozzle == old @left_by_nozzle + @released[nozzle]
+  claim @left_by_leaks == old @left_by_leaks + @released[..nozzle].sum()
+
+  // A kink forms or deepens where the bend beats the pressure inside, and nowhere else.
+  claim every i in 0..section_count {
+    (@sections[i].kink > (old @sections)[i].kink)
+      == (handlings[i].bend > bend_limit((old @pressures)[i]) and (old @sections)[i].kink < 100)
+  }
+
+  // Water never comes through sound rubber, tape, a thumbed pinhole or a shut spigot.
+  claim every i in 0..section_count {
+    @sections[i].wall == (old @sections)[i].wall and @sections[i].handling == handlings[i]
+  }
+
+  claim every i, section in @sections {
+    if @released[i] > 0 {
+      spigot > 0
+        and (section.wall == :nozzle or (section.wall == :holed and not handlings[i].is_thumbed))
+    }
+  }
+
+  sections = List.filled_by(section_count, i => @sections[i].handled(handlings[i], @pressures[i]))
+  pressures = flow.pressures_along(sections, spigot)
+  rates = List.filled_by(section_count, i => Int(flow.outflow(sections[i], pressures[i])))
+  due = @waiting + rates.sum()
+  entering = due / ticks_per_second
+  released = shares.share_out(entering, rates, luck_at(@ticks, rates.sum()))
+
+  @waiting = due % ticks_per_second
+  @ticks += 1
+  @entered += entering
+  @left_by_nozzle += released[nozzle]
+  @left_by_leaks += released[..nozzle].sum()
+  @sections = sections
+  @pressures = pressures
+  @released = released
+}
+
+// Steps round the total flow by the golden ratio, which is about 610/987. That spreads the odd
+// milliliters evenly over time, so a small leak runs steadily and not in bursts.
+fn luck_at(tick: Size, total: Int) -> Int { tick * 610 % 987 * total / 987 }
+
+// A pin goes through rubber and tape, but not through the brass nozzle.
+pub fn Plumbing.poke(edit self, place: Place) {
+  if @sections[place].wall != :nozzle { @sections[place].wall = :holed }
+}
+
+pub fn Plumbing.tape(edit self, place: Place) {
+  if @sections[place].wall == :holed { @sections[place].wall = :taped }
+}
+
+pub fn Plumbing.outflow(self, place: Place) -> flow.Rate {
+  flow.outflow(@sections[place], @pressures[place])
+}
+
+pub fn Plumbing.first_blockage(self) -> Place? {
+  try @sections.find_where(section => section.is_blocked())
+}

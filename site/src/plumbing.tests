@@ -1,0 +1,69 @@
+type Act = poke(Place) | tape(Place) | handle(Place, Handling) | stamp(Place) | turn(Percent)
+
+fn untouched() -> List<Handling> { List.filled(section_count, Handling {}) }
+
+fn run_a_second(edit plumbing: Plumbing, spigot: Percent, handlings: [Handling]) {
+  for _ in 0..ticks_per_second { plumbing.tick(spigot, handlings) }
+}
+
+test "a second at full blast is 500 mL, and at the faintest trickle 50" {
+  (spigot, expected) = each((100, 500), (25, 250), (1, 50), (0, 0))
+  var plumbing = Plumbing()
+  run_a_second(edit plumbing, spigot, untouched())
+  expect (plumbing.entered, plumbing.left_by_nozzle, plumbing.left_by_leaks)
+    == (expected, expected, 0)
+}
+
+test "a leak of less than a milliliter a tick still gets its share" {
+  var plumbing = Plumbing()
+  plumbing.poke(30)
+  for _ in 0..10 { run_a_second(edit plumbing, 4, untouched()) }
+
+  expect plumbing.outflow(30) == 9
+  expect 85 <= plumbing.left_by_leaks <= 95
+}
+
+test "tape stops a leak until it's poked again" {
+  var plumbing = Plumbing()
+  plumbing.poke(30)
+  plumbing.tape(30)
+  run_a_second(edit plumbing, 100, untouched())
+  expect plumbing.left_by_leaks == 0
+  plumbing.poke(30)
+  run_a_second(edit plumbing, 100, untouched())
+  expect plumbing.left_by_leaks > 0
+}
+
+test "the nozzle can't be poked or taped, and sound hose takes no tape" {
+  var plumbing = Plumbing()
+  plumbing.poke(nozzle)
+  plumbing.tape(nozzle)
+  plumbing.tape(10)
+  expect plumbing == Plumbing()
+}
+
+test "turning up the spigot blows a kink open" {
+  var plumbing = Plumbing(), handlings = untouched()
+  handlings[30].bend = 70
+  run_a_second(edit plumbing, 25, handlings)
+  expect plumbing.first_blockage() == 30 and plumbing.outflow(nozzle) == 0
+  run_a_second(edit plumbing, 100, handlings)
+  expect plumbing.first_blockage() is none and plumbing.outflow(nozzle) == 500
+}
+
+test "whatever is done, the water that enters follows the outlets' rates" (acts: [Act]) {
+  var plumbing = Plumbing(), handlings = untouched(), spigot: Percent = 60, sixtieths = 0
+  for act in acts {
+    match act {
+      :poke(place) => plumbing.poke(place)
+      :tape(place) => plumbing.tape(place)
+      :handle(place, handling) => handlings[place] = handling
+      :stamp(place) => handlings[place].squash = 100
+      :turn(percent) => spigot = percent
+    }
+
+    plumbing.tick(spigot, handlings)
+    for place in 0..section_count { sixtieths += plumbing.outflow(place) }
+    expect plumbing.entered == sixtieths / 60
+  }
+}
