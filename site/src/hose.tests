@@ -1,0 +1,52 @@
+// Runs the hose, and returns how far its nozzle traveled.
+fn travel(edit hose: Hose, loads: Loads, seconds: Int) -> F64 {
+  var traveled = 0.0
+  for _ in 0..seconds * ticks_per_second {
+    before = hose.joints[nozzle]
+    hose.tick(loads)
+    traveled += distance(before, hose.joints[nozzle])
+  }
+
+  traveled
+}
+
+// The same for two seconds, once the hose has had time to settle.
+fn settled_travel(loads: Loads) -> F64 {
+  var hose = Hose()
+  _ = travel(edit hose, loads, 4)
+  travel(edit hose, loads, 2)
+}
+
+test "the hose lies still at a trickle, and thrashes at full blast" {
+  expect settled_travel(Loads { nozzle_flow: 100 }) < 10.0
+  expect settled_travel(Loads { nozzle_flow: 500 }) > 1200.0
+}
+
+test "held by the middle it still whips, but held by the neck it's tame" {
+  target = point(500.0, 350.0)
+  expect settled_travel(Loads { nozzle_flow: 500, pulls: [Pull { place: 35, target }] }) > 1200.0
+  expect settled_travel(Loads { nozzle_flow: 500, pulls: [Pull { place: 58, target }] }) < 10.0
+}
+
+test "a fold settles at its angle, to either side" {
+  var hose = Hose()
+  degrees = each(90.0, -90.0)
+  _ = travel(edit hose, Loads { folds: [Fold { place: 30, radians: degrees.to_radians() }] }, 2)
+  expect hose.turn(30).to_degrees().is_near(degrees, 2.0)
+  expect 88 <= hose.bend(30) <= 92
+}
+
+test "however it's yanked, the hose keeps its length and stays on the patio" {
+  var hose = Hose()
+  pull = Pull { place: each(2, 30, nozzle), target: each(point(5000.0, -900.0), point(0.0, 700.0)) }
+  for _ in 0..2 * ticks_per_second {
+    hose.tick(Loads { nozzle_flow: 500, pulls: [pull], obstacles: yard.pots })
+    expect hose.joints[0] == yard.hose_start
+    for place in 1..section_count {
+      joint = hose.joints[place]
+      expect distance(joint, hose.joints[place - 1]).is_near(link_length, 1.5)
+      expect yard.onto_patio(joint, 0.0) == joint
+      expect not yard.pots.any(pot => pot.contains(joint))
+    }
+  }
+}
