@@ -1,0 +1,40 @@
+// What the page tests share.
+import test_tabs { BrowserTab, TestColor, css, open_tab, wait }
+import ./camera { Camera }
+import ./garden { Garden }
+import ./geometry { Point }
+import ./plumbing { Place, ticks_per_second }
+
+pub const canvas: Text = css("canvas")
+
+pub fn run(edit garden: Garden, seconds: Int) {
+  for _ in 0..seconds * ticks_per_second { garden.tick() }
+}
+
+// Opens the page, and lets the hose settle for a second. Fewer frames make a test quicker, and the
+// garden still has all of its ticks.
+pub fn open_patio() -> BrowserTab {
+  tab = open_tab("/")
+  tab.set_frame_rate(10)
+  wait(1s)
+  tab
+}
+
+// Where a place on the hose lies in the yard, until something disturbs it.
+pub fn resting(place: Place) -> Point {
+  var garden = Garden()
+  run(edit garden, 1)
+  garden.hose.joints[place]
+}
+
+pub fn pixel_of(tab: BrowserTab, spot: Point) -> Point {
+  box = tab.bounding_box(canvas)
+  Camera { width: box.width, height: box.height }.to_screen(spot)
+}
+
+pub fn color_of(tab: BrowserTab, spot: Point) -> TestColor {
+  pixel = pixel_of(tab, spot)
+  tab.color_at(canvas, pixel.x, pixel.y)
+}
+
+pub fn is_green(color: TestColor) -> Bool { color.g > color.r + 50 }

@@ -1,0 +1,41 @@
+// Puts the drawings together, from the ground up.
+import browser
+import ../camera { Camera }
+import ../garden { Garden }
+import ../geometry { point }
+import ./pen { Pen, spare_pen }
+import ./rubber
+import ./scenery
+
+// A canvas of one size, with the layers that are kept from frame to frame.
+pub type Picture { pen: Pen, camera: Camera, pixel_ratio: F64, ground: Pen }
+
+pub fn Picture.new(pen: Pen, camera: Camera, pixel_ratio: F64) -> Picture {
+  width = (camera.width * pixel_ratio).round().to_int_clamped(low: 1)
+  height = (camera.height * pixel_ratio).round().to_int_clamped(low: 1)
+  pen.canvas.width = width
+  pen.canvas.height = height
+  picture = Picture { pen, camera, pixel_ratio, ground: spare_pen(width, height) }
+  picture.use_yard_units(picture.ground)
+  scenery.paint_scenery(picture.ground)
+  picture
+}
+
+pub fn Picture.fits(self, camera: Camera, pixel_ratio: F64) -> Bool {
+  @camera == camera and @pixel_ratio == pixel_ratio
+}
+
+pub fn Picture.paint(self, garden: Garden) {
+  @pen.reset_transform()
+  @pen.draw_image(@ground.canvas, 0, 0)
+  @use_yard_units(@pen)
+  rubber.paint_hose(@pen, garden.hose, garden.plumbing)
+  rubber.paint_spigot(@pen, garden.spigot)
+}
+
+fn Picture.use_yard_units(self, pen: Pen) {
+  origin = @camera.to_screen(point(0.0, 0.0)) * @pixel_ratio
+  scale = @camera.scale() * @pixel_ratio
+  pen.set_transform(scale, 0, 0, scale, origin.x, origin.y)
+  pen.rotate(@camera.angle())
+}

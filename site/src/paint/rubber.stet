@@ -1,0 +1,104 @@
+// Draws the hose and its brass. It swells and changes color with the pressure inside.
+import browser
+import math { tau }
+import ../geometry { Point, angle_of, point, toward }
+import ../hose { Hose }
+import ../plumbing { Place, Plumbing, nozzle, section_count }
+import ../section { Pascals, Percent, mains_pressure }
+import ../yard
+import ./pen { Pen, disc, line, placed, shadow_color, shadow_slant, slab, stroke }
+
+const brass = "#dcae45"
+const dark_brass = "#96701f"
+const bright_brass = "#fbe7a6"
+
+// An empty hose is gray. With more pressure it goes through green and yellow to red.
+pub fn pressure_hue(pressure: Pascals) -> Int {
+  (165.0 - 160.0 * fullness(pressure).pow(1.3)).round().to_int_clamped()
+}
+
+pub fn pressure_saturation(pressure: Pascals) -> Int { min(8 + pressure / 500, 72) }
+
+fn fullness(pressure: Pascals) -> F64 { F64(pressure) / F64(mains_pressure) }
+
+fn rubber_color(pressure: Pascals, lightness: Int) -> Text {
+  "hsl({pressure_hue(pressure)} {pressure_saturation(pressure)}% {lightness}%)"
+}
+
+pub fn paint_hose(pen: Pen, hose: Hose, plumbing: Plumbing) {
+  placed(pen, shadow_slant * 11.0, 0.0, () => {
+    pen.begin_path()
+    for joint in hose.joints { pen.line_to(joint.x, joint.y) }
+    stroke(pen, 13.0, shadow_color)
+  })
+
+  // Each section is finished before the next, so that a loop crosses over itself.
+  for place in 0..section_count { paint_section(pen, hose, plumbing, place) }
+  placed(pen, hose.joints[nozzle], angle_of(hose.direction(nozzle)), () => paint_nozzle(pen))
+}
+
+fn paint_section(pen: Pen, hose: Hose, plumbing: Plumbing, place: Place) {
+  pressure = plumbing.pressures[place]
+  width = 9.0 + 8.0 * fullness(pressure).sqrt()
+  trace_section(pen, hose, place, point(0.0, 0.0))
+  stroke(pen, width + 3.0, rubber_color(pressure, 22), cap: :butt)
+  stroke(pen, width, rubber_color(pressure, 44))
+
+  // The round end of this section has covered part of the last one's shine.
+  for shiny in max(place - 1, 0)..=place {
+    trace_section(pen, hose, shiny, shadow_slant * (-0.4 * width))
+    stroke(pen, width * 0.2, rubber_color(pressure, 68))
+  }
+}
+
+// A section curves from the middle of one link to the middle of the next.
+fn trace_section(pen: Pen, hose: Hose, place: Place, offset: Point) {
+  joint = hose.joints[place] + offset
+  from = joint.mix(hose.joints[max(place - 1, 0)] + offset, 0.5)
+  to = joint.mix(hose.joints[min(place + 1, nozzle)] + offset, 0.5)
+  pen.begin_path()
+  pen.move_to(from.x, from.y)
+  pen.quadratic_curve_to(joint.x, joint.y, to.x, to.y)
+}
+
+fn paint_nozzle(pen: Pen) {
+  slab(pen, point(-6.0, -6.0), point(18.0, 12.0), 3.0, dark_brass)
+  slab(pen, point(-6.0, -4.5), point(16.0, 9.0), 2.0, brass)
+  slab(pen, point(-16.0, -10.5), point(19.0, 21.0), 4.0, dark_brass)
+  slab(pen, point(-14.5, -9.0), point(16.0, 18.0), 3.0, brass)
+  for x in [-11.0, -6.5, -2.0] { line(pen, point(x, -6.5), point(x, 6.5), 1.5, bright_brass) }
+}
+
+pub fn paint_spigot(pen: Pen, opening: Percent) {
+  pipe_start = point(yard.margin - 8.0, yard.spigot.y)
+  line(
+    pen,
+    pipe_start + shadow_slant * 12.0,
+    yard.hose_start + shadow_slant * 12.0,
+    18.0,
+    shadow_color,
+  )
+  disc(pen, pipe_start, 17.0, "#6f7778")
+  line(pen, pipe_start, yard.hose_start - point(8.0, 0.0), 19.0, dark_brass)
+  line(pen, pipe_start, yard.hose_start - point(8.0, 0.0), 15.0, brass)
+  placed(pen, yard.hose_start - point(8.0, 0.0), tau / 2.0, () => paint_nozzle(pen))
+
+  angle = tau * F64(opening) / 100.0
+  placed(pen, yard.spigot + shadow_slant * 22.0, angle, () => paint_wheel(pen, 8.0, shadow_color))
+  placed(pen, yard.spigot, angle, () => paint_wheel(pen, 9.0, "#8c1d18"))
+  placed(pen, yard.spigot, angle, () => paint_wheel(pen, 5.5, "#e5452f"))
+  disc(pen, yard.spigot, 9.0, dark_brass)
+  disc(pen, yard.spigot, 6.5, bright_brass)
+}
+
+fn paint_wheel(pen: Pen, thickness: F64, color: Str) {
+  pen.begin_path()
+  pen.arc(0, 0, 29, 0, tau)
+  for spoke in 0..5 {
+    tip = toward(tau * F64(spoke) / 5.0) * 29.0
+    pen.move_to(0, 0)
+    pen.line_to(tip.x, tip.y)
+  }
+
+  stroke(pen, thickness, color)
+}

@@ -1,0 +1,37 @@
+// The canvas, and the loop that runs once for each frame.
+import browser
+import ./camera { Camera }
+import ./paint/picture { Picture }
+import ./play
+
+// Denser screens cost much more to fill, and look no better in motion.
+const max_pixel_ratio = 2.0
+
+pub view Stage() {
+  <canvas
+    role="application"
+    aria-label="The patio, with the hose"
+    on.mount={await animate(element)}
+  ></canvas>
+}
+
+fn animate(canvas: HTMLCanvasElement) {
+  pen = canvas.get_context("2d") else return
+  var picture = Picture(pen, camera_for(canvas), pixel_ratio())
+  var last_frame = await Window.next_frame()
+  loop {
+    camera = camera_for(canvas)
+    if not picture.fits(camera, pixel_ratio()) { picture = Picture(pen, camera, pixel_ratio()) }
+    picture.paint(play.scene)
+
+    now = await Window.next_frame()
+    play.advance((now - last_frame) / 1000.0)
+    last_frame = now
+  }
+}
+
+fn camera_for(canvas: HTMLCanvasElement) -> Camera {
+  Camera { width: F64(canvas.client_width), height: F64(canvas.client_height) }
+}
+
+fn pixel_ratio() -> F64 { min(window.device_pixel_ratio, max_pixel_ratio) }
