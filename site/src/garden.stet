@@ -1,7 +1,9 @@
 // The whole scene as one plain value, which moves on a tick at a time.
+import ./geometry { toward }
 import ./hose { Hose, Loads }
 import ./plumbing { Place, Plumbing, nozzle, section_count }
 import ./section { Handling, Percent }
+import ./spray { Aim, Jet, Pattern, Spray }
 import ./yard
 
 pub const first_pinhole: Place = 12
@@ -10,6 +12,7 @@ pub type Garden {
   pub spigot: Percent = 15,
   pub readonly hose: Hose = Hose(),
   pub readonly plumbing: Plumbing = Plumbing(),
+  pub readonly spray: Spray = Spray(),
 }
 
 // It starts with a dribble and one leak, so that there's something to see at once.
@@ -20,8 +23,14 @@ pub fn Garden.new() -> Garden {
 }
 
 pub fn Garden.tick(edit self) {
+  before = copy @hose
   @hose.tick(@loads())
   @plumbing.tick(@spigot, List.filled_by(section_count, place => @handling(place)))
+  _ = @spray.tick()
+  for place in 0..section_count {
+    milliliters = @plumbing.released[place]
+    if milliliters > 0 { @spray.squirt(@jet(place, before), milliliters) }
+  }
 }
 
 fn Garden.loads(self) -> Loads {
@@ -29,3 +38,29 @@ fn Garden.loads(self) -> Loads {
 }
 
 fn Garden.handling(self, place: Place) -> Handling { Handling { bend: @hose.bend(place) } }
+
+fn Garden.jet(self, place: Place, before: Hose) -> Jet {
+  Jet {
+    pattern: pattern_of(place == nozzle, @plumbing.sections[place].handling.is_thumbed),
+    pressure: @plumbing.pressures[place],
+    from: aim_of(before, place),
+    to: aim_of(@hose, place),
+  }
+}
+
+table pattern_of(is_nozzle: Bool, is_thumbed: Bool) -> Pattern {
+  true  | false => :stream
+  true  | true  => :fan
+  false | _     => :fountain
+}
+
+// The nozzle points along the hose, and the pinholes lean to alternate sides of it.
+fn aim_of(hose: Hose, place: Place) -> Aim {
+  along = hose.direction(place)
+  if place == nozzle {
+    return Aim { position: hose.joints[place] + along * 10.0, direction: along }
+  }
+
+  side = if place % 2 == 0 { 1.0 } else { -1.0 }
+  Aim { position: hose.joints[place], direction: along.rotate(toward(0.7 * side)) }
+}

@@ -5,6 +5,7 @@ import ./section { Handling, Pascals, Percent, Section, bend_limit }
 import ./shares
 
 pub const ticks_per_second = 60
+pub const tick_seconds: F64 = 1.0 / F64(ticks_per_second)
 
 // Sections are numbered from 0 at the spigot to `nozzle` at the free end.
 pub const nozzle = 60

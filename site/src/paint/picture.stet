@@ -6,6 +6,7 @@ import ../geometry { point }
 import ./pen { Pen, spare_pen }
 import ./rubber
 import ./scenery
+import ./water
 
 // A canvas of one size, with the layers that are kept from frame to frame.
 pub type Picture { pen: Pen, camera: Camera, pixel_ratio: F64, ground: Pen }
@@ -31,6 +32,7 @@ pub fn Picture.paint(self, garden: Garden) {
   @use_yard_units(@pen)
   rubber.paint_hose(@pen, garden.hose, garden.plumbing)
   rubber.paint_spigot(@pen, garden.spigot)
+  water.paint_spray(@pen, garden.spray.drops, @camera.up())
 }
 
 fn Picture.use_yard_units(self, pen: Pen) {

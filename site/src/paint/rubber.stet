@@ -4,7 +4,7 @@ import math { tau }
 import ../geometry { Point, angle_of, point, toward }
 import ../hose { Hose }
 import ../plumbing { Place, Plumbing, nozzle, section_count }
-import ../section { Pascals, Percent, mains_pressure }
+import ../section { Pascals, Percent, Wall, mains_pressure }
 import ../yard
 import ./pen { Pen, disc, line, placed, shadow_color, shadow_slant, slab, stroke }
 
@@ -17,7 +17,9 @@ pub fn pressure_hue(pressure: Pascals) -> Int {
   (165.0 - 160.0 * fullness(pressure).pow(1.3)).round().to_int_clamped()
 }
 
-pub fn pressure_saturation(pressure: Pascals) -> Int { min(8 + pressure / 500, 72) }
+pub fn pressure_saturation(pressure: Pascals) -> Int {
+  min(8 + pressure / 500, 54 + pressure / 16_000)
+}
 
 fn fullness(pressure: Pascals) -> F64 { F64(pressure) / F64(mains_pressure) }
 
@@ -34,7 +36,32 @@ pub fn paint_hose(pen: Pen, hose: Hose, plumbing: Plumbing) {
 
   // Each section is finished before the next, so that a loop crosses over itself.
   for place in 0..section_count { paint_section(pen, hose, plumbing, place) }
-  placed(pen, hose.joints[nozzle], angle_of(hose.direction(nozzle)), () => paint_nozzle(pen))
+  for place, section in plumbing.sections {
+    placed(
+      pen,
+      hose.joints[place],
+      angle_of(hose.direction(place)),
+      () => paint_wall(pen, section.wall),
+    )
+  }
+}
+
+fn paint_wall(pen: Pen, wall: Wall) {
+  match wall {
+    :sound => {}
+    :holed => {
+      disc(pen, point(0.0, 0.0), 5.0, "#d9f3ff")
+      disc(pen, point(0.0, 0.0), 3.0, "#10303c")
+    }
+    :taped => {
+      slab(pen, point(-8.0, -10.0), point(16.0, 20.0), 2.5, "#565e66")
+      slab(pen, point(-7.0, -9.0), point(14.0, 18.0), 2.0, "#c3cad1")
+      for x in [-4.0, 1.0] {
+        line(pen, point(x, -8.0), point(x + 3.0, 8.0), 1.0, "#89929b")
+      }
+    }
+    :nozzle => paint_nozzle(pen)
+  }
 }
 
 fn paint_section(pen: Pen, hose: Hose, plumbing: Plumbing, place: Place) {

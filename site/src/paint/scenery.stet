@@ -69,7 +69,7 @@ fn paint_stone_row(pen: Pen, row: Int, edit rng: Rng) {
 
 fn paint_stone(pen: Pen, corner: Point, size: Point, edit rng: Rng) {
   bevel = point(1.5, 1.5)
-  color = "hsl({rng.between(32, 42)} {rng.between(42, 56)}% {rng.between(83, 87)}%)"
+  color = "hsl({rng.between(35, 41)} {rng.between(42, 56)}% {rng.between(83, 87)}%)"
   slab(pen, corner, size, 6.0, "#fbf3e2")
   slab(pen, corner + bevel, size - bevel, 6.0, color)
   for _ in 0..90 {
