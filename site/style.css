@@ -21,7 +21,8 @@ main > header { grid-area: header; padding: 1rem 1.25rem }
 
 h1 { margin: 0 0 0.75rem; font-size: 1.45rem; font-style: italic; color: #17573a }
 
-canvas { grid-area: stage; width: 100%; height: 100%; background: #6f9f45 }
+canvas { grid-area: stage; width: 100%; height: 100%; background: #6f9f45; touch-action: none; user-select: none }
+canvas.can-press { cursor: pointer }
 
 .spigot { grid-template-columns: 1fr auto; font-size: 1rem; font-weight: 600 }
 .spigot b { color: var(--spigot); font-variant-numeric: tabular-nums }

@@ -1,18 +1,25 @@
 // The whole scene as one plain value, which moves on a tick at a time.
-import ./geometry { toward }
+import ./geometry { Point, distance, toward }
 import ./hose { Hose, Loads }
+import ./meddling { Meddling }
 import ./plumbing { Place, Plumbing, nozzle, section_count }
 import ./section { Handling, Percent }
 import ./spray { Aim, Jet, Pattern, Spray }
+import ./wetness { Wetness }
 import ./yard
 
 pub const first_pinhole: Place = 12
 
+// How near to the hose a press has to be.
+const reach = 55.0
+
 pub type Garden {
   pub spigot: Percent = 15,
+  pub meddling: Meddling = Meddling(),
   pub readonly hose: Hose = Hose(),
   pub readonly plumbing: Plumbing = Plumbing(),
   pub readonly spray: Spray = Spray(),
+  pub readonly wetness: Wetness = Wetness(),
 }
 
 // It starts with a dribble and one leak, so that there's something to see at once.
@@ -26,15 +33,23 @@ pub fn Garden.tick(edit self) {
   before = copy @hose
   @hose.tick(@loads())
   @plumbing.tick(@spigot, List.filled_by(section_count, place => @handling(place)))
-  _ = @spray.tick()
+  @wetness.dry()
+  for landing in @spray.tick() { @wetness.splash(landing) }
   for place in 0..section_count {
     milliliters = @plumbing.released[place]
     if milliliters > 0 { @spray.squirt(@jet(place, before), milliliters) }
   }
 }
 
+// The place that a press here would act on.
+pub fn Garden.place_near(self, spot: Point) -> Place? {
+  places = List.filled_by(section_count, place => place)
+  nearest = try places.min_by(place => distance(@hose.joints[place], spot))
+  if distance(@hose.joints[nearest], spot) < reach { Place.of(nearest) } else { none }
+}
+
 fn Garden.loads(self) -> Loads {
-  Loads { nozzle_flow: @plumbing.outflow(nozzle), obstacles: yard.pots }
+  Loads { nozzle_flow: @plumbing.outflow(nozzle), pulls: @meddling.pulls(), obstacles: yard.pots }
 }
 
 fn Garden.handling(self, place: Place) -> Handling { Handling { bend: @hose.bend(place) } }

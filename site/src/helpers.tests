@@ -38,3 +38,16 @@ pub fn color_of(tab: BrowserTab, spot: Point) -> TestColor {
 }
 
 pub fn is_green(color: TestColor) -> Bool { color.g > color.r + 50 }
+
+pub fn is_skin(color: TestColor) -> Bool { color.r > color.g + 45 and color.g > color.b + 25 }
+
+pub fn point_at(tab: BrowserTab, spot: Point) {
+  pixel = pixel_of(tab, spot)
+  tab.point_at(canvas, pixel.x, pixel.y)
+}
+
+pub fn click_at(tab: BrowserTab, spot: Point) {
+  point_at(tab, spot)
+  tab.pointer_down()
+  tab.pointer_up()
+}

@@ -22,8 +22,11 @@ const rubber_damping = 60.0
 // The nozzle's push, for a flow of 1 mL a second. It grows with the square of the flow.
 const thrust = 0.17
 
-// No nozzle is quite true, so even a hose that's pulled straight starts to wander.
-const nozzle_skew: Point = toward(0.03)
+// A loose nozzle rolls from side to side, by up to this many radians, so no dance repeats itself.
+const widest_roll = 0.2
+
+// A running nozzle is nudged toward the middle when it's this near to the edging.
+const edge_zone = 220.0
 
 const grip_stiffness = 9000.0
 const grip_damping = 420.0
@@ -41,7 +44,7 @@ pub data Loads {
   obstacles: List<Circle> = [],
 }
 
-pub type Hose { pub readonly joints: List<Point>, velocities: List<Point> }
+pub type Hose { pub readonly joints: List<Point>, velocities: List<Point>, seconds: F64 = 0.0 }
 
 // A hose that lies in a lazy wave across the patio.
 pub fn Hose.new() -> Hose {
@@ -71,14 +74,14 @@ pub fn Hose.bend(self, place: Place) -> Degrees {
 }
 
 pub fn Hose.tick(edit self, loads: Loads) {
+  @seconds += plumbing.tick_seconds
   for _ in 0..steps_per_tick { @step(loads) }
 }
 
 // Forces change the velocities first. Then the joints move, are put back where they may be, and
 // take their velocities from how far they really went.
 fn Hose.step(edit self, loads: Loads) {
-  flow = F64(loads.nozzle_flow)
-  @push(nozzle, @direction(nozzle).rotate(nozzle_skew) * (-thrust * flow * flow))
+  @recoil(thrust * F64(loads.nozzle_flow).powi(2))
   for place in 1..nozzle { @twist(place, -stiffness * @turn(place)) }
   for fold in loads.folds { @hold_fold(fold) }
   for pull in loads.pulls { @pull(pull) }
@@ -96,6 +99,15 @@ fn Hose.step(edit self, loads: Loads) {
 }
 
 fn Hose.push(edit self, place: Place, force: Point) { @velocities[place] += force * step_seconds }
+
+// The second push is stagecraft. Without it, the nozzle spends its time sliding along the edging
+// and watering the lawn.
+fn Hose.recoil(edit self, force: F64) {
+  roll = widest_roll * (1.3 * @seconds).sin() * (0.37 * @seconds).sin()
+  @push(nozzle, @direction(nozzle).rotate(toward(roll)) * -force)
+  inward = yard.onto_patio(@joints[nozzle], edge_zone) - @joints[nozzle]
+  @push(nozzle, inward * (0.5 * force / edge_zone))
+}
 
 // Turns the two links at a joint against each other, without pushing the hose as a whole.
 fn Hose.twist(edit self, place: Place, torque: F64) {

@@ -1,5 +1,7 @@
 // The state of the page, and all that can be done to it.
 import ./garden { Garden }
+import ./geometry { Point }
+import ./meddling { Hand }
 import ./plumbing { ticks_per_second }
 import ./section { Percent }
 
@@ -11,14 +13,49 @@ pub var scene = Garden()
 // The part of a tick that the frames so far have left over.
 var ticks_owed = 0.0
 
+// Hands that missed the hose. Each stays open, and catches it if it comes by.
+var open_hands = Map<Int, Point>()
+
 pub fn advance(seconds: F64) {
   @ticks_owed += min(seconds, longest_frame_seconds) * F64(ticks_per_second)
 
   // Rounding to the nearest tick keeps a screen that runs at the tick rate from stuttering.
   while @ticks_owed >= 0.5 {
+    for id, spot in copy @open_hands { reach(id, spot) }
     @scene.tick()
     @ticks_owed -= 1.0
   }
 }
 
 pub fn set_spigot(opening: Percent) { @scene.spigot = opening }
+
+pub fn nudge_spigot() {
+  @scene.spigot = match @scene.spigot {
+    0..=49 => 50
+    100 => 0
+    else => 100
+  }
+}
+
+pub fn reach(id: Int, spot: Point) {
+  if @scene.place_near(spot) is some(place) {
+    _ = @open_hands.swap_remove(id)
+    @scene.meddling.take_hold(Hand { id, place, target: spot })
+  } else {
+    @open_hands[id] = spot
+  }
+}
+
+pub fn move_hand(id: Int, spot: Point) {
+  if @open_hands.has(id) { reach(id, spot) } else { @scene.meddling.move_hand(id, spot) }
+}
+
+pub fn let_go(id: Int) {
+  _ = @open_hands.swap_remove(id)
+  @scene.meddling.let_go(id)
+}
+
+pub fn let_all_go() {
+  @open_hands.clear()
+  @scene.meddling.let_all_go()
+}

@@ -9,7 +9,7 @@ const gravity: F64 = 9.8 * units_per_meter
 
 // What a leak and the nozzle would do with the whole mains pressure behind them.
 const highest_leap_meters = 2.4
-const fastest_jet = 980.0
+const fastest_jet = 900.0
 
 // A real drop keeps all of the hose's speed, but then most of the spray would miss the patio.
 const fling = 0.22
@@ -79,7 +79,7 @@ fn speed_and_climb(jet: Jet) -> (F64, F64) {
   }
 
   speed = fastest_jet * (F64(jet.pressure) / F64(mains_pressure)).sqrt()
-  (speed, 210.0 + 0.12 * speed)
+  (speed, 170.0 + 0.16 * speed)
 }
 
 fn Drop.fly(edit self, seconds: F64) {

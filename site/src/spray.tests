@@ -24,5 +24,5 @@ test "a leak really leaps as high as its label says" {
 
 test "more pressure throws the stream further" {
   expect flight(:stream, 20_000).1.all(spot => 0.0 < spot.x < 100.0)
-  expect flight(:stream, 150_000).1.all(spot => spot.x > 200.0)
+  expect flight(:stream, 150_000).1.all(spot => 175.0 < spot.x < 220.0)
 }

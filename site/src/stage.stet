@@ -3,14 +3,27 @@ import browser
 import ./camera { Camera }
 import ./paint/picture { Picture }
 import ./play
+import ./pointers
 
 // Denser screens cost much more to fill, and look no better in motion.
 const max_pixel_ratio = 2.0
+
+live marked = if pointers.hover is some(spot) and not pointers.is_over_wheel {
+  play.scene.place_near(spot)
+} else {
+  none
+}
 
 pub view Stage() {
   <canvas
     role="application"
     aria-label="The patio, with the hose"
+    class.can-press={@marked is not none or pointers.is_over_wheel}
+    on.pointerdown={pointers.press(event)}
+    on.pointermove={pointers.move(event)}
+    on.pointerup={pointers.lift(event)}
+    on.pointercancel={pointers.cancel(event)}
+    on.pointerleave={pointers.leave()}
     on.mount={await animate(element)}
   ></canvas>
 }
@@ -22,7 +35,7 @@ fn animate(canvas: HTMLCanvasElement) {
   loop {
     camera = camera_for(canvas)
     if not picture.fits(camera, pixel_ratio()) { picture = Picture(pen, camera, pixel_ratio()) }
-    picture.paint(play.scene)
+    picture.paint(play.scene, @marked)
 
     now = await Window.next_frame()
     play.advance((now - last_frame) / 1000.0)

@@ -3,20 +3,29 @@ import browser
 import ../camera { Camera }
 import ../garden { Garden }
 import ../geometry { point }
+import ../plumbing { Place }
 import ./pen { Pen, spare_pen }
+import ./props
 import ./rubber
 import ./scenery
 import ./water
 
 // A canvas of one size, with the layers that are kept from frame to frame.
-pub type Picture { pen: Pen, camera: Camera, pixel_ratio: F64, ground: Pen }
+pub type Picture { pen: Pen, camera: Camera, pixel_ratio: F64, ground: Pen, stains: water.Stains }
 
 pub fn Picture.new(pen: Pen, camera: Camera, pixel_ratio: F64) -> Picture {
   width = (camera.width * pixel_ratio).round().to_int_clamped(low: 1)
   height = (camera.height * pixel_ratio).round().to_int_clamped(low: 1)
   pen.canvas.width = width
   pen.canvas.height = height
-  picture = Picture { pen, camera, pixel_ratio, ground: spare_pen(width, height) }
+  picture = Picture {
+    pen,
+    camera,
+    pixel_ratio,
+    ground: spare_pen(width, height),
+    stains: water.Stains(),
+  }
+
   picture.use_yard_units(picture.ground)
   scenery.paint_scenery(picture.ground)
   picture
@@ -26,12 +35,15 @@ pub fn Picture.fits(self, camera: Camera, pixel_ratio: F64) -> Bool {
   @camera == camera and @pixel_ratio == pixel_ratio
 }
 
-pub fn Picture.paint(self, garden: Garden) {
+pub fn Picture.paint(self, garden: Garden, marked: Place?) {
   @pen.reset_transform()
   @pen.draw_image(@ground.canvas, 0, 0)
   @use_yard_units(@pen)
+  @stains.paint(@pen, garden.wetness)
   rubber.paint_hose(@pen, garden.hose, garden.plumbing)
   rubber.paint_spigot(@pen, garden.spigot)
+  props.paint_props(@pen, garden)
+  if marked is some(place) { props.paint_marker(@pen, garden.hose.joints[place]) }
   water.paint_spray(@pen, garden.spray.drops, @camera.up())
 }
 

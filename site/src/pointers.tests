@@ -1,0 +1,70 @@
+import test_tabs { wait }
+import ./helpers {
+  canvas, click_at, color_of, is_green, is_skin, open_patio, pixel_of, point_at, resting,
+}
+
+with test_tabs
+
+test "a hand carries the hose, and leaves it where it lets go" {
+  tab = open_patio()
+  tab.type("Spigot", "0")
+  goal = resting(30) + point(-40.0, 140.0)
+  point_at(tab, resting(30))
+  tab.pointer_down()
+  point_at(tab, goal)
+  wait(1s)
+  expect is_skin(color_of(tab, goal))
+  tab.pointer_up()
+  wait(200ms)
+  expect not is_skin(color_of(tab, goal)) and color_of(tab, resting(30)).r > 190
+}
+
+test "a hand that misses catches the hose when they meet" {
+  tab = open_patio()
+  point_at(tab, point(300.0, 620.0))
+  tab.pointer_down()
+  wait(500ms)
+  expect is_green(color_of(tab, resting(30)))
+  point_at(tab, resting(30))
+  wait(500ms)
+  expect is_skin(color_of(tab, resting(30)))
+}
+
+test "two fingers hold two places, and an interrupted touch lets go" {
+  tab = open_patio()
+  spots = [resting(20), resting(35)]
+  for i, spot in spots {
+    pixel = pixel_of(tab, spot)
+    tab.finger_down(canvas, pixel.x, pixel.y, finger: i + 1)
+  }
+
+  wait(300ms)
+  expect spots.map(spot => is_skin(color_of(tab, spot))) == [true, true]
+  tab.finger_up(finger: 1)
+  wait(300ms)
+  expect spots.map(spot => is_skin(color_of(tab, spot))) == [false, true]
+  tab.cancel_touch()
+  wait(300ms)
+  expect spots.map(spot => is_skin(color_of(tab, spot))) == [false, false]
+}
+
+test "clicks on the wheel open it by stages, and then shut it" {
+  tab = open_patio()
+  for expected in ["50", "100", "0", "50"] {
+    click_at(tab, yard.spigot)
+    expect tab.value("Spigot") == expected
+  }
+}
+
+test "the wheel turns with a drag, stops at shut, and doesn't count that as a click" {
+  tab = open_patio()
+  point_at(tab, yard.spigot + point(30.0, 0.0))
+  tab.pointer_down()
+  for (x, y, expected) in [(0.0, 30.0, "40"), (30.0, 0.0, "15"), (0.0, -30.0, "0")] {
+    point_at(tab, yard.spigot + point(x, y))
+    expect tab.value("Spigot") == expected
+  }
+
+  tab.pointer_up()
+  expect tab.value("Spigot") == "0"
+}
