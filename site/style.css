@@ -15,6 +15,7 @@ main {
   display: grid;
   grid-template: "stage header" auto "stage gauges" minmax(0, 1fr) "tools gauges" auto / minmax(0, 1fr) 20rem;
   height: 100dvh;
+  background: var(--paper);
 }
 
 main > header { grid-area: header; padding: 1rem 1.25rem }
@@ -24,9 +25,35 @@ h1 { margin: 0 0 0.75rem; font-size: 1.45rem; font-style: italic; color: #17573a
 canvas { grid-area: stage; width: 100%; height: 100%; background: #6f9f45; touch-action: none; user-select: none }
 canvas.can-press { cursor: pointer }
 
-.spigot { grid-template-columns: 1fr auto; font-size: 1rem; font-weight: 600 }
+.spigot { display: grid; grid-template-columns: 1fr auto; font-size: 1rem; font-weight: 600 }
 .spigot b { color: var(--spigot); font-variant-numeric: tabular-nums }
-.spigot input { grid-column: 1 / -1; width: 100%; accent-color: var(--spigot); --primary: var(--spigot) }
+.spigot input { grid-column: 1 / -1; width: 100% }
+
+.toolbar {
+  grid-area: tools;
+  display: flex;
+  gap: 0.5rem 1.25rem;
+  align-items: center;
+  padding: 0.625rem 1rem;
+}
+
+.tools { display: flex; gap: 0.375rem }
+
+.tools button {
+  flex-direction: column;
+  gap: 0.125rem;
+  width: 4rem;
+  height: 3.75rem;
+  padding: 0;
+  border: 1px solid var(--rule);
+  border-radius: 0.75rem;
+}
+
+.tools button[aria-pressed=true] { background: var(--primary); color: var(--primary-foreground) }
+.tools svg { width: 1.375rem; height: 1.375rem; color: inherit }
+
+.hint { display: flex; flex: 1; gap: 1rem; align-items: center }
+.hint p { flex: 1; margin: 0; line-height: 1.3 }
 
 @media (max-width: 60rem) {
   main {
@@ -38,4 +65,7 @@ canvas.can-press { cursor: pointer }
   h1 { margin-bottom: 0.25rem; font-size: 1.25rem }
   .spigot { grid-template-columns: auto 2.75rem 1fr; align-items: center }
   .spigot input { grid-column: auto }
+  .toolbar { flex-direction: column; align-items: stretch }
+  .tools button { flex: 1; width: auto }
+  .hint { min-height: 3.5rem }
 }

@@ -8,5 +8,6 @@ view Page() {
       <controls.Spigot/>
     </header>
     <Stage/>
+    <controls.Toolbar/>
   </main>
 }

@@ -1,5 +1,7 @@
 // The controls around the patio.
+import icons { Icon }
 import ./play
+import ./tools { Tool }
 
 pub view Spigot() {
   <label class="spigot">
@@ -16,4 +18,29 @@ pub view Spigot() {
       on.input={play.set_spigot(value)}
     />
   </label>
+}
+
+pub view Toolbar() {
+  <div class="toolbar">
+    <div class="tools" role="group" aria-label="Tools">
+      for tool in Tool.all {
+        <button aria-pressed={play.tool == tool} on.click={play.choose(tool)}>
+          <ToolIcon tool={tool}/>
+          {tool.label}
+        </button>
+      }
+    </div>
+    <div class="hint">
+      <p>{play.tool.hint}</p>
+    </div>
+  </div>
+}
+
+view ToolIcon(tool: Tool) {
+  match tool {
+    :hold => <Icon name={icons.hand}/>
+    :poke => <Icon name={icons.pin}/>
+    :thumb => <Icon name={icons.thumbs_up}/>
+    :tape => <Icon name={icons.bandage}/>
+  }
 }

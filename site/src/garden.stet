@@ -1,5 +1,5 @@
 // The whole scene as one plain value, which moves on a tick at a time.
-import ./geometry { Point, distance, toward }
+import ./geometry { toward }
 import ./hose { Hose, Loads }
 import ./meddling { Meddling }
 import ./plumbing { Place, Plumbing, nozzle, section_count }
@@ -10,14 +10,11 @@ import ./yard
 
 pub const first_pinhole: Place = 12
 
-// How near to the hose a press has to be.
-const reach = 55.0
-
 pub type Garden {
   pub spigot: Percent = 15,
   pub meddling: Meddling = Meddling(),
   pub readonly hose: Hose = Hose(),
-  pub readonly plumbing: Plumbing = Plumbing(),
+  pub plumbing: Plumbing = Plumbing(),
   pub readonly spray: Spray = Spray(),
   pub readonly wetness: Wetness = Wetness(),
 }
@@ -41,18 +38,13 @@ pub fn Garden.tick(edit self) {
   }
 }
 
-// The place that a press here would act on.
-pub fn Garden.place_near(self, spot: Point) -> Place? {
-  places = List.filled_by(section_count, place => place)
-  nearest = try places.min_by(place => distance(@hose.joints[place], spot))
-  if distance(@hose.joints[nearest], spot) < reach { Place.of(nearest) } else { none }
-}
-
 fn Garden.loads(self) -> Loads {
   Loads { nozzle_flow: @plumbing.outflow(nozzle), pulls: @meddling.pulls(), obstacles: yard.pots }
 }
 
-fn Garden.handling(self, place: Place) -> Handling { Handling { bend: @hose.bend(place) } }
+fn Garden.handling(self, place: Place) -> Handling {
+  Handling { bend: @hose.bend(place), is_thumbed: @meddling.is_thumbed(place) }
+}
 
 fn Garden.jet(self, place: Place, before: Hose) -> Jet {
   Jet {

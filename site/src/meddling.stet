@@ -5,7 +5,7 @@ import ./plumbing { Place }
 import ./yard
 
 // A hand's id is that of the pointer that moves it, so each finger on a touch screen has its own.
-pub data Hand { id: Int, place: Place, target: Point }
+pub data Hand { id: Int, place: Place, target: Point, is_thumbing: Bool }
 
 pub type Meddling { pub readonly hands: List<Hand> = [] }
 
@@ -26,6 +26,10 @@ pub fn Meddling.move_hand(edit self, id: Int, target: Point) {
 
 pub fn Meddling.let_go(edit self, id: Int) { @hands.retain(hand => hand.id != id) }
 pub fn Meddling.let_all_go(edit self) { @hands.clear() }
+
+pub fn Meddling.is_thumbed(self, place: Place) -> Bool {
+  @hands.any(hand => hand.is_thumbing and hand.place == place)
+}
 
 pub fn Meddling.pulls(self) -> List<Pull> {
   @hands.map(hand => Pull { place: hand.place, target: hand.target })

@@ -1,14 +1,15 @@
 // The state of the page, and all that can be done to it.
 import ./garden { Garden }
 import ./geometry { Point }
-import ./meddling { Hand }
 import ./plumbing { ticks_per_second }
 import ./section { Percent }
+import ./tools { Tool }
 
 // A hidden tab gets no frames, so a long gap counts as a short one.
 const longest_frame_seconds = 0.1
 
 pub var scene = Garden()
+pub var tool = Tool.hold
 
 // The part of a tick that the frames so far have left over.
 var ticks_owed = 0.0
@@ -37,11 +38,18 @@ pub fn nudge_spigot() {
   }
 }
 
+pub fn choose(chosen: Tool) {
+  @tool = chosen
+  @open_hands.clear()
+}
+
+// Uses the tool at this spot.
 pub fn reach(id: Int, spot: Point) {
-  if @scene.place_near(spot) is some(place) {
+  if @tool.place_near(@scene, spot) is some(place) {
     _ = @open_hands.swap_remove(id)
-    @scene.meddling.take_hold(Hand { id, place, target: spot })
-  } else {
+    @tool.apply(edit @scene, place, id)
+    @scene.meddling.move_hand(id, spot)
+  } else if @tool.is_held {
     @open_hands[id] = spot
   }
 }

@@ -9,7 +9,7 @@ import ./pointers
 const max_pixel_ratio = 2.0
 
 live marked = if pointers.hover is some(spot) and not pointers.is_over_wheel {
-  play.scene.place_near(spot)
+  play.tool.place_near(play.scene, spot)
 } else {
   none
 }

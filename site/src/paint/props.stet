@@ -15,7 +15,7 @@ pub fn paint_props(pen: Pen, garden: Garden) {
       pen,
       hose.joints[hand.place],
       angle_of(hose.direction(hand.place)),
-      () => paint_fist(pen),
+      () => if hand.is_thumbing { paint_thumb(pen) } else { paint_fist(pen) },
     )
   }
 }
@@ -36,6 +36,12 @@ fn paint_fist(pen: Pen) {
   for x in [-14.0, -4.7, 4.7, 14.0] {
     paint_finger(pen, point(x, 10.0), point(x, 0.2 * x.abs() - 12.0), 8.5)
   }
+}
+
+fn paint_thumb(pen: Pen) {
+  placed(pen, point(-32.0, 0.0), 0.0, () => paint_fist(pen))
+  paint_finger(pen, point(-16.0, 22.0), point(3.0, 0.0), 13.0)
+  line(pen, point(1.0, 2.0), point(3.5, -0.5), 7.5, "#fbdcc8")
 }
 
 fn paint_finger(pen: Pen, from: Point, to: Point, width: F64) {
