@@ -6,6 +6,7 @@
   --font-heading: "Iowan Old Style", Georgia, "Liberation Serif", serif;
   --paper: #fcf6e8;
   --rule: #e4d7ba;
+  --water: #1672ad;
   --spigot: #d23b26;
 }
 
@@ -55,6 +56,19 @@ canvas.can-press { cursor: pointer }
 .hint { display: flex; flex: 1; gap: 1rem; align-items: center }
 .hint p { flex: 1; margin: 0; line-height: 1.3 }
 
+aside { grid-area: gauges; display: flex; flex-direction: column; padding: 0 1.25rem; overflow-y: auto }
+aside section { padding: 0.875rem 0; border-top: 1px solid var(--rule) }
+h2 { margin: 0 0 0.5rem; font-size: 1.05rem }
+
+.chart { display: block; width: 100%; border-radius: 0.25rem; background: #f3ead3 }
+.chart circle { fill: var(--water) }
+.chart-ends { display: flex; justify-content: space-between; margin: 0.375rem 0 0 }
+.chart-ends, .ledger { font-variant-numeric: tabular-nums }
+
+.ledger { display: grid; grid-template-columns: repeat(3, 1fr); gap: 0.5rem; margin: 0 }
+.ledger div { display: block }
+.ledger dd { margin: 0; font-size: 1.125rem; font-weight: 700; color: var(--water) }
+
 @media (max-width: 60rem) {
   main {
     grid-template: "header" auto "stage" max(18rem, 100svh - 14.5rem) "tools" auto "gauges" auto / minmax(0, 1fr);
@@ -68,4 +82,5 @@ canvas.can-press { cursor: pointer }
   .toolbar { flex-direction: column; align-items: stretch }
   .tools button { flex: 1; width: auto }
   .hint { min-height: 3.5rem }
+  aside { display: grid; grid-template-columns: repeat(auto-fit, minmax(17rem, 1fr)); column-gap: 2rem }
 }

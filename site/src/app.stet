@@ -1,4 +1,5 @@
 import ./controls
+import ./gauges
 import ./stage { Stage }
 
 view Page() {
@@ -9,5 +10,9 @@ view Page() {
     </header>
     <Stage/>
     <controls.Toolbar/>
+    <aside>
+      <gauges.Pressure/>
+      <gauges.Ledger/>
+    </aside>
   </main>
 }

@@ -51,3 +51,19 @@ pub fn click_at(tab: BrowserTab, spot: Point) {
   tab.pointer_down()
   tab.pointer_up()
 }
+
+pub fn end_pressures(tab: BrowserTab) -> List<Text> { tab.texts(css(".chart-ends span")) }
+
+// What has entered, left by the nozzle and left by the leaks.
+pub fn ledger(tab: BrowserTab) -> List<Int> {
+  tab.texts(css(".ledger dd"))
+    .map(text => text.replace(",", "").to_int() else panic("not a number"))
+}
+
+// Waits a second, and returns what that added to each figure of the ledger.
+pub fn flow_in_a_second(tab: BrowserTab) -> List<Int> {
+  before = ledger(tab)
+  wait(1s)
+  after = ledger(tab)
+  List.filled_by(after.size, i => after[i] - before[i])
+}

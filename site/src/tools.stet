@@ -19,7 +19,7 @@ pub fn Tool.suits(self, garden: Garden, place: Place) -> Bool {
   wall = garden.plumbing.sections[place].wall
   match self {
     :hold => true
-    :poke => wall is :sound | :taped
+    :poke => wall != :nozzle
     :thumb => wall is :holed | :nozzle
     :tape => wall == :holed
   }

@@ -1,0 +1,59 @@
+// The readings beside the patio: where the pressure is, and where the water went.
+import ./paint/rubber { pressure_hue, pressure_saturation }
+import ./play
+import ./plumbing { nozzle, section_count }
+import ./section { Pascals, mains_pressure }
+
+const bar_pitch = 5
+const chart_height = 80
+
+live water = play.scene.plumbing
+live leaking = @water.sections.map(section => section.is_leaking())
+
+pub view Pressure() {
+  live pressures = @water.pressures
+
+  <section>
+    <h2>"Pressure along the hose"</h2>
+    <svg
+      class="chart"
+      viewBox="0 -8 {bar_pitch * section_count} {chart_height + 10}"
+      role="img"
+      aria-label="The pressure in each section, from the spigot to the nozzle"
+    >
+      for place, pressure in @pressures key place { <Bar place={place} pressure={pressure}/> }
+    </svg>
+    <p class="chart-ends">
+      <span>"Spigot " <b>{kilopascals(@pressures[0])}</b></span>
+      <span>"Nozzle " <b>{kilopascals(@pressures[nozzle])}</b></span>
+    </p>
+  </section>
+}
+
+// Each bar has a stub below zero, so that an empty section still shows. A dot marks a leak.
+view Bar(place: Int, pressure: Pascals) {
+  live top = chart_height - chart_height * pressure / mains_pressure
+
+  <rect
+    x={bar_pitch * place}
+    y={@top}
+    width={bar_pitch - 1}
+    height={chart_height + 2 - @top}
+    rx="1"
+    fill="hsl({pressure_hue(pressure)} {pressure_saturation(pressure)}% 44%)"
+  />
+  if @leaking[place] { <circle cx={bar_pitch * place + 2} cy={@top - 5} r="3"/> }
+}
+
+pub view Ledger() {
+  <section>
+    <h2>"Where the water went, in mL"</h2>
+    <dl class="ledger">
+      <div><dt>"Entered"</dt><dd>{@water.entered.with_commas()}</dd></div>
+      <div><dt>"= Nozzle"</dt><dd>{@water.left_by_nozzle.with_commas()}</dd></div>
+      <div><dt>"+ Leaks"</dt><dd>{@water.left_by_leaks.with_commas()}</dd></div>
+    </dl>
+  </section>
+}
+
+fn kilopascals(pressure: Pascals) -> Text { "{(pressure + 500) / 1000} kPa" }

@@ -1,0 +1,44 @@
+import test_tabs { css, wait }
+import ./garden { first_pinhole }
+import ./helpers { click_at, end_pressures, flow_in_a_second, open_patio, point_at, resting }
+
+with test_tabs
+
+// flow.tests works out the figures for a sound hose.
+test "with its leak taped, the hose at full blast shows the figures for a sound one" {
+  tab = open_patio()
+  expect tab.attribute(css(".chart circle"), "cx") == "62"
+  tab.click("Tape")
+  click_at(tab, resting(first_pinhole))
+  tab.type("Spigot", "100")
+  expect flow_in_a_second(tab) == [500, 500, 0]
+  expect end_pressures(tab) == ["Spigot 240 kPa", "Nozzle 150 kPa"]
+  expect tab.attribute(css(".chart rect[x='0']"), "height") == "50"
+  expect tab.attribute(css(".chart rect[x='300']"), "height") == "32"
+  expect tab.count(css(".chart circle")) == 0
+}
+
+test "poking the same spot twice makes one leak, and the ledger adds up" {
+  tab = open_patio()
+  tab.click("Poke")
+  for place in [25, 25, 30] { click_at(tab, resting(place)) }
+
+  // Each of the three pinholes has about 26 kPa behind it, and √(26,000 / 80) is 18.
+  [entered, by_nozzle, by_leaks] = flow_in_a_second(tab) else panic("there are three figures")
+  expect entered == by_nozzle + by_leaks and 50 <= by_leaks <= 58
+  expect tab.count(css(".chart circle")) == 3
+}
+
+// The resistances become 0.64 + 0.36 + 3, which share 60 kPa.
+test "a thumb on the nozzle raises the pressure until it's lifted" {
+  tab = open_patio()
+  tab.click("Tape")
+  click_at(tab, resting(first_pinhole))
+  tab.click("Thumb")
+  point_at(tab, resting(nozzle))
+  tab.pointer_down()
+  expect flow_in_a_second(tab) == [122, 122, 0]
+  expect end_pressures(tab) == ["Spigot 50 kPa", "Nozzle 45 kPa"]
+  tab.pointer_up()
+  expect flow_in_a_second(tab) == [194, 194, 0]
+}
