@@ -27,7 +27,8 @@ canvas { grid-area: stage; width: 100%; height: 100%; background: #6f9f45; touch
 canvas.can-press { cursor: pointer }
 
 .spigot { display: grid; grid-template-columns: 1fr auto; font-size: 1rem; font-weight: 600 }
-.spigot b { color: var(--spigot); font-variant-numeric: tabular-nums }
+.spigot > span { grid-column: 1 }
+.spigot b { grid-column: 2; color: var(--spigot); font-variant-numeric: tabular-nums }
 .spigot input { grid-column: 1 / -1; width: 100% }
 
 .toolbar {
@@ -48,13 +49,16 @@ canvas.can-press { cursor: pointer }
   padding: 0;
   border: 1px solid var(--rule);
   border-radius: 0.75rem;
+  background: #fffdf7;
 }
 
+.tools button:hover { border-color: var(--primary) }
 .tools button[aria-pressed=true] { background: var(--primary); color: var(--primary-foreground) }
 .tools svg { width: 1.375rem; height: 1.375rem; color: inherit }
 
 .hint { display: flex; flex: 1; gap: 1rem; align-items: center }
 .hint p { flex: 1; margin: 0; line-height: 1.3 }
+.fold { gap: 0; width: 8rem }
 
 aside { grid-area: gauges; display: flex; flex-direction: column; padding: 0 1.25rem; overflow-y: auto }
 aside section { padding: 0.875rem 0; border-top: 1px solid var(--rule) }
@@ -78,7 +82,7 @@ h2 { margin: 0 0 0.5rem; font-size: 1.05rem }
   main > header { padding: 0.5rem 1rem }
   h1 { margin-bottom: 0.25rem; font-size: 1.25rem }
   .spigot { grid-template-columns: auto 2.75rem 1fr; align-items: center }
-  .spigot input { grid-column: auto }
+  .spigot input { grid-column: 3 }
   .toolbar { flex-direction: column; align-items: stretch }
   .tools button { flex: 1; width: auto }
   .hint { min-height: 3.5rem }

@@ -1,5 +1,6 @@
 // The controls around the patio.
 import icons { Icon }
+import ./meddling { sharpest_fold }
 import ./play
 import ./tools { Tool }
 
@@ -32,13 +33,30 @@ pub view Toolbar() {
     </div>
     <div class="hint">
       <p>{play.tool.hint}</p>
+      if play.tool == :kink { <Fold/> }
     </div>
   </div>
+}
+
+view Fold() {
+  <label class="fold">
+    <span>"Fold " <b>"{play.scene.meddling.fold}°"</b></span>
+    <input
+      type="range"
+      aria-label="Fold"
+      min="20"
+      max={sharpest_fold}
+      value={play.scene.meddling.fold}
+      on.input={play.set_fold(value)}
+    />
+  </label>
 }
 
 view ToolIcon(tool: Tool) {
   match tool {
     :hold => <Icon name={icons.hand}/>
+    :kink => <Icon name={icons.activity}/>
+    :step => <Icon name={icons.footprints}/>
     :poke => <Icon name={icons.pin}/>
     :thumb => <Icon name={icons.thumbs_up}/>
     :tape => <Icon name={icons.bandage}/>

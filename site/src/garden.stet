@@ -28,6 +28,7 @@ pub fn Garden.new() -> Garden {
 
 pub fn Garden.tick(edit self) {
   before = copy @hose
+  @meddling.tick()
   @hose.tick(@loads())
   @plumbing.tick(@spigot, List.filled_by(section_count, place => @handling(place)))
   @wetness.dry()
@@ -39,11 +40,21 @@ pub fn Garden.tick(edit self) {
 }
 
 fn Garden.loads(self) -> Loads {
-  Loads { nozzle_flow: @plumbing.outflow(nozzle), pulls: @meddling.pulls(), obstacles: yard.pots }
+  Loads {
+    nozzle_flow: @plumbing.outflow(nozzle),
+    pulls: @meddling.pulls(),
+    folds: @meddling.folds(),
+    pinned: @meddling.feet.map(foot => foot.place),
+    obstacles: yard.pots,
+  }
 }
 
 fn Garden.handling(self, place: Place) -> Handling {
-  Handling { bend: @hose.bend(place), is_thumbed: @meddling.is_thumbed(place) }
+  Handling {
+    bend: @hose.bend(place),
+    squash: @meddling.squash(place),
+    is_thumbed: @meddling.is_thumbed(place),
+  }
 }
 
 fn Garden.jet(self, place: Place, before: Hose) -> Jet {

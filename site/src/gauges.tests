@@ -1,6 +1,8 @@
 import test_tabs { css, wait }
-import ./garden { first_pinhole }
-import ./helpers { click_at, end_pressures, flow_in_a_second, open_patio, point_at, resting }
+import ./garden { Garden, first_pinhole }
+import ./helpers { click_at, end_pressures, flow_in_a_second, open_patio, point_at, resting, run }
+import ./tools { Tool }
+import ./geometry
 
 with test_tabs
 
@@ -41,4 +43,39 @@ test "a thumb on the nozzle raises the pressure until it's lifted" {
   expect end_pressures(tab) == ["Spigot 50 kPa", "Nozzle 45 kPa"]
   tab.pointer_up()
   expect flow_in_a_second(tab) == [194, 194, 0]
+}
+
+// Folding the hose moves it, so this finds where the place ends up.
+fn spot_after(tool: Tool, place: plumbing.Place) -> geometry.Point {
+  var garden = Garden()
+  run(edit garden, 1)
+  tool.apply(edit garden, place, 1)
+  run(edit garden, 2)
+  garden.hose.joints[place]
+}
+
+// With only the pinhole open, the flow is √(60,000 / (0.64 + 12 × 0.006 + 80)), which is 27.
+test "a kink or a foot stops the nozzle, until it's pressed again" {
+  tab = open_patio()
+  tool = each(Tool.kink, Tool.step)
+  tab.click(tool.label)
+  click_at(tab, resting(30))
+  wait(1s)
+  expect flow_in_a_second(tab) == [27, 0, 27]
+  expect end_pressures(tab) == ["Spigot 60 kPa", "Nozzle 0 kPa"]
+  click_at(tab, spot_after(tool, 30))
+  wait(1s)
+  expect flow_in_a_second(tab)[0] == 204
+}
+
+test "a gentle fold kinks a dribble, but full blast blows it open" {
+  tab = open_patio()
+  tab.click("Kink")
+  tab.type("Fold", "65")
+  click_at(tab, resting(30))
+  wait(1s)
+  expect flow_in_a_second(tab)[1] == 0
+  tab.type("Spigot", "100")
+  wait(1s)
+  expect flow_in_a_second(tab)[1] > 450
 }

@@ -1,13 +1,30 @@
 // What the player has on the hose.
 import ./geometry { Point }
-import ./hose { Pull }
+import ./hose { Fold, Pull }
 import ./plumbing { Place }
+import ./section { Degrees, Percent }
 import ./yard
+
+pub const sharpest_fold = 150
+const fold_degrees_per_tick = 6
+const squash_per_tick = 8
+const foot_count = 2
 
 // A hand's id is that of the pointer that moves it, so each finger on a touch screen has its own.
 pub data Hand { id: Int, place: Place, target: Point, is_thumbing: Bool }
 
-pub type Meddling { pub readonly hands: List<Hand> = [] }
+// A tie holds a fold in the hose. Whether that kinks it is up to the pressure.
+pub data Tie { place: Place, is_clockwise: Bool, degrees: Int = 0 }
+
+pub data Foot { place: Place, angle: F64, squash: Percent = 0 }
+
+pub type Meddling {
+  pub readonly hands: List<Hand> = [],
+  pub readonly ties: List<Tie> = [],
+  pub readonly feet: List<Foot> = [],
+  // The angle that all the ties are drawn to.
+  pub fold: Degrees = sharpest_fold,
+}
 
 pub fn Meddling.new() -> Meddling { Meddling {} }
 
@@ -33,4 +50,41 @@ pub fn Meddling.is_thumbed(self, place: Place) -> Bool {
 
 pub fn Meddling.pulls(self) -> List<Pull> {
   @hands.map(hand => Pull { place: hand.place, target: hand.target })
+}
+
+pub fn Meddling.toggle_tie(edit self, tie: Tie) {
+  match @ties.find_where(other => other.place == tie.place) {
+    some(at) => _ = @ties.remove(at)
+    none => @ties.push(tie)
+  }
+}
+
+// With both feet down, the one that has stood longer takes the step.
+pub fn Meddling.toggle_foot(edit self, foot: Foot) {
+  match @feet.find_where(other => other.place == foot.place) {
+    some(at) => _ = @feet.remove(at)
+    none => @feet.push(foot)
+  }
+
+  if @feet.size > foot_count { _ = @feet.remove(0) }
+}
+
+// Ties tighten and feet come down gradually, so that the choking can be seen.
+pub fn Meddling.tick(edit self) {
+  for edit tie in @ties {
+    tie.degrees += (@fold - tie.degrees).clamp(-fold_degrees_per_tick, fold_degrees_per_tick)
+  }
+
+  for edit foot in @feet { foot.squash = min(foot.squash + squash_per_tick, 100) }
+}
+
+pub fn Meddling.squash(self, place: Place) -> Percent {
+  @feet.first_where(foot => foot.place == place)?.squash else 0
+}
+
+pub fn Meddling.folds(self) -> List<Fold> {
+  @ties.map(tie => {
+    radians = F64(tie.degrees).to_radians()
+    Fold { place: tie.place, radians: if tie.is_clockwise { radians } else { -radians } }
+  })
 }

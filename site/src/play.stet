@@ -2,7 +2,7 @@
 import ./garden { Garden }
 import ./geometry { Point }
 import ./plumbing { ticks_per_second }
-import ./section { Percent }
+import ./section { Degrees, Percent }
 import ./tools { Tool }
 
 // A hidden tab gets no frames, so a long gap counts as a short one.
@@ -37,6 +37,8 @@ pub fn nudge_spigot() {
     else => 100
   }
 }
+
+pub fn set_fold(fold: Degrees) { @scene.meddling.fold = fold }
 
 pub fn choose(chosen: Tool) {
   @tool = chosen

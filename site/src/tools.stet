@@ -1,15 +1,20 @@
 // The things that a player can do to the hose, and where on it each one lands.
 import ./garden { Garden }
-import ./geometry { Point, distance }
-import ./meddling { Hand }
-import ./plumbing { Place, section_count }
+import ./geometry { Point, angle_of, distance }
+import ./meddling { Foot, Hand, Tie }
+import ./plumbing { Place, nozzle, section_count }
 
 // How near to the hose a press has to be.
 const reach = 55.0
 
+// A tie or a foot needs this many sections between it and the next, or an end of the hose.
+const elbow_room = 4
+
 // A tool that `is_held` lasts only as long as the press.
 pub table Tool | label: Str | is_held: Bool | hint: Str {
   hold         | "Hold"     | true          | "Drag the hose by any part. The further from the nozzle, the wilder it gets."
+  kink         | "Kink"     | false         | "Press the hose to tie a fold in it, and again to untie it. It kinks if the bend beats the pressure."
+  step         | "Step"     | false         | "Press the hose to stand on it, and press the foot to lift it. You have two feet."
   poke         | "Poke"     | false         | "Press the hose to poke a pinhole. Every leak steals pressure from the rest."
   thumb        | "Thumb"    | true          | "Press and hold a leak to stop it, or the nozzle to make it fan out."
   tape         | "Tape"     | false         | "Press a pinhole to plug it with tape."
@@ -17,12 +22,21 @@ pub table Tool | label: Str | is_held: Bool | hint: Str {
 
 pub fn Tool.suits(self, garden: Garden, place: Place) -> Bool {
   wall = garden.plumbing.sections[place].wall
+  if @is_held and garden.meddling.hands.any(hand => hand.place == place) { return false }
   match self {
     :hold => true
+    :kink => can_toggle(place, garden.meddling.ties.map(tie => tie.place))
+    :step => can_toggle(place, garden.meddling.feet.map(foot => foot.place))
     :poke => wall != :nozzle
     :thumb => wall is :holed | :nozzle
     :tape => wall == :holed
   }
+}
+
+fn can_toggle(place: Place, taken: [Place]) -> Bool {
+  has_room = elbow_room <= place <= nozzle - elbow_room
+    and taken.all(other => (other - place).abs() > elbow_room)
+  has_room or taken.has(place)
 }
 
 // The place that a press at this spot would act on.
@@ -46,6 +60,9 @@ pub fn Tool.apply(self, edit garden: Garden, place: Place, hand_id: Int) {
       target = garden.hose.joints[place]
       garden.meddling.take_hold(Hand { id: hand_id, place, target, is_thumbing: self == :thumb })
     }
+    :kink => garden.meddling.toggle_tie(Tie { place, is_clockwise: garden.hose.turn(place) > 0.0 })
+    :step =>
+      garden.meddling.toggle_foot(Foot { place, angle: angle_of(garden.hose.direction(place)) })
     :poke => garden.plumbing.poke(place)
     :tape => garden.plumbing.tape(place)
   }

@@ -32,3 +32,59 @@ test "just holding a leak doesn't stop it" {
   run(edit garden, 1)
   expect garden.plumbing.outflow(first_pinhole) > 0
 }
+
+test "a kink or a foot chokes all that's beyond it, and the leak behind it leaps higher" {
+  tool = each(Tool.kink, Tool.step)
+  var garden = Garden()
+  garden.spigot = 100
+  Tool.poke.apply(edit garden, 45, 1)
+  run(edit garden, 1)
+  before = garden.plumbing.pressures[first_pinhole]
+  tool.apply(edit garden, 30, 1)
+  run(edit garden, 1)
+  expect garden.plumbing.first_blockage() == 30
+  expect garden.plumbing.outflow(45) == 0 and garden.plumbing.outflow(nozzle) == 0
+  expect garden.plumbing.pressures[first_pinhole] > before * 2
+  tool.apply(edit garden, 30, 1)
+  run(edit garden, 1)
+  expect garden.plumbing.pressures[first_pinhole] == before
+}
+
+test "a hard yank kinks a limp hose with no tie, and it springs back" {
+  var garden = Garden()
+  Tool.hold.apply(edit garden, 10, 1)
+  garden.meddling.move_hand(1, point(100.0, 50.0))
+  run(edit garden, 2)
+  expect garden.plumbing.first_blockage() == 1
+  garden.meddling.let_go(1)
+  run(edit garden, 2)
+  expect garden.plumbing.first_blockage() is none
+}
+
+test "a third step moves the foot that has stood longest" {
+  var garden = Garden()
+  for place in [10, 20, 30] { Tool.step.apply(edit garden, place, 1) }
+
+  expect garden.meddling.feet.map(foot => foot.place) == [20, 30]
+}
+
+test "a hose with everything on it at once stays in one piece" {
+  var garden = Garden()
+  garden.spigot = 100
+  garden.meddling.fold = each(60, 150)
+  for place in 0..section_count {
+    for tool in [Tool.kink, Tool.step] { tool.apply(edit garden, place, 1) }
+  }
+
+  // All ten fingers pull at one place.
+  for id in 0..10 {
+    Tool.hold.apply(edit garden, 29, id)
+    garden.meddling.move_hand(id, point(500.0, 600.0))
+  }
+
+  run(edit garden, 3)
+  joints = garden.hose.joints
+  for place in 1..section_count {
+    expect 10.0 < distance(joints[place], joints[place - 1]) < 18.0
+  }
+}

@@ -3,13 +3,18 @@ import browser
 import math
 import ../garden { Garden }
 import ../geometry { Point, angle_of, point }
-import ./pen { Pen, line, placed, shadow_color, slab, stroke }
+import ../hose { Hose }
+import ../meddling { Foot }
+import ../plumbing { Place }
+import ./pen { Pen, disc, line, oval, placed, shadow_color, shadow_slant, slab, stroke }
 
 const skin = "#e9ae83"
 const dark_skin = "#a96a45"
 
 pub fn paint_props(pen: Pen, garden: Garden) {
   hose = garden.hose
+  for tie in garden.meddling.ties { paint_tie(pen, hose, tie.place) }
+  for foot in garden.meddling.feet { paint_foot(pen, hose.joints[foot.place], foot) }
   for hand in garden.meddling.hands {
     placed(
       pen,
@@ -26,6 +31,58 @@ pub fn paint_marker(pen: Pen, spot: Point) {
   pen.arc(spot.x, spot.y, 19, 0, math.tau)
   stroke(pen, 6.0, "rgb(20 50 40 / 0.6)")
   stroke(pen, 3.0, "white")
+}
+
+// A band round both legs of the fold, with a knot in the middle.
+fn paint_tie(pen: Pen, hose: Hose, place: Place) {
+  (behind, ahead) = (hose.joints[place - 1], hose.joints[place + 1])
+  end = point((ahead - behind).length() / 2.0 + 8.0, 0.0)
+  placed(pen, behind.mix(ahead, 0.5), angle_of(ahead - behind), () => {
+    line(pen, end * -1.0, end, 6.5, "#3d2470")
+    line(pen, end * -1.0, end, 4.0, "#a683f0")
+    disc(pen, point(0.0, 0.0), 5.0, "#3d2470")
+    disc(pen, point(0.0, 0.0), 3.6, "#d5c3fa")
+  })
+}
+
+// A foot looks larger, and is further from its shadow, while it's still coming down.
+fn paint_foot(pen: Pen, spot: Point, foot: Foot) {
+  height = F64(100 - foot.squash)
+  placed(
+    pen,
+    spot + shadow_slant * (14.0 + height),
+    foot.angle,
+    () => paint_sole(pen, 5.0, shadow_color),
+  )
+  placed(pen, spot, foot.angle, () => {
+    pen.scale(1.0 + height / 300.0, 1.0 + height / 300.0)
+    paint_sandaled_foot(pen)
+  })
+}
+
+fn paint_sandaled_foot(pen: Pen) {
+  paint_sole(pen, 6.5, "#17628a")
+  oval(pen, point(-1.0, -30.0), 24.0, 26.0, "#17628a")
+  paint_sole(pen, 4.5, "#37b0d8")
+  oval(pen, point(-1.0, -30.0), 22.0, 24.0, "#37b0d8")
+  for (x, y, width) in [
+    (-10.0, -43.0, 10.0), (-0.5, -45.0, 6.5), (6.0, -42.0, 6.0), (11.5, -38.0, 5.5),
+    (16.0, -32.0, 5.0),
+  ] {
+    paint_finger(pen, point(0.8 * x, -22.0), point(x, y), width)
+  }
+
+  paint_sole(pen, 0.0, skin)
+  pen.begin_path()
+  pen.move_to(-19, 4)
+  pen.quadratic_curve_to(-15, -16, -4, -30)
+  pen.quadratic_curve_to(14, -16, 19, 4)
+  stroke(pen, 6.0, "#ffd23e")
+}
+
+fn paint_sole(pen: Pen, rim: F64, color: Str) {
+  oval(pen, point(0.0, -15.0), 18.0 + rim, 22.0 + rim, color)
+  line(pen, point(1.0, 0.0), point(0.0, 34.0), 27.0 + 2.0 * rim, color)
 }
 
 fn paint_fist(pen: Pen) {
