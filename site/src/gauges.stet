@@ -1,4 +1,5 @@
 // The readings beside the patio: where the pressure is, and where the water went.
+import ./captions
 import ./paint/rubber { pressure_hue, pressure_saturation }
 import ./play
 import ./plumbing { nozzle, section_count }
@@ -27,6 +28,7 @@ pub view Pressure() {
       <span>"Spigot " <b>{kilopascals(@pressures[0])}</b></span>
       <span>"Nozzle " <b>{kilopascals(@pressures[nozzle])}</b></span>
     </p>
+    <p class="summary" role="status">{captions.summary(play.scene)}</p>
   </section>
 }
 

@@ -63,6 +63,7 @@ test "a kink or a foot stops the nozzle, until it's pressed again" {
   wait(1s)
   expect flow_in_a_second(tab) == [27, 0, 27]
   expect end_pressures(tab) == ["Spigot 60 kPa", "Nozzle 0 kPa"]
+  expect tab.has_text(css(".summary"), "blocks the hose 2.8 m along")
   click_at(tab, spot_after(tool, 30))
   wait(1s)
   expect flow_in_a_second(tab)[0] == 204

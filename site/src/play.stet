@@ -10,6 +10,7 @@ const longest_frame_seconds = 0.1
 
 pub var scene = Garden()
 pub var tool = Tool.hold
+pub var has_turned_spigot = false
 
 // The part of a tick that the frames so far have left over.
 var ticks_owed = 0.0
@@ -28,14 +29,17 @@ pub fn advance(seconds: F64) {
   }
 }
 
-pub fn set_spigot(opening: Percent) { @scene.spigot = opening }
+pub fn set_spigot(opening: Percent) {
+  @scene.spigot = opening
+  @has_turned_spigot = true
+}
 
 pub fn nudge_spigot() {
-  @scene.spigot = match @scene.spigot {
-    0..=49 => 50
+  set_spigot(match @scene.spigot {
+    0..=59 => 60
     100 => 0
     else => 100
-  }
+  })
 }
 
 pub fn set_fold(fold: Degrees) { @scene.meddling.fold = fold }

@@ -50,7 +50,7 @@ test "two fingers hold two places, and an interrupted touch lets go" {
 
 test "clicks on the wheel open it by stages, and then shut it" {
   tab = open_patio()
-  for expected in ["50", "100", "0", "50"] {
+  for expected in ["60", "100", "0", "60"] {
     click_at(tab, yard.spigot)
     expect tab.value("Spigot") == expected
   }

@@ -1,12 +1,27 @@
 // The canvas, and the loop that runs once for each frame.
 import browser
 import ./camera { Camera }
+import ./captions { Caption }
 import ./paint/picture { Picture }
 import ./play
 import ./pointers
+import ./yard
 
 // Denser screens cost much more to fill, and look no better in motion.
 const max_pixel_ratio = 2.0
+
+const invitation: Caption = Caption {
+  text: "Turn me up!",
+  tone: :alarm,
+  spot: yard.spigot,
+  height: 70.0,
+}
+
+live shown_captions = if play.has_turned_spigot {
+  captions.captions(play.scene)
+} else {
+  [invitation] + captions.captions(play.scene)
+}
 
 live marked = if pointers.hover is some(spot) and not pointers.is_over_wheel {
   play.tool.place_near(play.scene, spot)
@@ -35,7 +50,7 @@ fn animate(canvas: HTMLCanvasElement) {
   loop {
     camera = camera_for(canvas)
     if not picture.fits(camera, pixel_ratio()) { picture = Picture(pen, camera, pixel_ratio()) }
-    picture.paint(play.scene, @marked)
+    picture.paint(play.scene, @marked, @shown_captions)
 
     now = await Window.next_frame()
     play.advance((now - last_frame) / 1000.0)

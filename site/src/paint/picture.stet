@@ -1,9 +1,11 @@
 // Puts the drawings together, from the ground up.
 import browser
 import ../camera { Camera }
+import ../captions { Caption }
 import ../garden { Garden }
 import ../geometry { point }
 import ../plumbing { Place }
+import ./labels
 import ./pen { Pen, spare_pen }
 import ./props
 import ./rubber
@@ -35,7 +37,7 @@ pub fn Picture.fits(self, camera: Camera, pixel_ratio: F64) -> Bool {
   @camera == camera and @pixel_ratio == pixel_ratio
 }
 
-pub fn Picture.paint(self, garden: Garden, marked: Place?) {
+pub fn Picture.paint(self, garden: Garden, marked: Place?, captions: [Caption]) {
   @pen.reset_transform()
   @pen.draw_image(@ground.canvas, 0, 0)
   @use_yard_units(@pen)
@@ -45,6 +47,8 @@ pub fn Picture.paint(self, garden: Garden, marked: Place?) {
   props.paint_props(@pen, garden)
   if marked is some(place) { props.paint_marker(@pen, garden.hose.joints[place]) }
   water.paint_spray(@pen, garden.spray.drops, @camera.up())
+  @pen.set_transform(@pixel_ratio, 0, 0, @pixel_ratio, 0, 0)
+  labels.paint_captions(@pen, @camera, captions)
 }
 
 fn Picture.use_yard_units(self, pen: Pen) {

@@ -1,0 +1,71 @@
+// Puts into words what the water is doing.
+import ./garden { Garden }
+import ./geometry { Point }
+import ./hose { link_length }
+import ./plumbing { Place, nozzle, section_count }
+import ./section { bend_limit }
+import ./spray { leap_meters }
+import ./yard { units_per_meter }
+
+// The flows through the nozzle, in mL a second, at which a loose hose snakes and thrashes.
+const snaking_flow = 230
+pub const thrashing_flow = 340
+
+pub type Tone = water | alarm | calm
+
+// Words to show over a spot in the yard, at some height above it.
+pub data Caption { text: Text, tone: Tone, spot: Point, height: F64 }
+
+// One sentence about the hose as a whole.
+pub fn summary(garden: Garden) -> Text {
+  water = garden.plumbing
+  if garden.spigot == 0 {
+    return "The spigot is shut, and the sun is drying the patio."
+  }
+
+  if water.first_blockage() is some(place) {
+    cause = if water.sections[place].kink == 100 { "A kink" } else { "A foot" }
+    meters = F64(place) * link_length / units_per_meter
+    return "{cause} blocks the hose {meters.to_fixed(1)} m along. Nothing gets past it."
+  }
+
+  flow = water.outflow(nozzle)
+  if water.sections[nozzle].handling.is_thumbed {
+    "Your thumb lets less water out, so it comes out harder."
+  } else if flow >= thrashing_flow {
+    "The jet pushes hard enough to make a loose end thrash."
+  } else if flow >= snaking_flow {
+    "The jet is starting to push the hose around."
+  } else {
+    "The nozzle is only dribbling."
+  }
+}
+
+// The most important come first, since there may not be room for them all.
+pub fn captions(garden: Garden) -> List<Caption> {
+  var all = List<Caption>()
+  for place in 0..section_count {
+    is_tied = garden.meddling.ties.any(tie => tie.place == place)
+    if is_tied or garden.plumbing.sections[place].kink > 0 { all.push(about_bend(garden, place)) }
+  }
+
+  for place in 0..nozzle {
+    if garden.plumbing.outflow(place) > 0 { all.push(about_leak(garden, place)) }
+  }
+
+  all
+}
+
+fn about_bend(garden: Garden, place: Place) -> Caption {
+  section = garden.plumbing.sections[place]
+  limit = bend_limit(garden.plumbing.pressures[place])
+  (verdict, tone) = if section.kink > 0 { ("Kinked", Tone.alarm) } else { ("Open", Tone.calm) }
+  text = "{verdict}: bent {section.handling.bend}°, pressure holds {limit}°"
+  Caption { text, tone, spot: garden.hose.joints[place], height: 30.0 }
+}
+
+fn about_leak(garden: Garden, place: Place) -> Caption {
+  meters = leap_meters(garden.plumbing.pressures[place])
+  spot = garden.hose.joints[place]
+  Caption { text: "{meters.to_fixed(1)} m", tone: :water, spot, height: meters * units_per_meter }
+}

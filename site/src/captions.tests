@@ -1,0 +1,38 @@
+import ./helpers { run }
+import ./tools { Tool }
+
+fn words(garden: Garden) -> List<Text> { captions(garden).map(caption => caption.text) }
+
+// 396 kPa is left behind the kink. That holds 40 + 396 / 5 degrees, and lifts water 2.4 m.
+test "a kink and the leak behind it are labeled, and the dry leak beyond it isn't" {
+  var garden = Garden()
+  garden.spigot = 100
+  Tool.poke.apply(edit garden, 45, 1)
+  Tool.kink.apply(edit garden, 30, 1)
+  run(edit garden, 3)
+  bend = garden.hose.bend(30)
+  expect 148 <= bend <= 150
+  expect words(garden) == ["Kinked: bent {bend}°, pressure holds 119°", "2.4 m"]
+  expect summary(garden) == "A kink blocks the hose 2.8 m along. Nothing gets past it."
+
+  // With the nozzle and both leaks running, the first has 190 kPa.
+  garden.meddling.fold = 40
+  run(edit garden, 2)
+  expect words(garden)[0].starts_with("Open: ") and words(garden)[1] == "1.1 m"
+}
+
+test "the summary names the blockage that's nearest to the spigot" {
+  var garden = Garden()
+  Tool.kink.apply(edit garden, 30, 1)
+  Tool.step.apply(edit garden, 15, 1)
+  run(edit garden, 2)
+  expect summary(garden) == "A foot blocks the hose 1.4 m along. Nothing gets past it."
+}
+
+test "the summary follows the spigot" {
+  (spigot, word) = each((0, "shut"), (15, "dribbling"), (35, "starting"), (60, "thrash"))
+  var garden = Garden()
+  garden.spigot = spigot
+  garden.tick()
+  expect summary(garden).contains(word)
+}
