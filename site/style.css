@@ -24,6 +24,7 @@ main > header { grid-area: header; padding: 1rem 1.25rem }
 h1 { margin: 0 0 0.75rem; font-size: 1.45rem; font-style: italic; color: #17573a }
 
 canvas { grid-area: stage; width: 100%; height: 100%; background: #6f9f45; touch-action: none; user-select: none }
+canvas:focus-visible { outline: 3px solid white; outline-offset: -5px }
 canvas.can-press { cursor: pointer }
 
 .spigot { display: grid; grid-template-columns: 1fr auto; font-size: 1rem; font-weight: 600 }
@@ -73,6 +74,12 @@ h2 { margin: 0 0 0.5rem; font-size: 1.05rem }
 .ledger { display: grid; grid-template-columns: repeat(3, 1fr); gap: 0.5rem; margin: 0 }
 .ledger div { display: block }
 .ledger dd { margin: 0; font-size: 1.125rem; font-weight: 700; color: var(--water) }
+
+#keys { margin: 0 0 0.75rem; font-size: 0.8rem; line-height: 1.3; color: var(--muted-foreground) }
+
+@media (pointer: coarse) {
+  #keys { display: none }
+}
 
 @media (max-width: 60rem) {
   main {

@@ -1,9 +1,10 @@
 import ./controls
 import ./gauges
+import ./keyboard
 import ./stage { Stage }
 
 view Page() {
-  <main class="light">
+  <main class="light" on.keydown={keyboard.press_anywhere(event)}>
     <header>
       <h1>"The Loose Garden Hose"</h1>
       <controls.Spigot/>
@@ -13,6 +14,7 @@ view Page() {
     <aside>
       <gauges.Pressure/>
       <gauges.Ledger/>
+      <controls.KeyHelp/>
     </aside>
   </main>
 }

@@ -21,10 +21,14 @@ pub fn Camera.to_screen(self, spot: Point) -> Point {
 }
 
 pub fn Camera.to_yard(self, pixel: Point) -> Point {
-  ((pixel - @center()) / @scale()).rotate(toward(-@angle())) + yard_center
+  @to_yard_direction(pixel - @center()) / @scale() + yard_center
+}
+
+pub fn Camera.to_yard_direction(self, on_screen: Point) -> Point {
+  on_screen.rotate(toward(-@angle()))
 }
 
 // The direction in the yard that's toward the top of the screen.
-pub fn Camera.up(self) -> Point { point(0.0, -1.0).rotate(toward(-@angle())) }
+pub fn Camera.up(self) -> Point { @to_yard_direction(point(0.0, -1.0)) }
 
 fn Camera.center(self) -> Point { point(@width / 2.0, @height / 2.0) }

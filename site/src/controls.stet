@@ -25,7 +25,11 @@ pub view Toolbar() {
   <div class="toolbar">
     <div class="tools" role="group" aria-label="Tools">
       for tool in Tool.all {
-        <button aria-pressed={play.tool == tool} on.click={play.choose(tool)}>
+        <button
+          aria-keyshortcuts={tool.shortcut()}
+          aria-pressed={play.tool == tool}
+          on.click={play.choose(tool)}
+        >
           <ToolIcon tool={tool}/>
           {tool.label}
         </button>
@@ -61,4 +65,8 @@ view ToolIcon(tool: Tool) {
     :thumb => <Icon name={icons.thumbs_up}/>
     :tape => <Icon name={icons.bandage}/>
   }
+}
+
+pub view KeyHelp() {
+  <p id="keys">"Keys 1 to 6 pick a tool. On the patio, the arrows move it and Space uses it."</p>
 }

@@ -1,14 +1,17 @@
 // The state of the page, and all that can be done to it.
+import ./camera { Camera }
 import ./garden { Garden }
 import ./geometry { Point }
-import ./plumbing { ticks_per_second }
+import ./plumbing { Place, ticks_per_second }
 import ./section { Degrees, Percent }
 import ./tools { Tool }
+import ./yard
 
 // A hidden tab gets no frames, so a long gap counts as a short one.
 const longest_frame_seconds = 0.1
 
 pub var scene = Garden()
+pub var framing = Camera { width: yard.width, height: yard.height }
 pub var tool = Tool.hold
 pub var has_turned_spigot = false
 
@@ -28,6 +31,8 @@ pub fn advance(seconds: F64) {
     @ticks_owed -= 1.0
   }
 }
+
+pub fn set_framing(camera: Camera) { @framing = camera }
 
 pub fn set_spigot(opening: Percent) {
   @scene.spigot = opening
@@ -49,11 +54,13 @@ pub fn choose(chosen: Tool) {
   @open_hands.clear()
 }
 
-// Uses the tool at this spot.
+pub fn use_tool(id: Int, place: Place) { @tool.apply(edit @scene, place, id) }
+
+// Uses the tool on whatever part of the hose is near this spot.
 pub fn reach(id: Int, spot: Point) {
   if @tool.place_near(@scene, spot) is some(place) {
     _ = @open_hands.swap_remove(id)
-    @tool.apply(edit @scene, place, id)
+    use_tool(id, place)
     @scene.meddling.move_hand(id, spot)
   } else if @tool.is_held {
     @open_hands[id] = spot

@@ -2,6 +2,7 @@
 import browser
 import ./camera { Camera }
 import ./captions { Caption }
+import ./keyboard
 import ./paint/picture { Picture }
 import ./play
 import ./pointers
@@ -34,6 +35,10 @@ pub view Stage() {
     role="application"
     aria-label="The patio, with the hose"
     class.can-press={@marked is not none or pointers.is_over_wheel}
+    tabindex="0"
+    aria-describedby="keys"
+    on.keydown={keyboard.press_on_canvas(event)}
+    on.blur={keyboard.leave()}
     on.pointerdown={pointers.press(event)}
     on.pointermove={pointers.move(event)}
     on.pointerup={pointers.lift(event)}
@@ -49,8 +54,9 @@ fn animate(canvas: HTMLCanvasElement) {
   var last_frame = await Window.next_frame()
   loop {
     camera = camera_for(canvas)
+    play.set_framing(camera)
     if not picture.fits(camera, pixel_ratio()) { picture = Picture(pen, camera, pixel_ratio()) }
-    picture.paint(play.scene, @marked, @shown_captions)
+    picture.paint(play.scene, @marked else keyboard.cursor, @shown_captions)
 
     now = await Window.next_frame()
     play.advance((now - last_frame) / 1000.0)

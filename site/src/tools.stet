@@ -20,6 +20,8 @@ pub table Tool | label: Str | is_held: Bool | hint: Str {
   tape         | "Tape"     | false         | "Press a pinhole to plug it with tape."
 }
 
+pub fn Tool.shortcut(self) -> Text { "{Int(self) + 1}" }
+
 pub fn Tool.suits(self, garden: Garden, place: Place) -> Bool {
   wall = garden.plumbing.sections[place].wall
   if @is_held and garden.meddling.hands.any(hand => hand.place == place) { return false }

@@ -1,0 +1,36 @@
+import test_tabs { wait }
+import ./helpers { canvas, color_of, flow_in_a_second, is_skin, open_patio, resting }
+
+with test_tabs
+
+test "a digit picks a tool, the arrows pick a place, and Space steps on and off" {
+  tab = open_patio()
+  tab.press("3")
+  expect tab.attribute("Step", "aria-pressed") == "true"
+  for key in ["right", "right", "right", "left", "space"] { tab.press_in(canvas, key) }
+
+  wait(500ms)
+  expect tab.is_visible("A foot blocks the hose 3.0 m along. Nothing gets past it.")
+  tab.press("space")
+  wait(500ms)
+  expect tab.is_visible("The nozzle is only dribbling.")
+}
+
+test "with the tape, the cursor goes straight to the leak" {
+  tab = open_patio()
+  for key in ["6", "left", "left", "enter"] { tab.press_in(canvas, key) }
+
+  expect flow_in_a_second(tab) == [194, 194, 0]
+}
+
+test "the arrows carry a held hose, until the focus leaves" {
+  tab = open_patio()
+  for key in ["space", "down", "down", "down"] { tab.press_in(canvas, key) }
+
+  goal = resting(30) + point(0.0, 72.0)
+  wait(1s)
+  expect is_skin(color_of(tab, goal))
+  tab.press("tab")
+  wait(200ms)
+  expect not is_skin(color_of(tab, goal))
+}
