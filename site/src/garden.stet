@@ -1,4 +1,5 @@
 // The whole scene as one plain value, which moves on a tick at a time.
+import ./flowers { Flowers }
 import ./geometry { toward }
 import ./hose { Hose, Loads }
 import ./meddling { Meddling }
@@ -17,6 +18,7 @@ pub type Garden {
   pub plumbing: Plumbing = Plumbing(),
   pub readonly spray: Spray = Spray(),
   pub readonly wetness: Wetness = Wetness(),
+  pub readonly flowers: Flowers = Flowers(),
 }
 
 // It starts with a dribble and one leak, so that there's something to see at once.
@@ -32,7 +34,11 @@ pub fn Garden.tick(edit self) {
   @hose.tick(@loads())
   @plumbing.tick(@spigot, List.filled_by(section_count, place => @handling(place)))
   @wetness.dry()
-  for landing in @spray.tick() { @wetness.splash(landing) }
+  for landing in @spray.tick() {
+    @wetness.splash(landing)
+    @flowers.splash(landing)
+  }
+
   for place in 0..section_count {
     milliliters = @plumbing.released[place]
     if milliliters > 0 { @spray.squirt(@jet(place, before), milliliters) }

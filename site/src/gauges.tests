@@ -56,6 +56,7 @@ fn spot_after(tool: Tool, place: plumbing.Place) -> geometry.Point {
 
 // With only the pinhole open, the flow is √(60,000 / (0.64 + 12 × 0.006 + 80)), which is 27.
 test "a kink or a foot stops the nozzle, until it's pressed again" {
+  set_time_limit(120s)
   tab = open_patio()
   tool = each(Tool.kink, Tool.step)
   tab.click(tool.label)

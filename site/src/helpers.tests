@@ -3,12 +3,24 @@ import test_tabs { BrowserTab, TestColor, css, open_tab, wait }
 import ./camera { Camera }
 import ./garden { Garden }
 import ./geometry { Point }
-import ./plumbing { Place, ticks_per_second }
+import ./plumbing { Place, nozzle, ticks_per_second }
+import ./tools { Tool }
 
 pub const canvas: Text = css("canvas")
 
 pub fn run(edit garden: Garden, seconds: Int) {
   for _ in 0..seconds * ticks_per_second { garden.tick() }
+}
+
+// Takes the nozzle to one spot, and then walks it to another, with a thumb on it.
+pub fn carry_nozzle(edit garden: Garden, from: Point, to: Point) {
+  Tool.thumb.apply(edit garden, nozzle, 1)
+  garden.meddling.move_hand(1, from)
+  run(edit garden, 1)
+  for tick in 0..=ticks_per_second {
+    garden.meddling.move_hand(1, from.mix(to, F64(tick) / F64(ticks_per_second)))
+    garden.tick()
+  }
 }
 
 // Opens the page, and lets the hose settle for a second. Fewer frames make a test quicker, and the

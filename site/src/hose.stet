@@ -32,7 +32,10 @@ const grip_stiffness = 9000.0
 const grip_damping = 420.0
 const grip_strength = 160_000.0
 
-pub data Pull { place: Place, target: Point }
+// A hand this near to the nozzle can point it, as well as carry it.
+pub const neck: Place = nozzle - 6
+
+pub data Pull { place: Place, target: Point, heading: Point? = none }
 pub data Fold { place: Place, radians: F64 }
 
 // Everything that acts on the hose during a tick.
@@ -81,7 +84,7 @@ pub fn Hose.tick(edit self, loads: Loads) {
 // Forces change the velocities first. Then the joints move, are put back where they may be, and
 // take their velocities from how far they really went.
 fn Hose.step(edit self, loads: Loads) {
-  @recoil(thrust * F64(loads.nozzle_flow).powi(2))
+  @recoil(thrust * F64(loads.nozzle_flow).powi(2), loads.pulls.is_empty())
   for place in 1..nozzle { @twist(place, -stiffness * @turn(place)) }
   for fold in loads.folds { @hold_fold(fold) }
   for pull in loads.pulls { @pull(pull) }
@@ -100,11 +103,12 @@ fn Hose.step(edit self, loads: Loads) {
 
 fn Hose.push(edit self, place: Place, force: Point) { @velocities[place] += force * step_seconds }
 
-// The second push is stagecraft. Without it, the nozzle spends its time sliding along the edging
-// and watering the lawn.
-fn Hose.recoil(edit self, force: F64) {
+// The second push is stagecraft. Without it, a loose nozzle spends its time sliding along the
+// edging and watering the lawn.
+fn Hose.recoil(edit self, force: F64, is_loose: Bool) {
   roll = widest_roll * (1.3 * @seconds).sin() * (0.37 * @seconds).sin()
   @push(nozzle, @direction(nozzle).rotate(toward(roll)) * -force)
+  if not is_loose { return }
   inward = yard.onto_patio(@joints[nozzle], edge_zone) - @joints[nozzle]
   @push(nozzle, inward * (0.5 * force / edge_zone))
 }
@@ -129,6 +133,16 @@ fn Hose.hold_fold(edit self, fold: Fold) {
 fn Hose.pull(edit self, pull: Pull) {
   spring = limited((pull.target - @joints[pull.place]) * grip_stiffness, grip_strength * 4.0)
   @push(pull.place, limited(spring - @velocities[pull.place] * grip_damping, grip_strength))
+  if pull.place >= neck and pull.heading is some(heading) { @aim(pull.place, heading) }
+}
+
+// A wrist is too weak to kink the hose.
+fn Hose.aim(edit self, place: Place, heading: Point) {
+  link = @joints[place] - @joints[place - 1]
+  torque = stiffness * (3.0 * turn_between(link, heading)).clamp(-0.45, 0.45)
+  force = link.perpendicular() * (torque / (link_length * link_length))
+  @push(place, force)
+  @push(place - 1, force * -1.0)
 }
 
 fn Hose.lose_energy(edit self) {

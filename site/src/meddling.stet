@@ -10,8 +10,11 @@ const fold_degrees_per_tick = 6
 const squash_per_tick = 8
 const foot_count = 2
 
+// A hand swings round to face the way that it's moving, over about this distance.
+const turning_distance = 45.0
+
 // A hand's id is that of the pointer that moves it, so each finger on a touch screen has its own.
-pub data Hand { id: Int, place: Place, target: Point, is_thumbing: Bool }
+pub data Hand { id: Int, place: Place, target: Point, heading: Point, is_thumbing: Bool }
 
 // A tie holds a fold in the hose. Whether that kinks it is up to the pressure.
 pub data Tie { place: Place, is_clockwise: Bool, degrees: Int = 0 }
@@ -37,7 +40,11 @@ pub fn Meddling.take_hold(edit self, hand: Hand) {
 
 pub fn Meddling.move_hand(edit self, id: Int, target: Point) {
   for edit hand in @hands {
-    if hand.id == id { hand.target = yard.onto_patio(target, hose.radius) }
+    if hand.id != id { continue }
+    reachable = yard.onto_patio(target, hose.radius)
+    hand.heading =
+      (hand.heading * turning_distance + reachable - hand.target).normalize() else hand.heading
+    hand.target = reachable
   }
 }
 
@@ -49,7 +56,7 @@ pub fn Meddling.is_thumbed(self, place: Place) -> Bool {
 }
 
 pub fn Meddling.pulls(self) -> List<Pull> {
-  @hands.map(hand => Pull { place: hand.place, target: hand.target })
+  @hands.map(hand => Pull { place: hand.place, target: hand.target, heading: hand.heading })
 }
 
 pub fn Meddling.toggle_tie(edit self, tie: Tie) {

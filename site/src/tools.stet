@@ -12,7 +12,7 @@ const elbow_room = 4
 
 // A tool that `is_held` lasts only as long as the press.
 pub table Tool | label: Str | is_held: Bool | hint: Str {
-  hold         | "Hold"     | true          | "Drag the hose by any part. The further from the nozzle, the wilder it gets."
+  hold         | "Hold"     | true          | "Drag the hose by its neck to aim it, or from further back to let it whip."
   kink         | "Kink"     | false         | "Press the hose to tie a fold in it, and again to untie it. It kinks if the bend beats the pressure."
   step         | "Step"     | false         | "Press the hose to stand on it, and press the foot to lift it. You have two feet."
   poke         | "Poke"     | false         | "Press the hose to poke a pinhole. Every leak steals pressure from the rest."
@@ -60,7 +60,14 @@ pub fn Tool.apply(self, edit garden: Garden, place: Place, hand_id: Int) {
   match self {
     :hold | :thumb => {
       target = garden.hose.joints[place]
-      garden.meddling.take_hold(Hand { id: hand_id, place, target, is_thumbing: self == :thumb })
+      heading = garden.hose.direction(place)
+      garden.meddling.take_hold(Hand {
+        id: hand_id,
+        place,
+        target,
+        heading,
+        is_thumbing: self == :thumb,
+      })
     }
     :kink => garden.meddling.toggle_tie(Tie { place, is_clockwise: garden.hose.turn(place) > 0.0 })
     :step =>

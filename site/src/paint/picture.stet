@@ -7,6 +7,7 @@ import ../geometry { point }
 import ../plumbing { Place }
 import ./labels
 import ./pen { Pen, spare_pen }
+import ./pots
 import ./props
 import ./rubber
 import ./scenery
@@ -44,6 +45,7 @@ pub fn Picture.paint(self, garden: Garden, marked: Place?, captions: [Caption]) 
   @stains.paint(@pen, garden.wetness)
   rubber.paint_hose(@pen, garden.hose, garden.plumbing)
   rubber.paint_spigot(@pen, garden.spigot)
+  pots.paint_pots(@pen, garden.flowers)
   props.paint_props(@pen, garden)
   if marked is some(place) { props.paint_marker(@pen, garden.hose.joints[place]) }
   water.paint_spray(@pen, garden.spray.drops, @camera.up())
