@@ -1,6 +1,7 @@
 // The whole scene as one plain value, which moves on a tick at a time.
+import ./cat { Cat }
 import ./flowers { Flowers }
-import ./geometry { toward }
+import ./geometry { Point, toward }
 import ./hose { Hose, Loads }
 import ./meddling { Meddling }
 import ./plumbing { Place, Plumbing, nozzle, section_count }
@@ -19,6 +20,7 @@ pub type Garden {
   pub readonly spray: Spray = Spray(),
   pub readonly wetness: Wetness = Wetness(),
   pub readonly flowers: Flowers = Flowers(),
+  pub readonly cat: Cat = Cat(),
 }
 
 // It starts with a dribble and one leak, so that there's something to see at once.
@@ -34,15 +36,18 @@ pub fn Garden.tick(edit self) {
   @hose.tick(@loads())
   @plumbing.tick(@spigot, List.filled_by(section_count, place => @handling(place)))
   @wetness.dry()
-  for landing in @spray.tick() {
-    @wetness.splash(landing)
-    @flowers.splash(landing)
-  }
-
+  @cat.tick(edit @wetness)
+  for landing in @spray.tick() { @splash(landing) }
   for place in 0..section_count {
     milliliters = @plumbing.released[place]
     if milliliters > 0 { @spray.squirt(@jet(place, before), milliliters) }
   }
+}
+
+fn Garden.splash(edit self, landing: Point) {
+  @wetness.splash(landing)
+  @flowers.splash(landing)
+  @cat.splash(landing, @hose.joints[nozzle], @wetness)
 }
 
 fn Garden.loads(self) -> Loads {

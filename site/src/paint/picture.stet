@@ -5,6 +5,7 @@ import ../captions { Caption }
 import ../garden { Garden }
 import ../geometry { point }
 import ../plumbing { Place }
+import ./fur
 import ./labels
 import ./pen { Pen, spare_pen }
 import ./pots
@@ -46,6 +47,7 @@ pub fn Picture.paint(self, garden: Garden, marked: Place?, captions: [Caption]) 
   rubber.paint_hose(@pen, garden.hose, garden.plumbing)
   rubber.paint_spigot(@pen, garden.spigot)
   pots.paint_pots(@pen, garden.flowers)
+  fur.paint_cat(@pen, garden.cat)
   props.paint_props(@pen, garden)
   if marked is some(place) { props.paint_marker(@pen, garden.hose.joints[place]) }
   water.paint_spray(@pen, garden.spray.drops, @camera.up())
