@@ -14,6 +14,7 @@ view Page() {
     <aside>
       <gauges.Pressure/>
       <gauges.Ledger/>
+      <gauges.Checklist/>
       <controls.KeyHelp/>
     </aside>
   </main>

@@ -1,5 +1,8 @@
-// The readings beside the patio: where the pressure is, and where the water went.
+// The readings beside the patio: where the pressure is, where the water went, and what's been
+// tried.
+import icons { Icon }
 import ./captions
+import ./dares { Dare }
 import ./paint/rubber { pressure_hue, pressure_saturation }
 import ./play
 import ./plumbing { nozzle, section_count }
@@ -55,6 +58,23 @@ pub view Ledger() {
       <div><dt>"= Nozzle"</dt><dd>{@water.left_by_nozzle.with_commas()}</dd></div>
       <div><dt>"+ Leaks"</dt><dd>{@water.left_by_leaks.with_commas()}</dd></div>
     </dl>
+  </section>
+}
+
+pub view Checklist() {
+  live done = play.progress.done
+
+  <section>
+    <h2>"Things to try " <small>"{@done.size} of {Dare.all.size}"</small></h2>
+    <ul class="dares">
+      for dare in Dare.all {
+        <li class.done={@done.has(dare)}>
+          <Icon name={if @done.has(dare) { icons.circle_check } else { icons.circle }}/>
+          {dare.label}
+          if @done.has(dare) { <span class="sr-only">", done"</span> }
+        </li>
+      }
+    </ul>
   </section>
 }
 

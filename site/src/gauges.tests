@@ -81,3 +81,17 @@ test "a gentle fold kinks a dribble, but full blast blows it open" {
   wait(1s)
   expect flow_in_a_second(tab)[1] > 450
 }
+
+test "a dare is ticked off when it's done, and stays ticked" {
+  tab = open_patio()
+  tab.click("Step")
+  click_at(tab, resting(30))
+  wait(500ms)
+  expect tab.is_visible("0 of 6")
+  for spigot in ["100", "0"] {
+    tab.type("Spigot", spigot)
+    wait(200ms)
+    expect tab.count(css(".done")) == 1 and tab.has_text(css(".done"), "Make a leak leap 2 meters")
+    expect tab.is_visible("1 of 6")
+  }
+}

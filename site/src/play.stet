@@ -1,5 +1,6 @@
 // The state of the page, and all that can be done to it.
 import ./camera { Camera }
+import ./dares { Dares }
 import ./garden { Garden }
 import ./geometry { Point }
 import ./plumbing { Place, ticks_per_second }
@@ -11,6 +12,7 @@ import ./yard
 const longest_frame_seconds = 0.1
 
 pub var scene = Garden()
+pub var progress = Dares()
 pub var framing = Camera { width: yard.width, height: yard.height }
 pub var tool = Tool.hold
 pub var has_turned_spigot = false
@@ -28,6 +30,7 @@ pub fn advance(seconds: F64) {
   while @ticks_owed >= 0.5 {
     for id, spot in copy @open_hands { reach(id, spot) }
     @scene.tick()
+    @progress.watch(@scene)
     @ticks_owed -= 1.0
   }
 }

@@ -1,0 +1,36 @@
+import ./tools { Tool }
+
+fn play(edit garden: Garden, edit dares: Dares, spigot: Percent, seconds: Int) {
+  garden.spigot = spigot
+  for _ in 0..seconds * plumbing.ticks_per_second {
+    garden.tick()
+    dares.watch(garden)
+  }
+}
+
+test "a dribble earns nothing, and then each dare is earned by doing it" {
+  var garden = Garden(), dares = Dares()
+  play(edit garden, edit dares, 15, 20)
+  expect dares.done.size == 0
+  play(edit garden, edit dares, 100, 3)
+  Tool.hold.apply(edit garden, 40, 1)
+  play(edit garden, edit dares, 100, 1)
+  expect dares.done.has(:thrash) and not dares.done.has(:tame)
+  Tool.hold.apply(edit garden, 57, 1)
+  play(edit garden, edit dares, 100, 1)
+  expect dares.done.has(:tame) and not dares.done.has(:leap)
+  Tool.step.apply(edit garden, 30, 1)
+  play(edit garden, edit dares, 100, 1)
+  expect dares.done.has(:leap)
+}
+
+test "a kink counts as blown open only if its fold wasn't eased" {
+  var garden = Garden(), dares = Dares()
+  first_fold: section.Degrees = each(65, 150)
+  garden.meddling.fold = first_fold
+  Tool.kink.apply(edit garden, 30, 1)
+  play(edit garden, edit dares, 15, 2)
+  garden.meddling.fold = 65
+  play(edit garden, edit dares, 100, 2)
+  expect dares.done.has(:unkink) == (first_fold == 65)
+}
