@@ -14,7 +14,7 @@ body { background: var(--paper) }
 
 main {
   display: grid;
-  grid-template: "stage header" auto "stage gauges" minmax(0, 1fr) "tools gauges" auto / minmax(0, 1fr) 20rem;
+  grid-template: "stage header" auto "stage gauges" minmax(0, 1fr) "tools options" 5rem / minmax(0, 1fr) 20rem;
   height: 100dvh;
   background: var(--paper);
 }
@@ -40,9 +40,11 @@ canvas.can-press { cursor: pointer }
   padding: 0.625rem 1rem;
 }
 
-.tools { display: flex; gap: 0.375rem }
+.tools, .options { display: flex; gap: 0.375rem }
+.options { grid-area: options; padding: 0.625rem 1.25rem }
+.options button { flex: 1 }
 
-.tools button {
+:is(.tools, .options) button {
   flex-direction: column;
   gap: 0.125rem;
   width: 4rem;
@@ -53,16 +55,16 @@ canvas.can-press { cursor: pointer }
   background: #fffdf7;
 }
 
-.tools button:hover { border-color: var(--primary) }
-.tools button[aria-pressed=true] { background: var(--primary); color: var(--primary-foreground) }
-.tools svg { width: 1.375rem; height: 1.375rem; color: inherit }
+:is(.tools, .options) button:hover { border-color: var(--primary) }
+:is(.tools, .options) button[aria-pressed=true] { background: var(--primary); color: var(--primary-foreground) }
+:is(.tools, .options) svg { width: 1.375rem; height: 1.375rem; color: inherit }
 
 .hint { display: flex; flex: 1; gap: 1rem; align-items: center }
 .hint p { flex: 1; margin: 0; line-height: 1.3 }
 .fold { gap: 0; width: 8rem }
 
 aside { grid-area: gauges; display: flex; flex-direction: column; padding: 0 1.25rem; overflow-y: auto }
-aside section { padding: 0.875rem 0; border-top: 1px solid var(--rule) }
+aside section { padding: 0.75rem 0; border-top: 1px solid var(--rule) }
 h2 { margin: 0 0 0.5rem; font-size: 1.05rem }
 
 .chart { display: block; width: 100%; border-radius: 0.25rem; background: #f3ead3 }
@@ -88,9 +90,16 @@ h2 small { float: right; font-family: var(--font-sans); font-weight: 400; color:
   #keys { display: none }
 }
 
-@media (max-width: 60rem) {
+@media (max-width: 72rem) {
+  .toolbar { column-gap: 0.75rem }
+  .tools button { width: 3.125rem }
+  .hint { gap: 0.5rem; font-size: 0.8rem }
+  .fold { width: 6rem }
+}
+
+@media (max-width: 62rem) {
   main {
-    grid-template: "header" auto "stage" max(18rem, 100svh - 14.5rem) "tools" auto "gauges" auto / minmax(0, 1fr);
+    grid-template: "header" auto "stage" max(18rem, 100svh - 14.5rem) "tools" auto "gauges" auto "options" auto / minmax(0, 1fr);
     height: auto;
   }
 

@@ -17,5 +17,6 @@ view Page() {
       <gauges.Checklist/>
       <controls.KeyHelp/>
     </aside>
+    <controls.Options/>
   </main>
 }

@@ -1,7 +1,7 @@
 import test_tabs { css, wait }
 import ./garden { first_pinhole }
 import ./geometry { point }
-import ./helpers { color_of, is_green, open_patio, resting }
+import ./helpers { click_at, color_of, flow_in_a_second, is_green, ledger, open_patio, resting }
 
 with test_tabs
 
@@ -34,4 +34,42 @@ test "the leak leaves a dark patch beside it, which fades and then is gone" {
   damp = color_of(tab, patch).r
   wait(15s)
   expect wet + 15 < damp < 205 and color_of(tab, patch).r > 220
+}
+
+test "slow motion runs the water at two fifths of its pace" {
+  tab = open_patio()
+  tab.click("Slow motion")
+  expect flow_in_a_second(tab)[0] is 81 | 82
+  tab.click("Slow motion")
+  expect flow_in_a_second(tab)[0] == 204
+}
+
+test "starting over clears the hose, the ledger and the list" {
+  tab = open_patio()
+  tab.click("Step")
+  click_at(tab, resting(30))
+  tab.type("Spigot", "100")
+  wait(500ms)
+  expect tab.count(css(".done")) > 0
+  tab.click("Start over")
+  expect ledger(tab) == [0, 0, 0] and tab.count(css(".done")) == 0
+  expect tab.value("Spigot") == "15" and flow_in_a_second(tab)[0] == 204
+}
+
+test "no water runs while the tab is hidden" {
+  tab = open_patio()
+  before = ledger(tab)[0]
+  tab.hide()
+  wait(10m)
+  tab.show()
+  wait(200ms)
+  expect before < ledger(tab)[0] < before + 70
+}
+
+test "random clicks and keys don't break the page" {
+  set_time_limit(120s)
+  tab = open_patio()
+  tab.run_random_steps(30)
+  figures = ledger(tab)
+  expect figures[0] == figures[1] + figures[2]
 }

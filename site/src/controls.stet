@@ -67,6 +67,16 @@ view ToolIcon(tool: Tool) {
   }
 }
 
+pub view Options() {
+  <div class="options">
+    <button aria-pressed={play.is_slow} on.click={play.toggle_slow_motion()}>
+      <Icon name={icons.snail}/>
+      "Slow motion"
+    </button>
+    <button on.click={play.start_over()}><Icon name={icons.rotate_ccw}/>"Start over"</button>
+  </div>
+}
+
 pub view KeyHelp() {
   <p id="keys">"Keys 1 to 6 pick a tool. On the patio, the arrows move it and Space uses it."</p>
 }

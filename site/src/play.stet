@@ -11,10 +11,13 @@ import ./yard
 // A hidden tab gets no frames, so a long gap counts as a short one.
 const longest_frame_seconds = 0.1
 
+const slow_motion_pace = 0.4
+
 pub var scene = Garden()
 pub var progress = Dares()
 pub var framing = Camera { width: yard.width, height: yard.height }
 pub var tool = Tool.hold
+pub var is_slow = false
 pub var has_turned_spigot = false
 
 // The part of a tick that the frames so far have left over.
@@ -24,7 +27,8 @@ var ticks_owed = 0.0
 var open_hands = Map<Int, Point>()
 
 pub fn advance(seconds: F64) {
-  @ticks_owed += min(seconds, longest_frame_seconds) * F64(ticks_per_second)
+  pace = if @is_slow { slow_motion_pace } else { 1.0 }
+  @ticks_owed += pace * min(seconds, longest_frame_seconds) * F64(ticks_per_second)
 
   // Rounding to the nearest tick keeps a screen that runs at the tick rate from stuttering.
   while @ticks_owed >= 0.5 {
@@ -33,6 +37,15 @@ pub fn advance(seconds: F64) {
     @progress.watch(@scene)
     @ticks_owed -= 1.0
   }
+}
+
+pub fn toggle_slow_motion() { @is_slow = not @is_slow }
+
+pub fn start_over() {
+  @scene = Garden()
+  @progress = Dares()
+  @has_turned_spigot = false
+  choose(:hold)
 }
 
 pub fn set_framing(camera: Camera) { @framing = camera }
