@@ -40,7 +40,7 @@ These are **only tested**:
 - That each milliliter released flies as one drop and lands once, and that the marks dry.
 - The controls, the figures, the chart, the captions' words, the pots and the cat.
 
-Page tests read some of the canvas's pixels, for the hose, the hands and the wet marks. The rest of the drawing was checked by eye.
+Page tests read some of the canvas's pixels, for the hose, the hands and the wet marks. The rest of the drawing was checked by eye. The sound's button is tested, but nobody has listened to it.
 
 ## Where it departs from a real hose
 
@@ -58,7 +58,7 @@ It's all in site/src.
 | section, flow, shares, plumbing | The water's rules, and their claims |
 | hose, meddling, tools, spray, wetness, flowers, cat, garden | The simulation, as plain values |
 | captions, dares, camera, yard, geometry | What's said about it, and where things are |
-| play, pointers, keyboard | The page's state and input |
+| play, pointers, keyboard, hiss | The page's state, input and sound |
 | app, stage, controls, gauges, paint/ | The views and the drawing |
 
 The page uses Stet's look, icons and shortcuts. It leaves out extra/gestures, which merges fingers into one pan or zoom, since here each finger holds its own place. It leaves out tooltips, since the tool's hint is always shown, and toasts, since the list of things to try shows what's been done.

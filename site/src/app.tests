@@ -73,3 +73,12 @@ test "random clicks and keys don't break the page" {
   figures = ledger(tab)
   expect figures[0] == figures[1] + figures[2]
 }
+
+test "the sound is off until it's asked for, and can be turned off again" {
+  tab = open_patio()
+  for expected in ["false", "true", "false"] {
+    expect tab.attribute("Sound", "aria-pressed") == expected
+    tab.click("Sound")
+    wait(200ms)
+  }
+}

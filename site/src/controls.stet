@@ -1,5 +1,6 @@
 // The controls around the patio.
 import icons { Icon }
+import ./hiss
 import ./meddling { sharpest_fold }
 import ./play
 import ./tools { Tool }
@@ -72,6 +73,10 @@ pub view Options() {
     <button aria-pressed={play.is_slow} on.click={play.toggle_slow_motion()}>
       <Icon name={icons.snail}/>
       "Slow motion"
+    </button>
+    <button aria-pressed={hiss.is_on} on.click={hiss.toggle()}>
+      <Icon name={if hiss.is_on { icons.volume_2 } else { icons.volume_x }}/>
+      "Sound"
     </button>
     <button on.click={play.start_over()}><Icon name={icons.rotate_ccw}/>"Start over"</button>
   </div>
