@@ -5,6 +5,13 @@ import ./helpers { click_at, color_of, flow_in_a_second, is_green, ledger, open_
 
 with test_tabs
 
+// Whether there's water or a leak's label in a short row that starts at this spot.
+fn has_blue_across(tab: test_tabs.BrowserTab, spot: geometry.Point) -> Bool {
+  start = helpers.pixel_of(tab, spot)
+  colors = List.filled_by(20, i => tab.color_at(helpers.canvas, start.x + 3.0 * F64(i), start.y))
+  colors.any(color => color.b > color.r + 60)
+}
+
 test "the hose is drawn where it lies, on a laptop and on a phone" {
   tab = open_patio()
   expect is_green(color_of(tab, resting(30)))
@@ -81,4 +88,20 @@ test "the sound is off until it's asked for, and can be turned off again" {
     tab.click("Sound")
     wait(200ms)
   }
+}
+
+test "behind a foot the hose is red and its leak is labeled high up, and beyond it's gray" {
+  tab = open_patio()
+  tab.click("Step")
+  click_at(tab, resting(25))
+  tab.type("Spigot", "100")
+  wait(1s)
+  (behind, beyond) = (color_of(tab, resting(6)), color_of(tab, resting(30)))
+  expect behind.r > behind.g + 70 and beyond.r < 175 and beyond.g < beyond.r + 25
+
+  // A leap of 2.4 m is drawn 180 units up the screen, and its label is just above that.
+  hole = resting(first_pinhole)
+  expect has_blue_across(tab, hole - point(0.0, 165.0))
+  expect has_blue_across(tab, hole - point(0.0, 206.0))
+  expect not has_blue_across(tab, hole - point(0.0, 225.0))
 }

@@ -1,5 +1,5 @@
 import test_tabs { wait }
-import ./helpers { canvas, color_of, flow_in_a_second, is_skin, open_patio, resting }
+import ./helpers { canvas, click_at, color_of, flow_in_a_second, is_skin, open_patio, resting }
 
 with test_tabs
 
@@ -23,14 +23,14 @@ test "with the tape, the cursor goes straight to the leak" {
   expect flow_in_a_second(tab) == [194, 194, 0]
 }
 
-test "the arrows carry a held hose, until the focus leaves" {
+test "the arrows carry a held hose, until the focus leaves or the mouse takes over" {
   tab = open_patio()
   for key in ["space", "down", "down", "down"] { tab.press_in(canvas, key) }
 
   goal = resting(30) + point(0.0, 72.0)
   wait(1s)
   expect is_skin(color_of(tab, goal))
-  tab.press("tab")
+  if each(true, false) { tab.press("tab") } else { click_at(tab, point(300.0, 650.0)) }
   wait(200ms)
   expect not is_skin(color_of(tab, goal))
 }

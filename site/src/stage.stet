@@ -39,7 +39,10 @@ pub view Stage() {
     aria-describedby="keys"
     on.keydown={keyboard.press_on_canvas(event)}
     on.blur={keyboard.leave()}
-    on.pointerdown={pointers.press(event)}
+    on.pointerdown={
+      keyboard.leave()
+      pointers.press(event)
+    }
     on.pointermove={pointers.move(event)}
     on.pointerup={pointers.lift(event)}
     on.pointercancel={pointers.cancel(event)}

@@ -2,6 +2,7 @@ import ./garden { first_pinhole }
 import ./geometry { point }
 import ./helpers { run }
 import ./plumbing { nozzle }
+import ./section
 
 test "a press finds the nearest place that suits the tool" {
   garden = Garden()
@@ -86,5 +87,27 @@ test "a hose with everything on it at once stays in one piece" {
   joints = garden.hose.joints
   for place in 1..section_count {
     expect 10.0 < distance(joints[place], joints[place - 1]) < 18.0
+  }
+}
+
+type Finger = Int where 0 <= it <= 2
+type Move = press(Tool, Place, Finger) | drag(Finger, u8, u8) | lift(Finger) | turn(section.Percent)
+
+test "no way of playing tears the hose" (moves: [Move; 12]) {
+  set_time_limit(120s)
+  var garden = Garden()
+  garden.spigot = 100
+  for move in moves {
+    match move {
+      :press(tool, place, finger) => tool.apply(edit garden, place, finger)
+      :drag(finger, x, y) => garden.meddling.move_hand(finger, point(F64(x), F64(y)) * 4.0)
+      :lift(finger) => garden.meddling.let_go(finger)
+      :turn(opening) => garden.spigot = opening
+    }
+
+    for _ in 0..6 { garden.tick() }
+
+    joints = garden.hose.joints
+    for at in 1..section_count { expect 10.0 < distance(joints[at], joints[at - 1]) < 18.0 }
   }
 }
