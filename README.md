@@ -40,7 +40,7 @@ These are **only tested**:
 - That each milliliter released flies as one drop and lands once, and that the marks dry.
 - The controls, the figures, the chart, the captions' words, the pots and the cat.
 
-Page tests read some of the canvas's pixels, for the hose, the hands and the wet marks. The rest of the drawing was checked by eye. The sound's button is tested, but nobody has listened to it.
+Page tests read some of the canvas's pixels, for the hose, the hands, the spray, the wet marks, the pots and the cat. The rest of the drawing was checked by eye. The sound's button is tested, but nobody has listened to it.
 
 ## Where it departs from a real hose
 

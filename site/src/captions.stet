@@ -23,11 +23,7 @@ pub fn summary(garden: Garden) -> Text {
     return "The spigot is shut, and the sun is drying the patio."
   }
 
-  if water.first_blockage() is some(place) {
-    cause = if water.sections[place].kink == 100 { "A kink" } else { "A foot" }
-    meters = F64(place) * link_length / units_per_meter
-    return "{cause} blocks the hose {meters.to_fixed(1)} m along. Nothing gets past it."
-  }
+  if water.first_blockage() is some(place) { return about_blockage(garden, place) }
 
   flow = water.outflow(nozzle)
   if water.sections[nozzle].handling.is_thumbed {
@@ -41,11 +37,20 @@ pub fn summary(garden: Garden) -> Text {
   }
 }
 
+fn about_blockage(garden: Garden, place: Place) -> Text {
+  is_kink = garden.plumbing.sections[place].kink == 100
+  cause = if is_kink { "A kink" } else { "A foot" }
+  meters = F64(place) * link_length / units_per_meter
+  is_accident = is_kink and not garden.meddling.is_tied(place)
+  remark = if is_accident { "Give it slack to clear it." } else { "Nothing gets past it." }
+  "{cause} blocks the hose {meters.to_fixed(1)} m along. {remark}"
+}
+
 // The most important come first, since there may not be room for them all.
 pub fn captions(garden: Garden) -> List<Caption> {
   var all = List<Caption>()
   for place in 0..section_count {
-    is_tied = garden.meddling.ties.any(tie => tie.place == place)
+    is_tied = garden.meddling.is_tied(place)
     if is_tied or garden.plumbing.sections[place].kink > 0 { all.push(about_bend(garden, place)) }
   }
 

@@ -1,3 +1,5 @@
+import ./geometry { point }
+import ./helpers { carry_nozzle }
 import ./tools { Tool }
 
 fn play(edit garden: Garden, edit dares: Dares, spigot: Percent, seconds: Int) {
@@ -33,4 +35,19 @@ test "a kink counts as blown open only if its fold wasn't eased" {
   garden.meddling.fold = 65
   play(edit garden, edit dares, 100, 2)
   expect dares.done.has(:unkink) == (first_fold == 65)
+}
+
+test "the pots count only once all four are in bloom" {
+  var garden = Garden(), dares = Dares()
+  middle = point(500.0, 350.0)
+
+  // Starting from the nearest pot throws no loop in the hose, which would kink when pulled tight.
+  for i in [1, 2, 3, 0] {
+    pot = yard.pots[i]
+    expect not dares.done.has(:water_pots)
+    carry_nozzle(edit garden, pot.center.mix(middle, 0.5), pot.center.mix(middle, 0.2))
+    play(edit garden, edit dares, 15, 6)
+  }
+
+  expect dares.done.has(:water_pots)
 }

@@ -1,3 +1,4 @@
+import ./captions
 import ./geometry { point }
 import ./helpers { carry_nozzle, run }
 
@@ -17,6 +18,7 @@ test "a loop that's pulled tight kinks the hose, and some slack lets it flow aga
   carry_nozzle(edit garden, point(500.0, 350.0), point(875.0, 600.0))
   run(edit garden, 2)
   expect garden.plumbing.first_blockage() is not none
+  expect captions.summary(garden).ends_with("Give it slack to clear it.")
   garden.meddling.move_hand(1, point(700.0, 500.0))
   run(edit garden, 2)
   expect garden.plumbing.first_blockage() is none

@@ -59,6 +59,8 @@ pub fn Meddling.pulls(self) -> List<Pull> {
   @hands.map(hand => Pull { place: hand.place, target: hand.target, heading: hand.heading })
 }
 
+pub fn Meddling.is_tied(self, place: Place) -> Bool { @ties.any(tie => tie.place == place) }
+
 pub fn Meddling.toggle_tie(edit self, tie: Tie) {
   match @ties.find_where(other => other.place == tie.place) {
     some(at) => _ = @ties.remove(at)
