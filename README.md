@@ -27,7 +27,8 @@ On a touch screen, each finger is a hand. With the focus on the patio, the arrow
 These are **proved**, for any spigot setting and any handling of the hose:
 
 - **The water adds up.** What has left by the nozzle and the leaks equals the whole milliliters that entered, after every tick. The two totals grow by just what the outlets released.
-- **A kink forms only where the bend beats the pressure inside.** On each tick, a kink deepens just where the bend is over the limit for that place's pressure, until it's shut. The limit lies between 40° and 120°, and more pressure never lowers it. A kink always eases once its bend is 30° or less.
+- **A kink forms only where the bend beats the pressure inside.** On each tick, a kink deepens just where the bend is over the limit for that place's pressure, until it's shut. The limit is 40°, and one more for each whole 5 kPa that was there as the tick began, so it's 120° at most.
+- **A kink opens again only when the bend is more than 6° under the limit.** Within those 6° it keeps its depth, so a hose bent 115° can stay shut where the pressure holds 119°. Below them it eases on each tick, whether the bend fell or the pressure rose. So it always eases at 30° or less.
 - **A full blockage stops the water.** Beyond a shut kink or a planted foot, there's no pressure and nothing is released.
 - No water comes through sound rubber, tape or a thumbed pinhole, or while the spigot is shut.
 - Pressure never rises from the spigot toward the nozzle.

@@ -1,7 +1,7 @@
 // The water in the hose, counted in whole milliliters. Water can't be compressed, so whatever
 // enters during a tick pushes the same amount out during that tick.
 import ./flow
-import ./section { Handling, Pascals, Percent, Section, bend_limit }
+import ./section { Handling, Pascals, Percent, Section, bend_limit, obeys_kink_rule }
 import ./shares
 
 pub const ticks_per_second = 60
@@ -61,6 +61,16 @@ pub fn Plumbing.tick(edit self, spigot: Percent, handlings: [Handling]) {
   claim every i in 0..section_count {
     (@sections[i].kink > (old @sections)[i].kink)
       == (handlings[i].bend > bend_limit((old @pressures)[i]) and (old @sections)[i].kink < 100)
+  }
+
+  // Otherwise it keeps its depth while the bend is within 6° of the limit, and eases below that.
+  claim every i, section in @sections {
+    obeys_kink_rule((old @sections)[i].kink, section.kink, handlings[i].bend, (old @pressures)[i])
+  }
+
+  // Straightening the hose always eases a kink, whatever the pressure.
+  claim every i, section in @sections {
+    if handlings[i].bend <= 30 { section.kink == 0 or section.kink < (old @sections)[i].kink }
   }
 
   // Water never comes through sound rubber, tape, a thumbed pinhole or a shut spigot.

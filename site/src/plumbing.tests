@@ -51,6 +51,18 @@ test "turning up the spigot blows a kink open" {
   expect plumbing.first_blockage() is none and plumbing.outflow(nozzle) == 500
 }
 
+// Behind a shut kink there's the whole supply: 396 kPa holds 119°, and 400 kPa holds 120°.
+test "a shut kink opens only once the bend is more than 6° under the limit" {
+  (spigot, bend, depth) =
+    each((99, 119, 100), (99, 115, 100), (99, 113, 100), (99, 112, 95), (100, 113, 95))
+  var plumbing = Plumbing(), handlings = untouched()
+  handlings[30].bend = 150
+  run_a_second(edit plumbing, spigot, handlings)
+  handlings[30].bend = bend
+  plumbing.tick(spigot, handlings)
+  expect plumbing.sections[30].kink == depth
+}
+
 test "whatever is done, the water that enters follows the outlets' rates" (acts: [Act]) {
   var plumbing = Plumbing(), handlings = untouched(), spigot: Percent = 60, sixtieths = 0
   for act in acts {

@@ -25,10 +25,27 @@ pub data Handling { bend: Degrees = 0, squash: Percent = 0, is_thumbed: Bool = f
 pub data Section { wall: Wall = :sound, kink: Percent = 0, handling: Handling = Handling {} }
 
 // The sharpest bend that this much pressure can hold open.
-pub fn bend_limit(pressure: Pascals) -> Degrees { limp_limit + pressure / pascals_per_degree }
+pub fn bend_limit(pressure: Pascals) -> Degrees {
+  claim result == 40 + pressure / 5000
+
+  limp_limit + pressure / pascals_per_degree
+}
 
 pub proof fn pressure_never_weakens_the_hose(low: Pascals, high: Pascals) {
   claim if low <= high { 40 <= bend_limit(low) <= bend_limit(high) <= 120 }
+}
+
+// What one tick may do to a kink's depth. Its figures are the README's, and not the code's
+// constants, so that a slip in one of those is refused.
+pub spec fn obeys_kink_rule(was: Percent, now: Percent, bend: Degrees, pressure: Pascals) -> Bool {
+  limit = bend_limit(pressure)
+  if bend > limit {
+    now > was or now == 100
+  } else if bend >= limit - 6 {
+    now == was
+  } else {
+    now < was or now == 0
+  }
 }
 
 // How much of the bore is left for water to pass through.
@@ -49,6 +66,7 @@ pub fn Section.is_leaking(self) -> Bool {
 pub fn Section.handled(self, handling: Handling, pressure: Pascals) -> Section {
   claim result.wall == @wall and result.handling == handling
   claim (result.kink > @kink) == (handling.bend > bend_limit(pressure) and @kink < 100)
+  claim obeys_kink_rule(@kink, result.kink, handling.bend, pressure)
 
   // Nobody is left with a kink that they can't get out by straightening the hose.
   claim if handling.bend <= 30 { result.kink == 0 or result.kink < @kink }

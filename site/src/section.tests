@@ -24,6 +24,11 @@ test "a kink stays until the bend has clearly eased" {
   expect bent_for(20, 73, 200_000, kink: 60).kink == 0
 }
 
+test "a kink takes a third of a second to shut, and as long to clear" {
+  expect bent_for(19, 150, 0).kink == 95 and bent_for(20, 150, 0).kink == 100
+  expect bent_for(19, 0, 0, kink: 100).kink == 5 and bent_for(20, 0, 0, kink: 100).kink == 0
+}
+
 test "the tighter of a kink and a foot sets the opening" {
   expect Section { kink: 30, handling: Handling { squash: 80 } }.opening() == 20
   expect Section { kink: 90, handling: Handling { squash: 80 } }.opening() == 10
