@@ -32,14 +32,32 @@ pub type Plumbing {
   // The water that left the nozzle and the leaks adds up to the whole units that entered.
   claim @entered == @left_by_nozzle + @left_by_leaks
   claim every units in @released { units >= 0 }
+  claim every i, section in @sections { (section.wall == :nozzle) == (i == nozzle) }
+  // Pressure never rises from the spigot toward the nozzle.
+  claim every i in 1..section_count { @pressures[i] <= @pressures[i - 1] }
   // Nothing beyond a full blockage gets any water or any pressure.
   claim every j in 0..section_count {
     every i in 0..j {
       if @sections[i].is_blocked() { @released[j] == 0 and @pressures[j] == 0 }
     }
   }
+  // Only a tick moves water or changes a kink, so no tool can go around its rules.
+  claim every method except [tick] { differ_only_in_walls(old self, self) }
+
+pub spec fn differ_only_in_walls(before: Plumbing, after: Plumbing) -> Bool {
+  identical(after.released, before.released)
+    and identical(after.pressures, before.pressures)
+    and after.left_by_nozzle == before.left_by_nozzle
+    and after.left_by_leaks == before.left_by_leaks
+    and every i, section in after.sections {
+      section.kink == before.sections[i].kink and section.handling == before.sections[i].handling
+    }
+}
 
 pub fn Plumbing.new() -> Plumbing {
+  claim result.left_by_nozzle == 0 and result.left_by_leaks == 0
+  claim every section in result.sections { section.kink == 0 }
+
   var sections = List.filled(section_count, Section {})
   sections[nozzle].wall = :nozzle
   Plumbing {
@@ -56,6 +74,7 @@ pub fn Plumbing.tick(edit self, spigot: Percent, handlings: [Handling]) {
   // The totals count just what came out.
   claim @left_by_nozzle == old @left_by_nozzle + @released[nozzle]
   claim @left_by_leaks == old @left_by_leaks + @released[..nozzle].sum()
+  claim @entered == old @entered + @released.sum()
 
   // A kink forms or deepens where the bend beats the pressure inside, and nowhere else.
   claim every i in 0..section_count {
@@ -73,15 +92,16 @@ pub fn Plumbing.tick(edit self, spigot: Percent, handlings: [Handling]) {
     if handlings[i].bend <= 30 { section.kink == 0 or section.kink < (old @sections)[i].kink }
   }
 
-  // Water never comes through sound rubber, tape, a thumbed pinhole or a shut spigot.
+  // Water never comes through sound rubber, tape, a pinhole under a thumb or a foot, or a shut
+  // spigot.
   claim every i in 0..section_count {
     @sections[i].wall == (old @sections)[i].wall and @sections[i].handling == handlings[i]
   }
 
   claim every i, section in @sections {
     if @released[i] > 0 {
-      spigot > 0
-        and (section.wall == :nozzle or (section.wall == :holed and not handlings[i].is_thumbed))
+      is_bare = not handlings[i].is_thumbed and handlings[i].squash == 0
+      spigot > 0 and (i == nozzle or (section.wall == :holed and is_bare))
     }
   }
 
@@ -108,10 +128,18 @@ fn luck_at(tick: Size, total: Int) -> Int { tick * 610 % 987 * total / 987 }
 
 // A pin goes through rubber and tape, but not through the brass nozzle.
 pub fn Plumbing.poke(edit self, place: Place) {
+  claim every i, was in old @sections {
+    @sections[i].wall == if i == place and i != nozzle { :holed } else { was.wall }
+  }
+
   if @sections[place].wall != :nozzle { @sections[place].wall = :holed }
 }
 
 pub fn Plumbing.tape(edit self, place: Place) {
+  claim every i, was in old @sections {
+    @sections[i].wall == if i == place and was.wall == :holed { :taped } else { was.wall }
+  }
+
   if @sections[place].wall == :holed { @sections[place].wall = :taped }
 }
 
@@ -120,5 +148,10 @@ pub fn Plumbing.outflow(self, place: Place) -> flow.Rate {
 }
 
 pub fn Plumbing.first_blockage(self) -> Place? {
+  claim match result {
+    some(place) => @sections[place].is_blocked() and not @sections[..place].any(Section.is_blocked)
+    none => not @sections.any(Section.is_blocked)
+  }
+
   try @sections.find_where(section => section.is_blocked())
 }
