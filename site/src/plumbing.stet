@@ -76,6 +76,13 @@ pub fn Plumbing.tick(edit self, spigot: Percent, handlings: [Handling]) {
   claim @left_by_leaks == old @left_by_leaks + @released[..nozzle].sum()
   claim @entered == old @entered + @released.sum()
 
+  // All that the outlets draw enters, a whole milliliter at a time, and each one releases its own
+  // part of that to within a milliliter.
+  claim @entered * 60 + @waiting == old @entered * 60 + old @waiting + @drawn()
+  claim every i, units in @released {
+    (units * @drawn() - (@entered - old @entered) * @outflow(i)).abs() < max(@drawn(), 1)
+  }
+
   // A kink forms or deepens where the bend beats the pressure inside, and nowhere else.
   claim every i in 0..section_count {
     (@sections[i].kink > (old @sections)[i].kink)
@@ -144,8 +151,15 @@ pub fn Plumbing.tape(edit self, place: Place) {
 }
 
 pub fn Plumbing.outflow(self, place: Place) -> flow.Rate {
+  // An open outlet with any pressure to speak of draws water.
+  claim if @pressures[place] >= 100 and (place == nozzle or @sections[place].is_leaking()) {
+    result > 0
+  }
+
   flow.outflow(@sections[place], @pressures[place])
 }
+
+spec fn Plumbing.drawn(self) -> Int { range_list(0, section_count).sum(place => @outflow(place)) }
 
 pub fn Plumbing.first_blockage(self) -> Place? {
   claim match result {

@@ -9,6 +9,11 @@ pub fn share_out(units: Int, weights: [Int], luck: Int) -> List<Int> {
   claim result.size == weights.size and result.sum() == units
   claim every i in 0..result.size { result[i] >= 0 and (weights[i] > 0 or result[i] == 0) }
 
+  // Each share is less than one unit from its exact due.
+  claim every i, share in result {
+    (share * weights.sum() - units * weights[i]).abs() < max(weights.sum(), 1)
+  }
+
   whole = max(weights.sum(), 1)
   var shares = List<Int>(), carry = luck % whole
   for at, weight in weights {
