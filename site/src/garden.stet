@@ -4,8 +4,8 @@ import ./flowers { Flowers }
 import ./geometry { Point, toward }
 import ./hose { Hose, Loads }
 import ./meddling { Meddling }
-import ./plumbing { Place, Plumbing, nozzle, section_count }
-import ./section { Handling, Percent }
+import ./plumbing { Place, Plumbing, differ_only_in_walls, nozzle, section_count }
+import ./section { Handling, Percent, obeys_kink_rule }
 import ./spray { Aim, Jet, Pattern, Spray }
 import ./wetness { Wetness }
 import ./yard
@@ -16,21 +16,68 @@ pub type Garden {
   pub spigot: Percent = 15,
   pub meddling: Meddling = Meddling(),
   pub readonly hose: Hose = Hose(),
-  pub plumbing: Plumbing = Plumbing(),
+  pub readonly plumbing: Plumbing = Plumbing(),
   pub readonly spray: Spray = Spray(),
   pub readonly wetness: Wetness = Wetness(),
   pub readonly flowers: Flowers = Flowers(),
   pub readonly cat: Cat = Cat(),
 }
+  claim every method except [tick] { differ_only_in_walls(old @plumbing, @plumbing) }
 
 // It starts with a dribble and one leak, so that there's something to see at once.
 pub fn Garden.new() -> Garden {
   var garden = Garden {}
-  garden.plumbing.poke(first_pinhole)
+  garden.poke(first_pinhole)
   garden
 }
 
+pub fn Garden.poke(edit self, place: Place) { @plumbing.poke(place) }
+pub fn Garden.tape(edit self, place: Place) { @plumbing.tape(place) }
+
 pub fn Garden.tick(edit self) {
+  // The totals grow by just what came out on this tick.
+  claim @plumbing.left_by_nozzle == old @plumbing.left_by_nozzle + @plumbing.released[nozzle]
+  claim @plumbing.left_by_leaks == old @plumbing.left_by_leaks + @plumbing.released[..nozzle].sum()
+
+  // Each kink answers to the bend of the hose as it now lies, and the pressure that was in it.
+  claim every place, was in old @plumbing.sections {
+    obeys_kink_rule(
+      was.kink,
+      @plumbing.sections[place].kink,
+      @hose.bend(place),
+      (old @plumbing.pressures)[place],
+    )
+  }
+
+  // A foot squeezes the place that it's on, and nothing gets past once it's planted.
+  claim every foot in @meddling.feet {
+    @plumbing.sections[foot.place].handling.squash == foot.squash
+  }
+
+  claim every foot in @meddling.feet {
+    every place in foot.place + 1..section_count {
+      if foot.squash == 100 {
+        @plumbing.released[place] == 0 and @plumbing.pressures[place] == 0
+      }
+    }
+  }
+
+  // Water leaves only by the nozzle or a bare pinhole, and only while the spigot is open.
+  claim every place, was in old @plumbing.sections {
+    is_covered = @meddling.feet.any(foot => foot.place == place)
+      or @meddling.hands.any(hand => hand.place == place and hand.is_thumbing)
+    if @plumbing.released[place] > 0 {
+      old @spigot > 0 and (place == nozzle or (was.wall == :holed and not is_covered))
+    }
+  }
+
+  // Nothing but a foot squashes the hose, and nothing but a thumb thumbs it.
+  claim every place, section in @plumbing.sections {
+    (section.handling.squash > 0) == @meddling.feet.any(foot => foot.place == place)
+      and section.handling.is_thumbed
+        == @meddling.hands.any(hand => hand.place == place and hand.is_thumbing)
+  }
+
   before = copy @hose
   @meddling.tick()
   @hose.tick(@loads())

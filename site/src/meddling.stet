@@ -28,6 +28,11 @@ pub type Meddling {
   // The angle that all the ties are drawn to.
   pub fold: Degrees = sharpest_fold,
 }
+  // There are two feet, and one never stands on the other.
+  claim @feet.size <= 2
+  claim every later in 0..@feet.size {
+    every earlier in 0..later { @feet[earlier].place != @feet[later].place }
+  }
 
 pub fn Meddling.new() -> Meddling { Meddling {} }
 
@@ -80,6 +85,13 @@ pub fn Meddling.toggle_foot(edit self, foot: Foot) {
 
 // Ties tighten and feet come down gradually, so that the choking can be seen.
 pub fn Meddling.tick(edit self) {
+  claim identical(@hands, old @hands) and @feet.size == old @feet.size
+
+  // A foot stays where it is, and presses harder until it's planted.
+  claim every i, was in old @feet {
+    @feet[i].place == was.place and (@feet[i].squash > was.squash or @feet[i].squash == 100)
+  }
+
   for edit tie in @ties {
     tie.degrees += (@fold - tie.degrees).clamp(-fold_degrees_per_tick, fold_degrees_per_tick)
   }
@@ -88,6 +100,12 @@ pub fn Meddling.tick(edit self) {
 }
 
 pub fn Meddling.squash(self, place: Place) -> Percent {
+  claim every foot in @feet {
+    if foot.place == place { result == foot.squash }
+  }
+
+  claim result == 0 or @feet.any(foot => foot.place == place)
+
   @feet.first_where(foot => foot.place == place)?.squash else 0
 }
 

@@ -72,7 +72,7 @@ pub fn Tool.apply(self, edit garden: Garden, place: Place, hand_id: Int) {
     :kink => garden.meddling.toggle_tie(Tie { place, is_clockwise: garden.hose.turn(place) > 0.0 })
     :step =>
       garden.meddling.toggle_foot(Foot { place, angle: angle_of(garden.hose.direction(place)) })
-    :poke => garden.plumbing.poke(place)
-    :tape => garden.plumbing.tape(place)
+    :poke => garden.poke(place)
+    :tape => garden.tape(place)
   }
 }
