@@ -49,6 +49,12 @@ pub fn Garden.tick(edit self) {
     )
   }
 
+  // The hose never leaves the spigot, or slips out from under a foot.
+  claim identical(@hose.joints[0], (old @hose.joints)[0])
+  claim every foot in @meddling.feet {
+    identical(@hose.joints[foot.place], (old @hose.joints)[foot.place])
+  }
+
   // A foot squeezes the place that it's on, and nothing gets past once it's planted.
   claim every foot in @meddling.feet {
     @plumbing.sections[foot.place].handling.squash == foot.squash

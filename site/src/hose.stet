@@ -48,6 +48,7 @@ pub data Loads {
 }
 
 pub type Hose { pub readonly joints: List<Point>, velocities: List<Point>, seconds: F64 = 0.0 }
+  claim @joints.size == section_count and @velocities.size == section_count
 
 // A hose that lies in a lazy wave across the patio.
 pub fn Hose.new() -> Hose {
@@ -73,10 +74,16 @@ pub fn Hose.turn(self, place: Place) -> F64 {
 }
 
 pub fn Hose.bend(self, place: Place) -> Degrees {
+  claim never panics
+
   @turn(place).abs().to_degrees().round().to_int_clamped(0, 180)
 }
 
 pub fn Hose.tick(edit self, loads: Loads) {
+  // However hard it's pulled, it stays on the spigot and under whatever pins it.
+  claim identical(@joints[0], (old @joints)[0])
+  claim every place in loads.pinned { identical(@joints[place], (old @joints)[place]) }
+
   @seconds += plumbing.tick_seconds
   for _ in 0..steps_per_tick { @step(loads) }
 }
@@ -84,6 +91,9 @@ pub fn Hose.tick(edit self, loads: Loads) {
 // Forces change the velocities first. Then the joints move, are put back where they may be, and
 // take their velocities from how far they really went.
 fn Hose.step(edit self, loads: Loads) {
+  claim identical(@joints[0], (old @joints)[0])
+  claim every place in loads.pinned { identical(@joints[place], (old @joints)[place]) }
+
   @recoil(thrust * F64(loads.nozzle_flow).powi(2), loads.pulls.is_empty())
   for place in 1..nozzle { @twist(place, -stiffness * @turn(place)) }
   for fold in loads.folds { @hold_fold(fold) }

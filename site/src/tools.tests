@@ -62,6 +62,31 @@ test "a hard yank kinks a limp hose with no tie, and it springs back" {
   expect garden.plumbing.first_blockage() is none
 }
 
+test "the hose thrashes beside a foot that's coming down, but doesn't move under it" {
+  var garden = Garden()
+  garden.spigot = 100
+  run(edit garden, 2)
+  before = copy garden.hose
+  Tool.step.apply(edit garden, 45, 1)
+  for _ in 0..10 { garden.tick() }
+
+  expect garden.hose.joints[45] == before.joints[45]
+  expect distance(garden.hose.joints[nozzle], before.joints[nozzle]) > 20.0
+}
+
+test "a hand can't drag the hose out from under a foot until it's lifted" {
+  var garden = Garden()
+  under_foot = copy garden.hose.joints[30]
+  Tool.step.apply(edit garden, 30, 1)
+  Tool.hold.apply(edit garden, 36, 1)
+  garden.meddling.move_hand(1, point(500.0, 650.0))
+  run(edit garden, 1)
+  expect garden.hose.joints[30] == under_foot
+  Tool.step.apply(edit garden, 30, 1)
+  run(edit garden, 1)
+  expect distance(garden.hose.joints[30], under_foot) > 100.0
+}
+
 test "a third step moves the foot that has stood longest" {
   var garden = Garden()
   for place in [10, 20, 30] { Tool.step.apply(edit garden, place, 1) }
