@@ -84,6 +84,18 @@ pub fn Garden.tick(edit self) {
         == @meddling.hands.any(hand => hand.place == place and hand.is_thumbing)
   }
 
+  // Each outlet that released water squirts just that much, and nothing else squirts.
+  claim every place in 0..section_count { @has_squirted(place, old @hose) }
+  claim every Spray.squirt(_, jet, milliliters) returned _ {
+    any place, released in @plumbing.released {
+      released > 0 and milliliters == released and @is_jet_of(place, jet, old @hose)
+    }
+  }
+
+  // Each milliliter that enters is one more drop, and a drop leaves the air only by splashing.
+  claim @spray.drops.size + Wetness.splash.calls.size
+    == old @spray.drops.size + @plumbing.entered - old @plumbing.entered
+
   before = copy @hose
   @meddling.tick()
   @hose.tick(@loads())
@@ -91,10 +103,36 @@ pub fn Garden.tick(edit self) {
   @wetness.dry()
   @cat.tick(edit @wetness)
   for landing in @spray.tick() { @splash(landing) }
+  spec still_flying = @spray.drops.size
   for place in 0..section_count {
+    invariant @spray.drops.size == still_flying + @plumbing.released[..place].sum()
+    invariant every done in 0..place { @has_squirted(done, before) }
+
     milliliters = @plumbing.released[place]
     if milliliters > 0 { @spray.squirt(@jet(place, before), milliliters) }
   }
+}
+
+spec fn Garden.has_squirted(self, place: Place, before: Hose) -> Bool {
+  released = @plumbing.released[place]
+  released == 0
+    or any Spray.squirt(_, jet, milliliters) returned _ {
+      milliliters == released and @is_jet_of(place, jet, before)
+    }
+}
+
+// Whether a jet has this outlet's pressure and pattern, and follows it from where it was before.
+spec fn Garden.is_jet_of(self, place: Place, jet: Jet, before: Hose) -> Bool {
+  is_fanned = @plumbing.sections[nozzle].handling.is_thumbed
+  jet.pressure == @plumbing.pressures[place]
+    and jet.pattern == (if place < nozzle { :fountain } else if is_fanned { :fan } else { :stream })
+    and identical(jet.from.position, mouth_of(before, place))
+    and identical(jet.to.position, mouth_of(@hose, place))
+}
+
+spec fn mouth_of(hose: Hose, place: Place) -> Point {
+  joint = hose.joints[place]
+  if place < nozzle { joint } else { joint + hose.direction(nozzle) * 10.0 }
 }
 
 fn Garden.splash(edit self, landing: Point) {

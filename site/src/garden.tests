@@ -1,6 +1,27 @@
 import ./captions
-import ./geometry { point }
+import ./geometry { distance, point, turn_between }
 import ./helpers { carry_nozzle, run }
+import ./spray { Drop }
+import ./tools { Tool }
+
+// Runs one tick, and returns the drops that it launched, in order from the spigot to the nozzle.
+fn fresh_drops(edit garden: Garden) -> List<Drop> {
+  garden.tick()
+  drops = garden.spray.drops
+  drops[drops.size - garden.plumbing.released.sum()..]
+}
+
+// The angles, in degrees, between the hose's end and the drops that leave it in half a second.
+fn angles_at_nozzle(edit garden: Garden) -> List<F64> {
+  var angles = List<F64>()
+  for _ in 0..30 {
+    for drop in fresh_drops(edit garden) {
+      angles.push(turn_between(garden.hose.direction(nozzle), drop.velocity).to_degrees().abs())
+    }
+  }
+
+  angles
+}
 
 test "each milliliter that has entered is a drop in the air, until the first one lands" {
   var garden = Garden()
@@ -11,6 +32,52 @@ test "each milliliter that has entered is a drop in the air, until the first one
   garden.spigot = 0
   run(edit garden, 2)
   expect garden.spray.drops.is_empty()
+}
+
+test "every drop starts at the outlet that released it, however the hose thrashes" {
+  var garden = Garden(), seen = Set<Int>()
+  garden.spigot = each(15, 100)
+  for place in [25, 44] { garden.poke(place) }
+
+  for _ in 0..120 {
+    before = copy garden.hose
+    drops = fresh_drops(edit garden)
+    var next = 0
+    for place, released in garden.plumbing.released {
+      // A drop has had up to a tick in which to fly, and the nozzle's brass is 10 units long.
+      joint = garden.hose.joints[place]
+      reach = distance(before.joints[place], joint) + if place == nozzle { 20.0 } else { 2.0 }
+      expect drops[next..next + released].all(drop => distance(drop.position, joint) < reach)
+      if released > 0 { _ = seen.add(place) }
+      next += released
+    }
+  }
+
+  expect seen == Set.of([first_pinhole, 25, 44, nozzle])
+}
+
+test "once the last drops are down, there's spray behind a blockage and none beyond it" {
+  var garden = Garden()
+  garden.spigot = 40
+  Tool.tape.apply(edit garden, first_pinhole, 1)
+  for place in [20, 45] { garden.poke(place) }
+
+  each(Tool.kink, Tool.step).apply(edit garden, 32, 1)
+  run(edit garden, 4)
+  expect garden.spray.drops.size > 20
+  expect garden.spray.drops.all(drop => distance(drop.position, garden.hose.joints[20]) < 70.0)
+}
+
+test "the nozzle throws a narrow stream straight ahead, and a fan while it's thumbed" {
+  var garden = Garden()
+  Tool.tape.apply(edit garden, first_pinhole, 1)
+  Tool.hold.apply(edit garden, nozzle, 1)
+  run(edit garden, 1)
+  expect angles_at_nozzle(edit garden).all(angle => angle < 5.0)
+  garden.meddling.let_go(1)
+  Tool.thumb.apply(edit garden, nozzle, 1)
+  fan = angles_at_nozzle(edit garden)
+  expect fan.count(angle => angle > 5.0) > fan.size / 3 and fan.all(angle => angle < 35.0)
 }
 
 test "a loop that's pulled tight kinks the hose, and some slack lets it flow again" {

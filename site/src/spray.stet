@@ -49,10 +49,12 @@ pub fn Spray.squirt(edit self, jet: Jet, milliliters: Int) {
 
 // Returns where drops landed.
 pub fn Spray.tick(edit self) -> List<Point> {
+  claim @drops.size + result.size == old @drops.size
+
   for edit drop in @drops { drop.fly(tick_seconds) }
 
-  landed = @drops.filter(drop => drop.height <= 0.0).map(drop => drop.position)
-  @drops.retain(drop => drop.height > 0.0)
+  landed = @drops.filter(drop => not drop.is_in_the_air()).map(drop => drop.position)
+  @drops.retain(drop => drop.is_in_the_air())
   landed
 }
 
@@ -81,6 +83,8 @@ fn speed_and_climb(jet: Jet) -> (F64, F64) {
   speed = fastest_jet * (F64(jet.pressure) / F64(mains_pressure)).sqrt()
   (speed, 170.0 + 0.16 * speed)
 }
+
+fn Drop.is_in_the_air(self) -> Bool { @height > 0.0 }
 
 fn Drop.fly(edit self, seconds: F64) {
   @position += @velocity * seconds
