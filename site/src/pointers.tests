@@ -1,4 +1,4 @@
-import test_tabs { wait }
+import test_tabs { BrowserTab, css, wait }
 import ./helpers {
   canvas, click_at, color_of, is_green, is_skin, open_patio, pixel_of, point_at, resting,
 }
@@ -67,4 +67,50 @@ test "the wheel turns with a drag, stops at shut, and doesn't count that as a cl
 
   tab.pointer_up()
   expect tab.value("Spigot") == "0"
+}
+
+// Hiding a tab takes the focus from its window, and sends no event for the pointer.
+fn visit_another_window(tab: BrowserTab) {
+  tab.hide()
+  wait(200ms)
+  tab.show()
+}
+
+test "a hand lets go when the window loses the focus, every time" {
+  tab = open_patio()
+  for _ in 0..2 {
+    point_at(tab, resting(30))
+    tab.pointer_down()
+    wait(300ms)
+    expect is_skin(color_of(tab, resting(30)))
+    visit_another_window(tab)
+    wait(300ms)
+    expect is_green(color_of(tab, resting(30)))
+    tab.pointer_up()
+  }
+}
+
+test "a hand that missed catches nothing once it's lifted, or the focus or the tool has changed" {
+  tab = open_patio()
+  point_at(tab, point(300.0, 620.0))
+  tab.pointer_down()
+  match each("lift", "focus", "tool") {
+    "lift" => tab.pointer_up()
+    "focus" => visit_another_window(tab)
+    else => tab.press("4")
+  }
+
+  point_at(tab, resting(30))
+  wait(300ms)
+  expect is_green(color_of(tab, resting(30))) and tab.count(css(".chart circle")) == 1
+}
+
+test "a press on the wheel is forgotten when the window loses the focus" {
+  tab = open_patio()
+  point_at(tab, yard.spigot + point(30.0, 0.0))
+  tab.pointer_down()
+  visit_another_window(tab)
+  point_at(tab, yard.spigot + point(0.0, 30.0))
+  tab.pointer_up()
+  expect tab.value("Spigot") == "15"
 }
