@@ -80,6 +80,36 @@ test "the nozzle throws a narrow stream straight ahead, and a fan while it's thu
   expect fan.count(angle => angle > 5.0) > fan.size / 3 and fan.all(angle => angle < 35.0)
 }
 
+fn nozzle_travel_in_a_second(edit garden: Garden) -> F64 {
+  var traveled = 0.0
+  for _ in 0..60 {
+    before = garden.hose.joints[nozzle]
+    garden.tick()
+    traveled += distance(before, garden.hose.joints[nozzle])
+  }
+
+  traveled
+}
+
+test "a thrashing hose goes still when a foot cuts off its jet" {
+  var garden = Garden()
+  garden.spigot = 100
+  run(edit garden, 2)
+  expect nozzle_travel_in_a_second(edit garden) > 500.0
+  Tool.step.apply(edit garden, 8, 1)
+  run(edit garden, 5)
+  expect nozzle_travel_in_a_second(edit garden) < 10.0
+}
+
+test "the hose can't be dragged into a pot" {
+  var garden = Garden()
+  Tool.hold.apply(edit garden, nozzle, 1)
+  garden.meddling.move_hand(1, yard.pots[0].center)
+  run(edit garden, 2)
+  gap = distance(garden.hose.joints[nozzle], yard.pots[0].center) - yard.pots[0].radius
+  expect 0.0 < gap < 15.0
+}
+
 test "a loop that's pulled tight kinks the hose, and some slack lets it flow again" {
   var garden = Garden()
   carry_nozzle(edit garden, point(500.0, 350.0), point(875.0, 600.0))

@@ -30,6 +30,30 @@ test "held by the middle it still whips, but held by the neck it's tame" {
   expect settled_travel(Loads { nozzle_flow: 500, pulls: [Pull { place: 58, target }] }) < 15.0
 }
 
+// The kink rule is proved for whatever this measures, so the measure is checked against geometry.
+test "the bend is the angle at a corner, whichever way the hose lies or turns" {
+  (degrees, lie) = (each(0, 1, 40, -41, 90, -120, 179), each(0.0, 1.0, 3.0, -2.0))
+  var hose = Hose()
+  for place in 1..section_count {
+    angle = lie + if place > 30 { F64(degrees).to_radians() } else { 0.0 }
+    hose.joints[place] = hose.joints[place - 1] + toward(angle) * link_length
+  }
+
+  for place in 0..section_count {
+    expect hose.bend(place) == if place == 30 { degrees.abs() } else { 0 }
+  }
+}
+
+test "a hand on the neck points the nozzle, and can't twist it hard enough to kink" {
+  var hose = Hose()
+  heading = each(point(0.0, 1.0), point(0.0, -1.0))
+  pull = Pull { place: 58, target: point(600.0, 350.0), heading }
+  _ = travel(edit hose, Loads { pulls: [pull] }, 3)
+  expect hose.direction(nozzle).dot(heading) > 0.9
+  _ = travel(edit hose, Loads { pulls: [Pull { ..pull, heading: point(-1.0, 0.0) }] }, 3)
+  for place in 0..section_count { expect hose.bend(place) <= 40 }
+}
+
 test "a fold settles at its angle, to either side" {
   var hose = Hose()
   degrees = each(90.0, -90.0)

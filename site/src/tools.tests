@@ -14,6 +14,73 @@ test "a press finds the nearest place that suits the tool" {
   expect Tool.hold.place_near(garden, point(300.0, 650.0)) is none
 }
 
+test "a press reaches 55 units from the hose" {
+  garden = Garden()
+  tip = garden.hose.joints[nozzle]
+  expect Tool.hold.place_near(garden, tip + garden.hose.direction(nozzle) * 54.0) == nozzle
+  expect Tool.hold.place_near(garden, tip + garden.hose.direction(nozzle) * 56.0) is none
+}
+
+test "a pin goes through tape, which takes no thumb" {
+  var garden = Garden()
+  Tool.tape.apply(edit garden, first_pinhole, 1)
+  expect not Tool.thumb.suits(garden, first_pinhole)
+  Tool.poke.apply(edit garden, first_pinhole, 1)
+  run(edit garden, 1)
+  expect garden.plumbing.left_by_leaks > 0
+}
+
+test "a hand holds one place, and a place takes one hand" {
+  var garden = Garden()
+  for (place, id) in [(20, 1), (30, 1), (30, 2), (40, 3)] {
+    Tool.hold.apply(edit garden, place, id)
+  }
+
+  expect garden.meddling.hands.map(hand => (hand.place, hand.id)) == [(30, 1), (40, 3)]
+}
+
+test "a hand can't reach past the edging" {
+  var garden = Garden()
+  Tool.hold.apply(edit garden, 30, 1)
+  garden.meddling.move_hand(1, point(2000.0, -500.0))
+  expect garden.meddling.hand(1)?.target == point(959.0, 41.0)
+}
+
+test "a tie folds the hose the way that it already curves" {
+  var garden = Garden()
+  (place, degrees) = each((5, -150.0), (20, 150.0))
+  expect garden.hose.turn(place) * degrees > 0.0
+  Tool.kink.apply(edit garden, place, 1)
+  run(edit garden, 2)
+  expect garden.hose.turn(place).to_degrees().is_near(degrees, 5.0)
+}
+
+test "undoing one of two blockages leaves the other" {
+  var garden = Garden()
+  tool = each(Tool.kink, Tool.step)
+  (undone, left) = each((20, 40), (40, 20))
+  for place in [20, 40] { tool.apply(edit garden, place, 1) }
+
+  run(edit garden, 1)
+  tool.apply(edit garden, undone, 1)
+  run(edit garden, 2)
+  expect garden.plumbing.first_blockage() == left
+}
+
+test "a foot chokes the nozzle little by little, and is planted in a fifth of a second" {
+  var garden = Garden()
+  garden.spigot = 100
+  garden.tick()
+  Tool.step.apply(edit garden, 30, 1)
+  for _ in 0..13 {
+    before = garden.plumbing.outflow(nozzle)
+    garden.tick()
+    expect garden.plumbing.outflow(nozzle) < before
+  }
+
+  expect garden.plumbing.first_blockage() == 30
+}
+
 test "a thumb stops a leak only while it's there, and the other leak gains" {
   var garden = Garden()
   Tool.poke.apply(edit garden, 20, 1)
