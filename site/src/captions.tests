@@ -1,3 +1,5 @@
+import ./garden { first_pinhole }
+import ./geometry { point }
 import ./helpers { run }
 import ./tools { Tool }
 
@@ -19,6 +21,27 @@ test "a kink and the leak behind it are labeled, and the dry leak beyond it isn'
   garden.meddling.fold = 40
   run(edit garden, 2)
   expect words(garden)[0].starts_with("Open: ") and words(garden)[1] == "1.1 m"
+}
+
+test "a kink is labeled as soon as it starts to form, even with no tie on it" {
+  var garden = Garden()
+  Tool.hold.apply(edit garden, 10, 1)
+  garden.meddling.move_hand(1, point(100.0, 50.0))
+  for _ in 0..120 {
+    garden.tick()
+    kink_count = garden.plumbing.sections.count(section => section.kink > 0)
+    expect words(garden).count(text => text.starts_with("Kinked: ")) == kink_count
+  }
+
+  expect garden.plumbing.first_blockage() == 1
+}
+
+test "the summary explains a thumb on the nozzle, but not one on a leak" {
+  var garden = Garden()
+  place: Place = each(first_pinhole, nozzle)
+  Tool.thumb.apply(edit garden, place, 1)
+  garden.tick()
+  expect summary(garden).starts_with("Your thumb") == (place == nozzle)
 }
 
 test "the summary names the blockage that's nearest to the spigot" {

@@ -26,6 +26,37 @@ test "a dribble earns nothing, and then each dare is earned by doing it" {
   expect dares.done.has(:leap)
 }
 
+test "a near miss earns no dare" {
+  var garden = Garden(), dares = Dares()
+
+  // The nozzle gushes, but it's held still, and the spigot isn't quite full.
+  Tool.hold.apply(edit garden, 58, 1)
+  play(edit garden, edit dares, 99, 2)
+  expect not dares.done.has(:thrash) and not dares.done.has(:tame)
+
+  // Behind a foot the leak gets 80 / 80.712 of the supply. That's 1.998 m at 84%, and 2.02 at 85%.
+  Tool.step.apply(edit garden, 30, 2)
+  play(edit garden, edit dares, 84, 1)
+  expect not dares.done.has(:leap)
+  play(edit garden, edit dares, 85, 1)
+  expect dares.done.has(:leap)
+}
+
+test "a kink that opens because a leak was plugged wasn't blown open by the spigot" {
+  var garden = Garden(), dares = Dares()
+  holes: List<Place> = [2, 3, 4, 5, 6, 7, 8, 9, 10, 11]
+  for place in holes { garden.poke(place) }
+
+  garden.meddling.fold = 100
+  Tool.kink.apply(edit garden, 30, 1)
+  play(edit garden, edit dares, 100, 2)
+  expect garden.plumbing.first_blockage() == 30
+  for place in holes { garden.tape(place) }
+
+  play(edit garden, edit dares, 100, 1)
+  expect garden.plumbing.first_blockage() is none and not dares.done.has(:unkink)
+}
+
 test "a kink counts as blown open only if its fold wasn't eased" {
   var garden = Garden(), dares = Dares()
   first_fold: section.Degrees = each(65, 150)

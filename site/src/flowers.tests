@@ -13,6 +13,15 @@ test "carrying the nozzle to any pot makes that one bloom" {
   expect garden.flowers.bloom(pot) == 1.0 and garden.flowers.count_in_bloom() == 1
 }
 
+test "a pot blooms at its 400th drop" {
+  var flowers = Flowers()
+  for _ in 0..399 { flowers.splash(yard.pots[1].center) }
+
+  expect flowers.count_in_bloom() == 0 and 0.99 < flowers.bloom(1) < 1.0
+  flowers.splash(yard.pots[1].center)
+  expect flowers.count_in_bloom() == 1
+}
+
 fn has_green_leaves(tab: BrowserTab, pot: Circle) -> Bool {
   inside_rim = 0.8 * pot.radius
   [0.0, 2.4, 4.8].any(angle => is_green(color_of(tab, pot.center + toward(angle) * inside_rim)))

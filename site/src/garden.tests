@@ -80,6 +80,31 @@ test "the nozzle throws a narrow stream straight ahead, and a fan while it's thu
   expect fan.count(angle => angle > 5.0) > fan.size / 3 and fan.all(angle => angle < 35.0)
 }
 
+// Runs one tick, and returns where drops landed during it.
+fn landings(edit garden: Garden) -> List<Point> {
+  var spray = copy garden.spray
+  garden.tick()
+  spray.tick()
+}
+
+test "a thrashing hose lands most of its water on the patio, and each drop marks where it fell" {
+  var garden = Garden(), on_patio = 0, on_lawn = 0
+  garden.spigot = 100
+  for _ in 0..20 * 60 {
+    for spot in landings(edit garden) {
+      if yard.onto_patio(spot, 0.0) == spot {
+        expect garden.wetness.level_at(spot) > 0
+        on_patio += 1
+      } else {
+        on_lawn += 1
+      }
+    }
+  }
+
+  expect on_patio > 2 * on_lawn
+  expect on_patio + on_lawn + garden.spray.drops.size == garden.plumbing.entered
+}
+
 fn nozzle_travel_in_a_second(edit garden: Garden) -> F64 {
   var traveled = 0.0
   for _ in 0..60 {

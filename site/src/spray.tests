@@ -26,3 +26,22 @@ test "more pressure throws the stream further" {
   expect flight(:stream, 20_000).1.all(spot => 0.0 < spot.x < 100.0)
   expect flight(:stream, 150_000).1.all(spot => 175.0 < spot.x < 220.0)
 }
+
+// The jet moves 60 units south in a tick, and turns from east to south.
+test "a swinging jet spreads its drops along the swing, in order" {
+  southward = Aim { position: point(0.0, 60.0), direction: point(0.0, 1.0) }
+  var spray = Spray()
+  spray.squirt(Jet { pattern: :stream, pressure: 0, from: eastward, to: southward }, 6)
+  for i, drop in spray.drops {
+    expect 10.0 * F64(i) <= drop.position.y <= 10.0 * F64(i) + 20.0
+
+    // With no pressure, its speed is all from the swing, which is 3,600 units a second.
+    expect 0.0 < drop.velocity.y < 1800.0
+  }
+
+  spray = Spray()
+  turned = Aim { ..southward, position: eastward.position }
+  spray.squirt(Jet { pattern: :stream, pressure: 400_000, from: eastward, to: turned }, 6)
+  (first, last) = (spray.drops[0].velocity, spray.drops[5].velocity)
+  expect first.x > 3.0 * first.y and last.y > 3.0 * last.x
+}
