@@ -60,6 +60,7 @@ test "starting over clears the hose, the ledger and the list" {
   expect tab.count(css(".done")) > 0
   tab.click("Start over")
   expect ledger(tab) == [0, 0, 0] and tab.count(css(".done")) == 0
+  expect tab.attribute("Hold", "aria-pressed") == "true"
   expect tab.value("Spigot") == "15" and flow_in_a_second(tab)[0] == 204
 }
 

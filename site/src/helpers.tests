@@ -2,7 +2,7 @@
 import test_tabs { BrowserTab, TestColor, css, open_tab, wait }
 import ./camera { Camera }
 import ./garden { Garden }
-import ./geometry { Point }
+import ./geometry { Point, point }
 import ./plumbing { Place, nozzle, ticks_per_second }
 import ./tools { Tool }
 
@@ -52,6 +52,11 @@ pub fn color_of(tab: BrowserTab, spot: Point) -> TestColor {
 pub fn is_green(color: TestColor) -> Bool { color.g > color.r + 50 }
 
 pub fn is_skin(color: TestColor) -> Bool { color.r > color.g + 45 and color.g > color.b + 25 }
+
+// Whether the white ring that marks a place is drawn round this spot.
+pub fn is_ringed(tab: BrowserTab, spot: Point) -> Bool {
+  color_of(tab, spot + point(0.0, 19.0)).b > 240
+}
 
 pub fn point_at(tab: BrowserTab, spot: Point) {
   pixel = pixel_of(tab, spot)

@@ -1,5 +1,7 @@
 import test_tabs { wait }
-import ./helpers { canvas, click_at, color_of, flow_in_a_second, is_skin, open_patio, resting }
+import ./helpers {
+  canvas, click_at, color_of, flow_in_a_second, is_ringed, is_skin, open_patio, resting,
+}
 
 with test_tabs
 
@@ -33,4 +35,37 @@ test "the arrows carry a held hose, until the focus leaves or the mouse takes ov
   if each(true, false) { tab.press("tab") } else { click_at(tab, point(300.0, 650.0)) }
   wait(200ms)
   expect not is_skin(color_of(tab, goal))
+}
+
+test "Space lets go again, but not by repeating while it's held down" {
+  tab = open_patio()
+  tab.focus(canvas)
+  tab.key_down("space")
+  tab.key_repeat("space")
+  tab.key_up("space")
+  wait(300ms)
+  expect is_skin(color_of(tab, resting(30)))
+  tab.press("space")
+  wait(300ms)
+  expect not is_skin(color_of(tab, resting(30)))
+}
+
+test "a ring shows the cursor, which leaves the browser's own shortcuts alone" {
+  tab = open_patio()
+  tab.press_in(canvas, "ctrl+up")
+  wait(200ms)
+  expect not is_ringed(tab, resting(29))
+  tab.press("up")
+  wait(200ms)
+  expect is_ringed(tab, resting(29))
+}
+
+test "on a tall screen, where the yard is turned, Down still carries the hose down the screen" {
+  tab = open_patio()
+  tab.resize(600, 1000)
+  wait(200ms)
+  for key in ["space", "down", "down"] { tab.press_in(canvas, key) }
+
+  wait(1s)
+  expect is_skin(color_of(tab, resting(30) + point(48.0, 0.0)))
 }

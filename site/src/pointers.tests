@@ -1,6 +1,6 @@
 import test_tabs { BrowserTab, css, wait }
 import ./helpers {
-  canvas, click_at, color_of, is_green, is_skin, open_patio, pixel_of, point_at, resting,
+  canvas, click_at, color_of, is_green, is_ringed, is_skin, open_patio, pixel_of, point_at, resting,
 }
 
 with test_tabs
@@ -28,6 +28,50 @@ test "a hand that misses catches the hose when they meet" {
   point_at(tab, resting(30))
   wait(500ms)
   expect is_skin(color_of(tab, resting(30)))
+
+  // From then on it carries the hose like any other.
+  goal = resting(30) + point(0.0, 100.0)
+  point_at(tab, goal)
+  wait(1s)
+  expect is_skin(color_of(tab, goal))
+}
+
+test "a hand that keeps still catches the hose as it thrashes by" {
+  tab = open_patio()
+  spot = point(450.0, 450.0)
+  point_at(tab, spot)
+  tab.pointer_down()
+  tab.type("Spigot", "100")
+  wait(4s)
+  tab.type("Spigot", "0")
+  wait(1s)
+  expect is_skin(color_of(tab, spot))
+}
+
+test "a pin that misses, or a press of the right button, pokes nothing" {
+  tab = open_patio()
+  tab.click("Poke")
+  point_at(tab, point(300.0, 620.0))
+  tab.pointer_down()
+  point_at(tab, resting(30))
+  wait(200ms)
+  tab.pointer_up()
+
+  // The middle of the canvas is within reach of the hose, as the last click shows.
+  tab.right_click(canvas)
+  expect tab.count(css(".chart circle")) == 1
+  tab.click(canvas)
+  expect tab.count(css(".chart circle")) == 2
+}
+
+test "the mouse rings the place that it would press, until it leaves" {
+  tab = open_patio()
+  point_at(tab, resting(30))
+  wait(200ms)
+  expect is_ringed(tab, resting(30))
+  tab.hover("Start over")
+  wait(200ms)
+  expect not is_ringed(tab, resting(30))
 }
 
 test "two fingers hold two places, and an interrupted touch lets go" {
@@ -54,6 +98,19 @@ test "clicks on the wheel open it by stages, and then shut it" {
     click_at(tab, yard.spigot)
     expect tab.value("Spigot") == expected
   }
+}
+
+test "a shaky click on the wheel still counts, and an interrupted touch doesn't" {
+  tab = open_patio()
+  pixel = pixel_of(tab, yard.spigot)
+  tab.finger_down(canvas, pixel.x, pixel.y)
+  tab.cancel_touch()
+  expect tab.value("Spigot") == "15"
+  point_at(tab, yard.spigot)
+  tab.pointer_down()
+  point_at(tab, yard.spigot + point(5.0, 0.0))
+  tab.pointer_up()
+  expect tab.value("Spigot") == "60"
 }
 
 test "the wheel turns with a drag, stops at shut, and doesn't count that as a click" {
