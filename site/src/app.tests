@@ -1,7 +1,10 @@
 import test_tabs { css, wait }
 import ./garden { first_pinhole }
 import ./geometry { point }
-import ./helpers { click_at, color_of, flow_in_a_second, is_green, ledger, open_patio, resting }
+import ./helpers {
+  click_at, color_of, flow_in_a_second, is_green, is_red, is_skin, ledger, open_patio, resting,
+}
+import ./yard
 
 with test_tabs
 
@@ -105,4 +108,49 @@ test "behind a foot the hose is red and its leak is labeled high up, and beyond 
   expect has_blue_across(tab, hole - point(0.0, 165.0))
   expect has_blue_across(tab, hole - point(0.0, 206.0))
   expect not has_blue_across(tab, hole - point(0.0, 225.0))
+}
+
+test "spray is drawn at a new leak, until a foot comes between it and the spigot" {
+  tab = open_patio()
+  tab.click("Poke")
+  click_at(tab, resting(38))
+  tab.click("Step")
+  click_at(tab, resting(48))
+  tab.type("Spigot", "100")
+  wait(1s)
+
+  // This pinhole leans down the screen, so its crest is drawn well below its label.
+  above_hole = resting(38) - point(30.0, 115.0)
+  expect has_blue_across(tab, above_hole)
+  click_at(tab, resting(25))
+  wait(2s)
+  expect not has_blue_across(tab, above_hole)
+}
+
+test "a foot and a strip of tape are drawn where they're put, and the hose swells behind the foot" {
+  tab = open_patio()
+  flank = resting(21) + point(0.0, 7.5)
+  expect not is_red(color_of(tab, flank))
+  tab.click("Tape")
+  click_at(tab, resting(first_pinhole))
+  tab.click("Step")
+  click_at(tab, resting(30))
+  tab.type("Spigot", "100")
+  wait(1s)
+  expect is_skin(color_of(tab, resting(30))) and is_red(color_of(tab, flank))
+  expect color_of(tab, resting(first_pinhole)).g > 130
+}
+
+test "the spigot invites a turn until it has had one, and again after starting over" {
+  tab = open_patio()
+
+  // This is on the label, just above its white letters.
+  label = yard.spigot + point(0.0, -63.0)
+  expect is_red(color_of(tab, label))
+  tab.type("Spigot", "20")
+  wait(200ms)
+  expect not is_red(color_of(tab, label))
+  tab.click("Start over")
+  wait(200ms)
+  expect is_red(color_of(tab, label))
 }

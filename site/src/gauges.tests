@@ -45,6 +45,16 @@ test "a thumb on the nozzle raises the pressure until it's lifted" {
   expect flow_in_a_second(tab) == [194, 194, 0]
 }
 
+test "a thumbed leak drops off the chart and the ledger, until the thumb is lifted" {
+  tab = open_patio()
+  tab.click("Thumb")
+  point_at(tab, resting(first_pinhole))
+  tab.pointer_down()
+  expect flow_in_a_second(tab) == [194, 194, 0] and tab.count(css(".chart circle")) == 0
+  tab.pointer_up()
+  expect flow_in_a_second(tab)[2] > 0 and tab.count(css(".chart circle")) == 1
+}
+
 // Folding the hose moves it, so this finds where the place ends up.
 fn spot_after(tool: Tool, place: plumbing.Place) -> geometry.Point {
   var garden = Garden()

@@ -51,6 +51,8 @@ pub fn color_of(tab: BrowserTab, spot: Point) -> TestColor {
 
 pub fn is_green(color: TestColor) -> Bool { color.g > color.r + 50 }
 
+pub fn is_red(color: TestColor) -> Bool { color.r > color.g + 100 }
+
 pub fn is_skin(color: TestColor) -> Bool { color.r > color.g + 45 and color.g > color.b + 25 }
 
 // Whether the white ring that marks a place is drawn round this spot.
