@@ -35,6 +35,15 @@ pub fn Garden.poke(edit self, place: Place) { @plumbing.poke(place) }
 pub fn Garden.tape(edit self, place: Place) { @plumbing.tape(place) }
 
 pub fn Garden.tick(edit self) {
+  // The water runs once, from the spigot as it's set.
+  claim Plumbing.tick.calls.size == 1
+  claim before Plumbing.tick(_, spigot, _) { spigot == old @spigot }
+
+  // Hands, feet, holes and tape stay as the player left them, so the claims below are about those.
+  claim identical(@meddling.hands, old @meddling.hands)
+  claim @meddling.feet.map(foot => foot.place) == (old @meddling.feet).map(foot => foot.place)
+  claim every place, was in old @plumbing.sections { @plumbing.sections[place].wall == was.wall }
+
   // The totals grow by just what came out on this tick.
   claim @plumbing.left_by_nozzle == old @plumbing.left_by_nozzle + @plumbing.released[nozzle]
   claim @plumbing.left_by_leaks == old @plumbing.left_by_leaks + @plumbing.released[..nozzle].sum()
@@ -47,6 +56,12 @@ pub fn Garden.tick(edit self) {
       @hose.bend(place),
       (old @plumbing.pressures)[place],
     )
+  }
+
+  // Straightening the hose always eases a kink.
+  claim every place, was in old @plumbing.sections {
+    kink = @plumbing.sections[place].kink
+    if @hose.bend(place) <= 30 { kink == 0 or kink < was.kink }
   }
 
   // The hose never leaves the spigot, or slips out from under a foot.
