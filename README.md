@@ -24,24 +24,30 @@ On a touch screen, each finger is a hand. With the focus on the patio, the arrow
 
 ## The rules
 
-These are **proved**, for any spigot setting and any handling of the hose:
+These are **proved** of the garden that the page shows, on every tick, for any spigot setting and any handling of the hose. Between ticks, no tool can move water or change a kink.
 
-- **The water adds up.** What has left by the nozzle and the leaks equals the whole milliliters that entered, after every tick. The two totals grow by just what the outlets released.
+- **The water adds up.** What has left by the nozzle and the leaks equals the whole milliliters that entered. The two totals grow by just what the outlets released.
 - **A kink forms only where the bend beats the pressure inside.** On each tick, a kink deepens just where the bend is over the limit for that place's pressure, until it's shut. The limit is 40°, and one more for each whole 5 kPa that was there as the tick began, so it's 120° at most.
 - **A kink opens again only when the bend is more than 6° under the limit.** Within those 6° it keeps its depth, so a hose bent 115° can stay shut where the pressure holds 119°. Below them it eases on each tick, whether the bend fell or the pressure rose. So it always eases at 30° or less.
-- **A full blockage stops the water.** Beyond a shut kink or a planted foot, there's no pressure and nothing is released.
-- No water comes through sound rubber, tape or a thumbed pinhole, or while the spigot is shut.
+- **A full blockage stops the water.** Beyond a shut kink or a planted foot, there's no pressure and nothing is released. A pinhole on the kink itself counts as behind it.
+- No water comes through sound rubber, tape or a pinhole under a thumb or a foot, or while the spigot is shut.
 - Pressure never rises from the spigot toward the nozzle.
+- An open outlet with 0.1 kPa or more behind it draws water. All that the outlets draw enters, a whole milliliter at a time, and each releases its own part to within a milliliter a tick.
+- **The spray is the water that was released.** Each outlet squirts one drop for each milliliter, in a jet that has that outlet's position and pressure, and nothing else squirts. A leak makes a fountain, and the nozzle a stream, or a fan under a thumb. A drop leaves the air only by splashing, once.
+- The hose never comes off the spigot, or moves under a foot. A foot presses harder on each tick until it's planted.
 
-These are **only tested**:
+The proofs stop at the garden's values, and take Stet's experimental model of a page on trust. These are **only tested**:
 
-- That water does flow, how much, and how it's shared between the outlets.
-- That a kink or a thumb raises the pressure behind it, so that the leaks there leap higher.
-- How the hose moves, and the bends, feet and thumbs that are passed from there to the rules.
-- That each milliliter released flies as one drop and lands once, and that the marks dry.
-- The controls, the figures, the chart, the captions' words, the pots and the cat.
+- How much pressure reaches each place, and so how much water flows. That includes that an open spigot gives any pressure at all.
+- That a kink or a thumb raises the pressure behind it, so that the leaks there leap higher, and that turning up the spigot can blow a kink open.
+- How the hose moves, and that the bend which the kink rule is given is the hose's true angle. Also how fast a kink shuts and clears, which is a third of a second.
+- That a drop starts where its jet is, which way it flies, and that it does come down. Also that it marks the spot where it lands, and that the marks dry.
+- That a press, a finger or a key uses the right tool on the right place, and that every hand lets go when the window loses the focus.
+- The figures, the chart, the captions' words, the things to try, the pots and the cat.
 
-Page tests read some of the canvas's pixels, for the hose, the hands, the spray, the wet marks, the pots and the cat. The rest of the drawing was checked by eye. The sound's button is tested, but nobody has listened to it.
+No rule is left to a check at run time. Indexes and arithmetic that the compiler can't prove safe are guarded, and it isn't proved that those guards never stop the page.
+
+Page tests read some of the canvas's pixels, for the hose, the hands, a foot, the tape, the cursor, the spray, the wet marks, the pots and the cat. The rest of the drawing was checked by eye. The sound's button is tested, but not the sound, and nobody has listened to it.
 
 ## Where it departs from a real hose
 
@@ -57,7 +63,8 @@ It's all in site/src.
 | Files | What's in them |
 |-|-|
 | section, flow, shares, plumbing | The water's rules, and their claims |
-| hose, meddling, tools, spray, wetness, flowers, cat, garden | The simulation, as plain values |
+| garden | The whole scene. The claims on its tick tie those rules to the hose, the player and the spray |
+| hose, meddling, tools, spray, wetness, flowers, cat | The rest of the simulation, as plain values |
 | captions, dares, camera, yard, geometry | What's said about it, and where things are |
 | play, pointers, keyboard, hiss | The page's state, input and sound |
 | app, stage, controls, gauges, paint/ | The views and the drawing |
