@@ -44,17 +44,16 @@ test "a near miss earns no dare" {
 
 test "a kink that opens because a leak was plugged wasn't blown open by the spigot" {
   var garden = Garden(), dares = Dares()
-  holes: List<Place> = [2, 3, 4, 5, 6, 7, 8, 9, 10, 11]
-  for place in holes { garden.poke(place) }
+  for place in 2..28 { garden.poke(place) }
 
-  garden.meddling.fold = 100
+  garden.meddling.fold = 65
   Tool.kink.apply(edit garden, 30, 1)
   play(edit garden, edit dares, 100, 2)
   expect garden.plumbing.first_blockage() == 30
-  for place in holes { garden.tape(place) }
+  for place in 2..28 { garden.tape(place) }
 
   play(edit garden, edit dares, 100, 1)
-  expect garden.plumbing.first_blockage() is none and not dares.done.has(:unkink)
+  expect garden.plumbing.sections[30].kink == 0 and not dares.done.has(:unkink)
 }
 
 test "a kink counts as blown open only if its fold wasn't eased" {

@@ -50,8 +50,10 @@ test "a hand on the neck points the nozzle, and can't twist it hard enough to ki
   pull = Pull { place: 58, target: point(600.0, 350.0), heading }
   _ = travel(edit hose, Loads { pulls: [pull] }, 3)
   expect hose.direction(nozzle).dot(heading) > 0.9
-  _ = travel(edit hose, Loads { pulls: [Pull { ..pull, heading: point(-1.0, 0.0) }] }, 3)
-  for place in 0..section_count { expect hose.bend(place) <= 40 }
+  for _ in 0..3 * ticks_per_second {
+    hose.tick(Loads { pulls: [Pull { ..pull, heading: heading * -1.0 }] })
+    for place in 0..section_count { expect hose.bend(place) <= 40 }
+  }
 }
 
 test "a fold settles at its angle, to either side" {

@@ -30,7 +30,7 @@ test "a hand that misses catches the hose when they meet" {
   expect is_skin(color_of(tab, resting(30)))
 
   // From then on it carries the hose like any other.
-  goal = resting(30) + point(0.0, 100.0)
+  goal = resting(30) + point(-40.0, 140.0)
   point_at(tab, goal)
   wait(1s)
   expect is_skin(color_of(tab, goal))
