@@ -1,3 +1,4 @@
+import ./captions
 import ./geometry { point }
 import ./helpers { carry_nozzle }
 import ./tools { Tool }
@@ -40,6 +41,14 @@ test "a near miss earns no dare" {
   expect not dares.done.has(:leap)
   play(edit garden, edit dares, 85, 1)
   expect dares.done.has(:leap)
+}
+
+test "a leak that falls just short of 2 meters is labeled 1.9 m" {
+  var garden = Garden(), dares = Dares()
+  Tool.step.apply(edit garden, 30, 1)
+  play(edit garden, edit dares, 84, 1)
+  expect captions.captions(garden).map(caption => caption.text) == ["1.9 m"]
+  expect not dares.done.has(:leap)
 }
 
 test "a kink that opens because a leak was plugged wasn't blown open by the spigot" {
