@@ -1,4 +1,5 @@
 import ./captions
+import ./garden { first_pinhole }
 import ./geometry { point }
 import ./helpers { carry_nozzle }
 import ./tools { Tool }
@@ -49,6 +50,21 @@ test "a leak that falls just short of 2 meters is labeled 1.9 m" {
   play(edit garden, edit dares, 84, 1)
   expect captions.captions(garden).map(caption => caption.text) == ["1.9 m"]
   expect not dares.done.has(:leap)
+}
+
+test "at every setting, the label and the list agree with how high the leak leaps" {
+  var garden = Garden(), dares = Dares()
+  if each(true, false) { Tool.step.apply(edit garden, 30, 1) }
+  for spigot in 1..=100 {
+    garden.spigot = spigot
+    garden.tick()
+    dares.watch(garden)
+    label = captions.captions(garden).last() else panic("the leak is labeled")
+    labeled = label.text.strip_suffix(" m")?.to_float() else panic("it gives a height")
+    meters = spray.leap_meters(garden.plumbing.pressures[first_pinhole])
+    expect labeled - 0.000001 < meters < labeled + 0.1
+    expect dares.done.has(:leap) == (labeled >= 2.0)
+  }
 }
 
 test "a kink that opens because a leak was plugged wasn't blown open by the spigot" {
