@@ -4,7 +4,7 @@ import ./geometry { Point }
 import ./hose { link_length }
 import ./plumbing { Place, nozzle, section_count }
 import ./section { bend_limit }
-import ./spray { leap_meters }
+import ./spray { leap_decimeters, leap_meters }
 import ./yard { units_per_meter }
 
 // The flows through the nozzle, in mL a second, at which a loose hose snakes and thrashes.
@@ -70,7 +70,12 @@ fn about_bend(garden: Garden, place: Place) -> Caption {
 }
 
 fn about_leak(garden: Garden, place: Place) -> Caption {
-  meters = leap_meters(garden.plumbing.pressures[place])
-  spot = garden.hose.joints[place]
-  Caption { text: "{meters.to_fixed(1)} m", tone: :water, spot, height: meters * units_per_meter }
+  pressure = garden.plumbing.pressures[place]
+  decimeters = leap_decimeters(pressure)
+  Caption {
+    text: "{decimeters / 10}.{decimeters % 10} m",
+    tone: :water,
+    spot: garden.hose.joints[place],
+    height: leap_meters(pressure) * units_per_meter,
+  }
 }

@@ -5,7 +5,7 @@ import ./tools { Tool }
 
 fn words(garden: Garden) -> List<Text> { captions(garden).map(caption => caption.text) }
 
-// 396 kPa is left behind the kink. That holds 40 + 396 / 5 degrees, and lifts water 2.4 m.
+// 396 kPa is left behind the kink. That holds 40 + 396 / 5 degrees, and lifts water 2.376 m.
 test "a kink and the leak behind it are labeled, and the dry leak beyond it isn't" {
   var garden = Garden()
   garden.spigot = 100
@@ -14,7 +14,7 @@ test "a kink and the leak behind it are labeled, and the dry leak beyond it isn'
   run(edit garden, 3)
   bend = garden.hose.bend(30)
   expect 148 <= bend <= 150
-  expect words(garden) == ["Kinked: bent {bend}°, pressure holds 119°", "2.4 m"]
+  expect words(garden) == ["Kinked: bent {bend}°, pressure holds 119°", "2.3 m"]
   expect summary(garden) == "A kink blocks the hose 2.8 m along. Nothing gets past it."
 
   // With the nozzle and both leaks running, the first has 190 kPa.

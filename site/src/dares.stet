@@ -4,7 +4,7 @@ import ./garden { Garden }
 import ./hose { neck }
 import ./plumbing { Place, nozzle }
 import ./section { Percent }
-import ./spray { leap_meters }
+import ./spray { leap_decimeters }
 import ./yard
 
 const whipping_speed = 900.0
@@ -50,7 +50,7 @@ fn Dares.is_met(self, dare: Dare, garden: Garden) -> Bool {
     :thrash => is_gushing and garden.hose.velocity(nozzle).length() > whipping_speed
     :tame =>
       is_gushing and garden.spigot == 100 and garden.meddling.hands.any(hand => hand.place >= neck)
-    :leap => highest_leap(garden) >= 2.0
+    :leap => highest_leap_decimeters(garden) >= 20
     :unkink =>
       @choked_at.any((fold, spigot) => water.sections[fold.0].kink == 0 and garden.spigot > spigot)
     :wake_cat => garden.cat.is_running()
@@ -59,7 +59,7 @@ fn Dares.is_met(self, dare: Dare, garden: Garden) -> Bool {
 }
 
 // Pressure never rises along the hose, so the first leak leaps highest.
-fn highest_leap(garden: Garden) -> F64 {
-  place = garden.plumbing.sections.find_where(section => section.is_leaking()) else return 0.0
-  leap_meters(garden.plumbing.pressures[place])
+fn highest_leap_decimeters(garden: Garden) -> Int {
+  place = garden.plumbing.sections.find_where(section => section.is_leaking()) else return 0
+  leap_decimeters(garden.plumbing.pressures[place])
 }

@@ -8,7 +8,7 @@ import ./yard { units_per_meter }
 const gravity: F64 = 9.8 * units_per_meter
 
 // What a leak and the nozzle would do with the whole mains pressure behind them.
-const highest_leap_meters = 2.4
+const highest_leap_decimeters = 24
 const fastest_jet = 900.0
 
 // A real drop keeps all of the hose's speed, but then most of the spray would miss the patio.
@@ -33,7 +33,12 @@ pub type Spray { pub readonly drops: List<Drop>, rng: Rng }
 pub fn Spray.new() -> Spray { Spray { drops: [], rng: random.new(1) } }
 
 pub fn leap_meters(pressure: Pascals) -> F64 {
-  highest_leap_meters * F64(pressure) / F64(mains_pressure)
+  F64(highest_leap_decimeters * pressure) / F64(10 * mains_pressure)
+}
+
+// The height that the player is told of. It's rounded down, so the water really gets there.
+pub fn leap_decimeters(pressure: Pascals) -> Int {
+  highest_leap_decimeters * pressure / mains_pressure
 }
 
 // The drops leave at even moments through the tick, so that a swinging jet makes a smooth ribbon.
