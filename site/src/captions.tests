@@ -23,6 +23,17 @@ test "a kink and the leak behind it are labeled, and the dry leak beyond it isn'
   expect words(garden)[0].starts_with("Open: ") and words(garden)[1] == "1.1 m"
 }
 
+// Shutting raised the pressure behind it, but not by the 6° that it takes to reopen.
+test "a kink that the pressure almost opens says what it would take" {
+  var garden = Garden()
+  garden.meddling.fold = 116
+  Tool.kink.apply(edit garden, 30, 1)
+  run(edit garden, 2)
+  garden.spigot = 100
+  run(edit garden, 2)
+  expect words(garden)[0] == "Kinked: bent 116°, eases below 113°"
+}
+
 test "a kink is labeled as soon as it starts to form, even with no tie on it" {
   var garden = Garden()
   Tool.hold.apply(edit garden, 10, 1)
