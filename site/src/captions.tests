@@ -1,6 +1,7 @@
 import ./garden { first_pinhole }
 import ./geometry { point }
 import ./helpers { run }
+import ./meddling
 import ./tools { Tool }
 
 fn words(garden: Garden) -> List<Text> { captions(garden).map(caption => caption.text) }
@@ -32,6 +33,34 @@ test "a kink that the pressure almost opens says what it would take" {
   garden.spigot = 100
   run(edit garden, 2)
   expect words(garden)[0] == "Kinked: bent 116°, eases below 113°"
+}
+
+fn degrees_in(label: Str) -> List<Int> {
+  label.words().list().filter_map(word => word.cut_text("°").0.to_int())
+}
+
+data Setting { spigot: section.Percent, fold: section.Degrees }
+
+test "the figures on a kink's label explain what it does next" (settings: [Setting; 3]) {
+  var garden = Garden()
+  Tool.kink.apply(edit garden, 8, 1)
+  for setting in settings {
+    garden.spigot = setting.spigot
+    garden.meddling.fold = setting.fold.clamp(20, meddling.sharpest_fold)
+    for _ in 0..30 {
+      label = about_bend(garden, 8).text
+      [bend, limit] = degrees_in(label) else panic("a label has two figures")
+      was = garden.plumbing.sections[8].kink
+      garden.tick()
+      (now, next_bend) = (garden.plumbing.sections[8].kink, garden.hose.bend(8))
+      if label.contains("eases below") {
+        expect (now < was) == (next_bend < limit)
+      } else {
+        expect (now > was) == (next_bend > limit and was < 100)
+        expect bend > limit or not label.starts_with("Kinked")
+      }
+    }
+  }
 }
 
 test "a kink is labeled as soon as it starts to form, even with no tie on it" {
