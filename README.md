@@ -20,6 +20,8 @@ Open the spigot with the slider, or click or turn its red wheel. Then pick a too
 | 5 | Thumb | Stops a leak, or narrows the nozzle to a fan, for as long as you press. |
 | 6 | Tape | Plugs a pinhole. |
 
+A leak's label gives its leap, rounded down. A bend's label gives the angle that the pressure holds, or for a kink that's already within that, the angle below which it eases.
+
 On a touch screen, each finger is a hand. With the focus on the patio, the arrow keys pick a place, and Space uses the tool there. If that takes hold, the arrows carry the hose, and Space lets go.
 
 ## The rules

@@ -3,7 +3,7 @@ import ./garden { Garden }
 import ./geometry { Point }
 import ./hose { link_length }
 import ./plumbing { Place, nozzle, section_count }
-import ./section { bend_limit }
+import ./section { bend_limit, easing_limit }
 import ./spray { leap_decimeters, leap_meters }
 import ./yard { units_per_meter }
 
@@ -63,9 +63,17 @@ pub fn captions(garden: Garden) -> List<Caption> {
 
 fn about_bend(garden: Garden, place: Place) -> Caption {
   section = garden.plumbing.sections[place]
-  limit = bend_limit(garden.plumbing.pressures[place])
+  pressure = garden.plumbing.pressures[place]
   (verdict, tone) = if section.kink > 0 { ("Kinked", Tone.alarm) } else { ("Open", Tone.calm) }
-  text = "{verdict}: bent {section.handling.bend}°, pressure holds {limit}°"
+
+  // A kink outlasts the bend that made it, and then that limit no longer explains it.
+  reason = if section.kink > 0 and section.handling.bend <= bend_limit(pressure) {
+    "eases below {easing_limit(pressure)}°"
+  } else {
+    "pressure holds {bend_limit(pressure)}°"
+  }
+
+  text = "{verdict}: bent {section.handling.bend}°, {reason}"
   Caption { text, tone, spot: garden.hose.joints[place], height: 30.0 }
 }
 

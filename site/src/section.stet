@@ -31,6 +31,9 @@ pub fn bend_limit(pressure: Pascals) -> Degrees {
   limp_limit + pressure / pascals_per_degree
 }
 
+// With this much pressure inside, a kink eases while the bend is under this.
+pub fn easing_limit(pressure: Pascals) -> Degrees { bend_limit(pressure) - crease_memory }
+
 pub proof fn pressure_never_weakens_the_hose(low: Pascals, high: Pascals) {
   claim if low <= high { 40 <= bend_limit(low) <= bend_limit(high) <= 120 }
 }
@@ -71,10 +74,9 @@ pub fn Section.handled(self, handling: Handling, pressure: Pascals) -> Section {
   // Nobody is left with a kink that they can't get out by straightening the hose.
   claim if handling.bend <= 30 { result.kink == 0 or result.kink < @kink }
 
-  limit = bend_limit(pressure)
-  kink = if handling.bend > limit {
+  kink = if handling.bend > bend_limit(pressure) {
     min(@kink + kink_per_tick, 100)
-  } else if handling.bend < limit - crease_memory {
+  } else if handling.bend < easing_limit(pressure) {
     max(@kink - kink_per_tick, 0)
   } else {
     @kink
