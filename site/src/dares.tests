@@ -92,6 +92,44 @@ test "a kink counts as blown open only if its fold wasn't eased" {
   expect dares.done.has(:unkink) == (first_fold == 65)
 }
 
+// Ties a fold at 30, beyond a foot that keeps all the pressure from it.
+fn tie_beyond_a_foot(edit garden: Garden) {
+  garden.meddling.fold = 65
+  Tool.step.apply(edit garden, 20, 1)
+  Tool.kink.apply(edit garden, 30, 1)
+}
+
+test "a kink counts as blown open even if it was once shut at full blast" {
+  var garden = Garden(), dares = Dares()
+  tie_beyond_a_foot(edit garden)
+  play(edit garden, edit dares, 100, 2)
+  Tool.step.apply(edit garden, 20, 1)
+  play(edit garden, edit dares, 15, 2)
+  expect garden.plumbing.first_blockage() == 30
+  play(edit garden, edit dares, 100, 2)
+  expect dares.done.has(:unkink)
+}
+
+test "a kink that opens because a foot was lifted wasn't blown open by the spigot" {
+  var garden = Garden(), dares = Dares()
+  tie_beyond_a_foot(edit garden)
+  for spigot in [15, 100] { play(edit garden, edit dares, spigot, 2) }
+
+  Tool.step.apply(edit garden, 20, 1)
+  play(edit garden, edit dares, 100, 2)
+  expect garden.plumbing.sections[30].kink == 0 and not dares.done.has(:unkink)
+}
+
+test "a kink too gentle to shut the hose can be blown open too" {
+  var garden = Garden(), dares = Dares()
+  garden.meddling.fold = 50
+  Tool.kink.apply(edit garden, 30, 1)
+  play(edit garden, edit dares, 15, 2)
+  expect 0 < garden.plumbing.sections[30].kink < 100
+  play(edit garden, edit dares, 100, 2)
+  expect dares.done.has(:unkink)
+}
+
 test "the pots count only once all four are in bloom" {
   var garden = Garden(), dares = Dares()
   middle = point(500.0, 350.0)
