@@ -130,6 +130,30 @@ test "a kink too gentle to shut the hose can be blown open too" {
   expect dares.done.has(:unkink)
 }
 
+type Move = shut | dribble | blast | step
+
+test "a kink counts as blown open just when turning up the spigot clears it" (moves: [Move; 6]) {
+  set_time_limit(120s)
+  var garden = Garden(), dares = Dares(), is_earned = false
+  garden.meddling.fold = each(50, 60)
+  Tool.kink.apply(edit garden, 30, 1)
+  play(edit garden, edit dares, 15, 1)
+  for move in moves {
+    (was_kinked, old_spigot) = (garden.plumbing.sections[30].kink > 0, garden.spigot)
+    match move {
+      :shut => garden.spigot = 0
+      :dribble => garden.spigot = 15
+      :blast => garden.spigot = 100
+      :step => Tool.step.apply(edit garden, 20, 1)
+    }
+
+    play(edit garden, edit dares, garden.spigot, 1)
+    has_cleared = was_kinked and garden.plumbing.sections[30].kink == 0
+    if has_cleared and garden.spigot > old_spigot { is_earned = true }
+    expect dares.done.has(:unkink) == is_earned
+  }
+}
+
 test "the pots count only once all four are in bloom" {
   var garden = Garden(), dares = Dares()
   middle = point(500.0, 350.0)
