@@ -3,7 +3,7 @@ import ./captions { thrashing_flow }
 import ./garden { Garden }
 import ./hose { neck }
 import ./plumbing { Place, nozzle }
-import ./section { Percent }
+import ./section { Percent, easing_limit }
 import ./spray { leap_decimeters }
 import ./yard
 
@@ -18,27 +18,36 @@ pub table Dare | label: Str {
   water_pots   | "Bring all four pots into bloom"
 }
 
+// The deepest that a kink has been, and how far the spigot was open when it last stayed that deep.
+data Choke { depth: Percent, spigot: Percent }
+
 pub type Dares {
   pub readonly done: Set<Dare> = Set(),
-  // For each tie's place and angle, how far the spigot was open when that kinked the hose shut.
-  choked_at: Map<(Place, Int), Percent> = Map(),
+  // There's one for each tie that kinks the hose, by its place and angle.
+  chokes: Map<(Place, Int), Choke> = Map(),
 }
 
 pub fn Dares.new() -> Dares { Dares {} }
 
 pub fn Dares.watch(edit self, garden: Garden) {
-  @remember_kinks(garden)
   for dare in Dare.all {
     if not @done.has(dare) and @is_met(dare, garden) { _ = @done.add(dare) }
   }
+
+  @remember_kinks(garden)
 }
 
 fn Dares.remember_kinks(edit self, garden: Garden) {
-  folds = garden.meddling.ties.map(tie => (tie.place, tie.degrees))
-  @choked_at.retain((fold, _) => folds.has(fold))
+  water = garden.plumbing
+  folds = garden.meddling.ties
+    .filter(tie => water.sections[tie.place].kink > 0)
+    .map(tie => (tie.place, tie.degrees))
+  @chokes.retain((fold, _) => folds.has(fold))
   for fold in folds {
-    if garden.plumbing.sections[fold.0].kink == 100 and not @choked_at.has(fold) {
-      @choked_at[fold] = garden.spigot
+    section = water.sections[fold.0]
+    is_staying = section.handling.bend >= easing_limit(water.pressures[fold.0])
+    if is_staying and section.kink >= (@chokes.get(fold)?.depth else 0) {
+      @chokes[fold] = Choke { depth: section.kink, spigot: garden.spigot }
     }
   }
 }
@@ -51,8 +60,9 @@ fn Dares.is_met(self, dare: Dare, garden: Garden) -> Bool {
     :tame =>
       is_gushing and garden.spigot == 100 and garden.meddling.hands.any(hand => hand.place >= neck)
     :leap => highest_leap_decimeters(garden) >= 20
-    :unkink =>
-      @choked_at.any((fold, spigot) => water.sections[fold.0].kink == 0 and garden.spigot > spigot)
+    :unkink => @chokes.any(
+      (fold, choke) => water.sections[fold.0].kink == 0 and garden.spigot > choke.spigot
+    )
     :wake_cat => garden.cat.is_running()
     :water_pots => garden.flowers.count_in_bloom() == yard.pots.size
   }

@@ -130,6 +130,22 @@ test "a kink too gentle to shut the hose can be blown open too" {
   expect dares.done.has(:unkink)
 }
 
+test "a kink is blown open by a spigot that's turned slowly, too" {
+  var garden = Garden(), dares = Dares()
+  garden.meddling.fold = each(50, 65)
+  Tool.kink.apply(edit garden, 30, 1)
+  play(edit garden, edit dares, 15, 1)
+  for spigot in 16..=100 {
+    garden.spigot = spigot
+    for _ in 0..6 {
+      garden.tick()
+      dares.watch(garden)
+    }
+  }
+
+  expect dares.done.has(:unkink)
+}
+
 type Move = shut | dribble | blast | step
 
 test "a kink counts as blown open just when turning up the spigot clears it" (moves: [Move; 6]) {
