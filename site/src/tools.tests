@@ -1,5 +1,5 @@
 import ./garden { first_pinhole }
-import ./geometry { point }
+import ./geometry { point, toward }
 import ./helpers { run }
 import ./plumbing { nozzle }
 import ./section
@@ -65,6 +65,17 @@ test "undoing one of two blockages leaves the other" {
   tool.apply(edit garden, undone, 1)
   run(edit garden, 2)
   expect garden.plumbing.first_blockage() == left
+}
+
+// A foot lies across the hose, so one end of this one is close to the far leg of the fold.
+test "a press on a foot's heel or toes lifts it, even where another part of the hose is nearer" {
+  var garden = Garden()
+  Tool.kink.apply(edit garden, 30, 1)
+  run(edit garden, 2)
+  Tool.step.apply(edit garden, 25, 1)
+  run(edit garden, 1)
+  to_end = point(0.0, each(-40.0, 40.0)).rotate(toward(garden.meddling.feet[0].angle))
+  expect Tool.step.place_near(garden, garden.hose.joints[25] + to_end) == 25
 }
 
 test "a foot chokes the nozzle little by little, and is planted in a fifth of a second" {
