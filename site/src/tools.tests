@@ -78,6 +78,35 @@ test "a press on a foot's heel or toes lifts it, even where another part of the 
   expect Tool.step.place_near(garden, garden.hose.joints[25] + to_end) == 25
 }
 
+// Spots on a sandal as it's drawn, from the toes to the heel, and on the band of a tie.
+fn spots_on(tool: Tool, garden: Garden, place: Place) -> List<Point> {
+  joints = garden.hose.joints
+  if tool == :kink {
+    return [-0.2, 0.5, 1.2].map(t => joints[place - 1].mix(joints[place + 1], t))
+  }
+
+  turn = toward(garden.meddling.feet[0].angle)
+  [(0.0, -54.0), (-22.0, -30.0), (20.0, -30.0), (0.0, 0.0), (18.0, 34.0), (0.0, 52.0)].map(
+    ((x, y)) => joints[place] + point(x, y).rotate(turn)
+  )
+}
+
+test "however the hose lies, a press anywhere on a foot or a tie undoes it" {
+  set_time_limit(120s)
+  tool = each(Tool.kink, Tool.step)
+  var thrashing = Garden()
+  thrashing.spigot = 100
+  for _ in 0..12 {
+    run(edit thrashing, 1)
+    for place in 4..=56 by 4 {
+      var garden = copy thrashing
+      tool.apply(edit garden, place, 1)
+      run(edit garden, 1)
+      for spot in spots_on(tool, garden, place) { expect tool.place_near(garden, spot) == place }
+    }
+  }
+}
+
 test "a foot chokes the nozzle little by little, and is planted in a fifth of a second" {
   var garden = Garden()
   garden.spigot = 100
