@@ -1,6 +1,6 @@
 // The things that a player can do to the hose, and where on it each one lands.
 import ./garden { Garden }
-import ./geometry { Point, angle_of, distance }
+import ./geometry { Point, angle_of, distance, distance_to_line, toward }
 import ./meddling { Foot, Hand, Tie }
 import ./plumbing { Place, nozzle, section_count }
 
@@ -9,6 +9,13 @@ const reach = 55.0
 
 // A tie or a foot needs this many sections between it and the next, or an end of the hose.
 const elbow_room = 4
+
+// A sandal and a tie's band, as they're drawn, each lie within this distance of a line.
+const sandal_radius = 25.0
+const band_radius = 12.0
+
+// That line reaches this far to each side of the hose, for a sandal.
+const sandal_reach = 34.0
 
 // A tool that `is_held` lasts only as long as the press.
 pub table Tool | label: Str | is_held: Bool | hint: Str {
@@ -43,6 +50,8 @@ fn can_toggle(place: Place, taken: [Place]) -> Bool {
 
 // The place that a press at this spot would act on.
 pub fn Tool.place_near(self, garden: Garden, spot: Point) -> Place? {
+  if @prop_under(garden, spot) is some(place) { return place }
+
   var nearest: Place? = none, shortest = reach
   for place in 0..section_count {
     gap = distance(garden.hose.joints[place], spot)
@@ -53,6 +62,25 @@ pub fn Tool.place_near(self, garden: Garden, spot: Point) -> Place? {
   }
 
   nearest
+}
+
+// The tie or the foot that this tool would undo here. The later of two is drawn on top.
+fn Tool.prop_under(self, garden: Garden, spot: Point) -> Place? {
+  joints = garden.hose.joints
+  match self {
+    :kink => garden.meddling.ties.last_where(tie => is_on_band(spot, joints, tie))?.place
+    :step => garden.meddling.feet.last_where(foot => is_on_sandal(spot, joints, foot))?.place
+    else => none
+  }
+}
+
+fn is_on_band(spot: Point, joints: [Point], tie: Tie) -> Bool {
+  distance_to_line(spot, joints[tie.place - 1], joints[tie.place + 1]) < band_radius
+}
+
+fn is_on_sandal(spot: Point, joints: [Point], foot: Foot) -> Bool {
+  to_heel = toward(foot.angle).perpendicular() * sandal_reach
+  distance_to_line(spot, joints[foot.place] - to_heel, joints[foot.place] + to_heel) < sandal_radius
 }
 
 pub fn Tool.apply(self, edit garden: Garden, place: Place, hand_id: Int) {

@@ -107,6 +107,16 @@ test "however the hose lies, a press anywhere on a foot or a tie undoes it" {
   }
 }
 
+test "a press on the bare hose beside a foot or a tie makes another" {
+  var garden = Garden()
+  tool = each(Tool.kink, Tool.step)
+  tool.apply(edit garden, 30, 1)
+  run(edit garden, 1)
+  for place in [25, 35] {
+    expect tool.place_near(garden, garden.hose.joints[place]) == place
+  }
+}
+
 test "a foot chokes the nozzle little by little, and is planted in a fifth of a second" {
   var garden = Garden()
   garden.spigot = 100
