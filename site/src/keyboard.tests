@@ -1,6 +1,6 @@
 import test_tabs { wait }
 import ./helpers {
-  canvas, click_at, color_of, flow_in_a_second, is_ringed, is_skin, open_patio, resting,
+  canvas, click_at, color_of, flow_in_a_second, is_ringed, is_skin, open_patio, point_at, resting,
 }
 
 with test_tabs
@@ -56,6 +56,14 @@ test "a ring shows the cursor, which leaves the browser's own shortcuts alone" {
   wait(200ms)
   expect not is_ringed(tab, resting(29))
   tab.press("up")
+  wait(200ms)
+  expect is_ringed(tab, resting(29))
+}
+
+test "the cursor's ring shows while the mouse rests on the hose" {
+  tab = open_patio()
+  point_at(tab, resting(45))
+  tab.press_in(canvas, "left")
   wait(200ms)
   expect is_ringed(tab, resting(29))
 }
