@@ -68,6 +68,38 @@ test "the cursor's ring shows while the mouse rests on the hose" {
   expect is_ringed(tab, resting(29))
 }
 
+test "in any order of keys and mouse moves, a ring shows where each would act" {
+  set_time_limit(120s)
+  tab = open_patio()
+
+  // Even a dribble would slowly push the hose away from the mouse.
+  tab.type("Spigot", "0")
+  tab.press_in(canvas, "left")
+  var by_key: Place = 29, is_mouse_near = false
+
+  // Each kind of move follows each other kind at least once.
+  for move in "key key near near away away key near key away near key".words() {
+    match move {
+      "key" => {
+        tab.press("left")
+        by_key -= 1
+      }
+      "near" => {
+        point_at(tab, resting(42))
+        is_mouse_near = true
+      }
+      else => {
+        point_at(tab, point(300.0, 620.0))
+        is_mouse_near = false
+      }
+    }
+
+    wait(200ms)
+    expect is_ringed(tab, resting(by_key))
+    expect is_ringed(tab, resting(42)) == is_mouse_near
+  }
+}
+
 test "on a tall screen, where the yard is turned, Down still carries the hose down the screen" {
   tab = open_patio()
   tab.resize(600, 1000)
