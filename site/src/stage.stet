@@ -30,6 +30,9 @@ live marked = if pointers.hover is some(spot) and not pointers.is_over_wheel {
   none
 }
 
+// The mouse and the keyboard each have a ring, since either may be the next to act.
+live ringed = [@marked, keyboard.cursor].filter_map(place => place)
+
 pub view Stage() {
   <canvas
     role="application"
@@ -59,7 +62,7 @@ fn animate(canvas: HTMLCanvasElement) {
     camera = camera_for(canvas)
     play.set_framing(camera)
     if not picture.fits(camera, pixel_ratio()) { picture = Picture(pen, camera, pixel_ratio()) }
-    picture.paint(play.scene, @marked else keyboard.cursor, @shown_captions)
+    picture.paint(play.scene, @ringed, @shown_captions)
 
     now = await Window.next_frame()
     play.advance((now - last_frame) / 1000.0)

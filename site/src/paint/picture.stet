@@ -39,7 +39,7 @@ pub fn Picture.fits(self, camera: Camera, pixel_ratio: F64) -> Bool {
   @camera == camera and @pixel_ratio == pixel_ratio
 }
 
-pub fn Picture.paint(self, garden: Garden, marked: Place?, captions: [Caption]) {
+pub fn Picture.paint(self, garden: Garden, ringed: [Place], captions: [Caption]) {
   @pen.reset_transform()
   @pen.draw_image(@ground.canvas, 0, 0)
   @use_yard_units(@pen)
@@ -49,7 +49,7 @@ pub fn Picture.paint(self, garden: Garden, marked: Place?, captions: [Caption]) 
   pots.paint_pots(@pen, garden.flowers)
   fur.paint_cat(@pen, garden.cat)
   props.paint_props(@pen, garden)
-  if marked is some(place) { props.paint_marker(@pen, garden.hose.joints[place]) }
+  for place in ringed { props.paint_marker(@pen, garden.hose.joints[place]) }
   water.paint_spray(@pen, garden.spray.drops, @camera.up())
   @pen.set_transform(@pixel_ratio, 0, 0, @pixel_ratio, 0, 0)
   labels.paint_captions(@pen, @camera, captions)
