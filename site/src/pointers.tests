@@ -113,6 +113,17 @@ test "a shaky click on the wheel still counts, and an interrupted touch doesn't"
   expect tab.value("Spigot") == "60"
 }
 
+test "on a phone, a tap that slips 5 pixels across the wheel's hub opens the spigot" {
+  tab = open_patio()
+  tab.resize(390, 800)
+  wait(200ms)
+  hub = pixel_of(tab, yard.spigot)
+  tab.finger_down(canvas, hub.x + 2.0, hub.y)
+  tab.finger_move(canvas, hub.x - 3.0, hub.y - 1.0)
+  tab.finger_up()
+  expect tab.value("Spigot") == "60"
+}
+
 test "the wheel turns with a drag, stops at shut, and doesn't count that as a click" {
   tab = open_patio()
   point_at(tab, yard.spigot + point(30.0, 0.0))
