@@ -1,4 +1,5 @@
 import test_tabs { BrowserTab, css, wait }
+import ./geometry { toward }
 import ./helpers {
   canvas, click_at, color_of, is_green, is_ringed, is_skin, open_patio, pixel_of, point_at, resting,
 }
@@ -122,6 +123,29 @@ test "on a phone, a tap that slips 5 pixels across the wheel's hub opens the spi
   tab.finger_move(canvas, hub.x - 3.0, hub.y - 1.0)
   tab.finger_up()
   expect tab.value("Spigot") == "60"
+}
+
+test "on any screen, a tap that slips any way is a click, and a quarter turn is a turn" {
+  set_time_limit(120s)
+  tab = open_patio()
+  (width, height) = each((320, 568), (844, 390), (1280, 800))
+  tab.resize(width, height)
+  wait(200ms)
+  hub = pixel_of(tab, yard.spigot)
+  for eighth in 0..8 {
+    tab.type("Spigot", "15")
+    slip = toward(tau * F64(eighth) / 8.0) * 4.0
+    tab.finger_down(canvas, hub.x - slip.x, hub.y - slip.y)
+    tab.finger_move(canvas, hub.x + slip.x, hub.y + slip.y)
+    tab.finger_up()
+    expect tab.value("Spigot") == "60"
+  }
+
+  point_at(tab, yard.spigot + point(30.0, 0.0))
+  tab.pointer_down()
+  point_at(tab, yard.spigot + point(0.0, 30.0))
+  tab.pointer_up()
+  expect tab.value("Spigot") == "85"
 }
 
 test "the wheel turns with a drag, stops at shut, and doesn't count that as a click" {
