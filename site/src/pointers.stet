@@ -7,8 +7,9 @@ import ./yard
 
 const wheel: Circle = Circle { center: yard.spigot, radius: 46.0 }
 
-// A press on the wheel that strays less than this is a click.
-const click_slop = 8.0
+// A press on the wheel that strays less than this is a click. It's in CSS pixels, since a finger
+// is no steadier on a small screen.
+const click_slop = 10.0
 
 // `opening` keeps the fractions that the spigot rounds off, so that a slow turn still adds up.
 type WheelGrip = pressed(at: Point) | turning(at: Point, opening: F64)
@@ -36,7 +37,7 @@ pub fn move(event: PointerEvent) {
   if not event.touch and event.pressure == 0.0 { @hover = spot }
   match @wheel_grips.get(event.id) {
     none => play.move_hand(event.id, spot)
-    some(:pressed(at)) if distance(at, spot) < click_slop => {}
+    some(:pressed(at)) if distance(at, spot) * camera_of(event).scale() < click_slop => {}
     some(:pressed(at)) => turn_wheel(event.id, at, spot, F64(play.scene.spigot))
     some(:turning(at, opening)) => turn_wheel(event.id, at, spot, opening)
   }
@@ -70,6 +71,6 @@ fn turn_wheel(id: Int, from: Point, to: Point, opening: F64) {
   play.set_spigot(turned.round().to_int_clamped(0, 100))
 }
 
-fn spot_of(event: PointerEvent) -> Point {
-  Camera { width: event.width, height: event.height }.to_yard(point(event.x, event.y))
-}
+fn camera_of(event: PointerEvent) -> Camera { Camera { width: event.width, height: event.height } }
+
+fn spot_of(event: PointerEvent) -> Point { camera_of(event).to_yard(point(event.x, event.y)) }
