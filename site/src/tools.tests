@@ -30,6 +30,12 @@ test "a pin goes through tape, which takes no thumb" {
   expect garden.plumbing.left_by_leaks > 0
 }
 
+test "a pin that's pressed on the brass at either end goes into the bare rubber beside it" {
+  garden = Garden()
+  (pressed, poked) = each((0, 1), (nozzle, nozzle - 2))
+  expect Tool.poke.place_near(garden, garden.hose.joints[pressed]) == poked
+}
+
 test "a hand holds one place, and a place takes one hand" {
   var garden = Garden()
   for (place, id) in [(20, 1), (30, 1), (30, 2), (40, 3)] {
