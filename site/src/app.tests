@@ -1,8 +1,8 @@
 import test_tabs { css, wait }
-import ./garden { first_pinhole }
+import ./garden { Garden, first_pinhole }
 import ./geometry { point }
 import ./helpers {
-  click_at, color_of, flow_in_a_second, is_green, is_red, is_skin, ledger, open_patio, resting,
+  click_at, color_of, flow_in_a_second, is_green, is_red, is_skin, ledger, open_patio, resting, run,
 }
 import ./yard
 
@@ -139,6 +139,33 @@ test "a foot and a strip of tape are drawn where they're put, and the hose swell
   wait(1s)
   expect is_skin(color_of(tab, resting(30))) and is_red(color_of(tab, flank))
   expect color_of(tab, resting(first_pinhole)).g > 130
+}
+
+test "wherever the pin is pressed, the hole that it makes can be seen" {
+  set_time_limit(120s)
+  tab = open_patio()
+  tab.type("Spigot", "0")
+  tab.click("Poke")
+  wait(1s)
+  var model = Garden()
+  run(edit model, 1)
+  model.spigot = 0
+  run(edit model, 1)
+  for joint in model.hose.joints { click_at(tab, joint) }
+
+  tab.hover("Start over")
+  wait(200ms)
+
+  // The chart has a dot for each hole, 5 units to a place. A hole is bluer than brass or rubber.
+  var hidden = List<Int>()
+  for place, joint in model.hose.joints {
+    if tab.count(css(".chart circle[cx='{5 * place + 2}']")) == 0 { continue }
+    color = color_of(tab, joint)
+    if color.b < color.r + 30 { hidden.push(place) }
+  }
+
+  expect hidden == []
+  expect tab.count(css(".chart circle")) == 58
 }
 
 test "the spigot invites a turn until it has had one, and again after starting over" {
