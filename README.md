@@ -16,7 +16,7 @@ Open the spigot with the slider, or click or turn its red wheel. Then pick a too
 | 1 | Hold | Drags the hose. Held by the neck, it points the way you carry it. If you miss, keep pressing, and you'll catch it when it comes by. A loop that you pull tight can kink. |
 | 2 | Kink | Ties a fold, or unties one. The Fold slider sets the angle of them all. |
 | 3 | Step | Puts a foot down, or lifts it. A third step moves the older foot. |
-| 4 | Poke | Makes a pinhole, even through tape. |
+| 4 | Poke | Makes a pinhole, even through tape, but not in the brass at either end. |
 | 5 | Thumb | Stops a leak, or narrows the nozzle to a fan, for as long as you press. |
 | 6 | Tape | Plugs a pinhole. |
 

@@ -36,11 +36,14 @@ pub fn Tool.suits(self, garden: Garden, place: Place) -> Bool {
     :hold => true
     :kink => can_toggle(place, garden.meddling.ties.map(tie => tie.place))
     :step => can_toggle(place, garden.meddling.feet.map(foot => foot.place))
-    :poke => wall != :nozzle
+    :poke => is_clear_of_brass(place)
     :thumb => wall is :holed | :nozzle
     :tape => wall == :holed
   }
 }
+
+// The spigot's brass covers the first section, and the nozzle's covers the last two.
+fn is_clear_of_brass(place: Place) -> Bool { 0 < place < nozzle - 1 }
 
 fn can_toggle(place: Place, taken: [Place]) -> Bool {
   has_room = elbow_room <= place <= nozzle - elbow_room
