@@ -70,6 +70,11 @@ pub fn Garden.tick(edit self) {
     identical(@hose.joints[foot.place], (old @hose.joints)[foot.place])
   }
 
+  // A foot presses harder on each tick, until it's planted.
+  claim every i, was in old @meddling.feet {
+    @meddling.feet[i].squash > was.squash or @meddling.feet[i].squash == 100
+  }
+
   // A foot squeezes the place that it's on, and nothing gets past once it's planted.
   claim every foot in @meddling.feet {
     @plumbing.sections[foot.place].handling.squash == foot.squash

@@ -152,7 +152,9 @@ pub fn Plumbing.tape(edit self, place: Place) {
 
 pub fn Plumbing.outflow(self, place: Place) -> flow.Rate {
   // An open outlet with any pressure to speak of draws water.
-  claim if @pressures[place] >= 100 and (place == nozzle or @sections[place].is_leaking()) {
+  spec section = @sections[place]
+  spec is_bare = not section.handling.is_thumbed and section.handling.squash == 0
+  claim if @pressures[place] >= 100 and (place == nozzle or (section.wall == :holed and is_bare)) {
     result > 0
   }
 

@@ -2,7 +2,7 @@
 import ./garden { Garden }
 import ./geometry { Point, angle_of, distance, distance_to_line, toward }
 import ./meddling { Foot, Hand, Tie }
-import ./plumbing { Place, nozzle, section_count }
+import ./plumbing { Place, differ_only_in_walls, nozzle, section_count }
 
 // How near to the hose a press has to be.
 const reach = 55.0
@@ -87,6 +87,10 @@ fn is_on_sandal(spot: Point, joints: [Point], foot: Foot) -> Bool {
 }
 
 pub fn Tool.apply(self, edit garden: Garden, place: Place, hand_id: Int) {
+  // No tool moves water, changes a kink or shifts the hose. That's left to the next tick.
+  claim differ_only_in_walls(old garden.plumbing, garden.plumbing)
+  claim identical(garden.hose, old garden.hose)
+
   if not @suits(garden, place) { return }
   match self {
     :hold | :thumb => {
