@@ -49,6 +49,36 @@ test "a thumb on one outlet raises the pressure at all the others" (holes: [Plac
   for i in 0..61 { expect after[i] > before[i] }
 }
 
+data Pinch { at: Place, kink: Percent }
+
+// This works forward from the flows, where the code works backward from the resistances.
+test "each section loses the pressure that its flow costs" (holes: [Place], pinches: [Pinch; 3]) {
+  spigot: Percent = each(1, 30, 100)
+  var sections = hose_with_holes(holes)
+  for pinch in pinches { sections[pinch.at].kink = min(pinch.kink, 95) }
+
+  pressures = pressures_along(sections, spigot)
+  expect pressures[0] > 0
+  var passing = (F64(pressures[60]) / 0.6).sqrt()
+  for at in reverse 0..60 {
+    narrowing = 100.0 / F64(100 - sections[at].kink)
+    cost = (0.006 + 0.4 * (narrowing * narrowing - 1.0)) * passing * passing
+
+    // Pressures are whole pascals, so the flows are known only roughly where there are few.
+    if pressures[60] >= 1000 {
+      expect F64(pressures[at] - pressures[at + 1]).is_near(cost, 1.0 + 0.02 * cost)
+    }
+
+    if sections[at].wall == :holed { passing += (F64(pressures[at]) / 80.0).sqrt() }
+  }
+}
+
+test "the faintest trickle reaches every outlet of a hose that's all holes" {
+  sections = hose_with_holes(List.filled_by(59, i => i + 1))
+  pressures = pressures_along(sections, 1)
+  for at in 1..=60 { expect outflow(sections[at], pressures[at]) > 0 }
+}
+
 test "every outlet flows, and together they take what the spigot passes" (holes: [Place]) {
   spigot: Percent = each(5, 40, 100)
   sections = hose_with_holes(holes)

@@ -23,6 +23,21 @@ test "a leak of less than a milliliter a tick still gets its share" {
   expect 85 <= plumbing.left_by_leaks <= 95
 }
 
+// The claims allow each outlet to be short by a milliliter on every tick, which could starve one.
+test "over a minute, each of many small leaks releases nearly what it draws" {
+  var plumbing = Plumbing(), totals = List.filled(section_count, 0)
+  spigot: Percent = each(1, 2, 15)
+  for place in 1..each(3, 11, 41) { plumbing.poke(place) }
+
+  for _ in 0..60 * ticks_per_second {
+    plumbing.tick(spigot, untouched())
+    for place, units in plumbing.released { totals[place] += units }
+  }
+
+  // The smallest leak draws 60 mL in that time.
+  for place, total in totals { expect (total - 60 * plumbing.outflow(place)).abs() <= 20 }
+}
+
 test "tape stops a leak until it's poked again" {
   var plumbing = Plumbing()
   plumbing.poke(30)
