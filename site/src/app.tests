@@ -4,6 +4,7 @@ import ./geometry { point }
 import ./helpers {
   click_at, color_of, flow_in_a_second, is_green, is_red, is_skin, ledger, open_patio, resting, run,
 }
+import ./tools { Tool }
 import ./yard
 
 with test_tabs
@@ -139,6 +140,19 @@ test "a foot and a strip of tape are drawn where they're put, and the hose swell
   wait(1s)
   expect is_skin(color_of(tab, resting(30))) and is_red(color_of(tab, flank))
   expect color_of(tab, resting(first_pinhole)).g > 130
+}
+
+test "a tie's knot is drawn between the two legs of its fold" {
+  tab = open_patio()
+  tab.click("Kink")
+  click_at(tab, resting(30))
+  wait(2s)
+  var model = Garden()
+  run(edit model, 1)
+  Tool.kink.apply(edit model, 30, 1)
+  run(edit model, 2)
+  knot = color_of(tab, model.hose.joints[29].mix(model.hose.joints[31], 0.5))
+  expect (knot.r, knot.g, knot.b) == (213, 195, 250)
 }
 
 test "wherever the pin is pressed, the hole that it makes can be seen" {

@@ -80,6 +80,27 @@ test "the nozzle throws a narrow stream straight ahead, and a fan while it's thu
   expect fan.count(angle => angle > 5.0) > fan.size / 3 and fan.all(angle => angle < 35.0)
 }
 
+test "neighboring pinholes lean to opposite sides of the hose" {
+  var garden = Garden()
+  (place, side) = each((20, 1.0), (21, -1.0))
+  garden.tape(first_pinhole)
+  garden.poke(place)
+  Tool.step.apply(edit garden, 30, 1)
+  run(edit garden, 2)
+  along = garden.hose.direction(place)
+  expect garden.spray.drops.size > 10
+  expect garden.spray.drops.all(drop => turn_between(along, drop.velocity) * side > 0.0)
+}
+
+test "a wet cat flees from the nozzle, and not from the drop" {
+  var garden = Garden()
+
+  // The nozzle lies on the right, so the furthest bed is the one on the left.
+  garden.splash(garden.cat.position)
+  run(edit garden, 2)
+  expect garden.cat.position == point(125.0, 505.0)
+}
+
 // Runs one tick, and returns where drops landed during it.
 fn landings(edit garden: Garden) -> List<Point> {
   var spray = copy garden.spray

@@ -56,6 +56,20 @@ test "a hand on the neck points the nozzle, and can't twist it hard enough to ki
   }
 }
 
+// How fast the nozzle moves down the yard after one step, when the hose lies straight along `y`.
+fn sideways_speed(y: F64, pulls: [Pull]) -> F64 {
+  var hose = Hose()
+  for place, edit joint in hose.joints { joint = point(60.0 + link_length * F64(place), y) }
+
+  hose.step(Loads { nozzle_flow: 500, pulls })
+  hose.velocity(nozzle).y
+}
+
+test "a running nozzle is nudged away from the edging, unless it's held" {
+  expect sideways_speed(50.0, []) > 10.0 and sideways_speed(350.0, []).abs() < 1.0
+  expect sideways_speed(50.0, [Pull { place: nozzle, target: point(900.0, 50.0) }]).abs() < 1.0
+}
+
 test "a fold settles at its angle, to either side" {
   var hose = Hose()
   degrees = each(90.0, -90.0)

@@ -161,6 +161,17 @@ test "the wheel turns with a drag, stops at shut, and doesn't count that as a cl
   expect tab.value("Spigot") == "0"
 }
 
+test "a slow turn of the wheel adds up, though each move is under half a percent" {
+  tab = open_patio()
+  point_at(tab, yard.spigot + point(30.0, 0.0))
+  tab.pointer_down()
+  for step in 0..=10 {
+    point_at(tab, yard.spigot + toward(tau * (0.25 + 0.004 * F64(step))) * 200.0)
+  }
+
+  expect tab.value("Spigot") == "44"
+}
+
 // Hiding a tab takes the focus from its window, and sends no event for the pointer.
 fn visit_another_window(tab: BrowserTab) {
   tab.hide()
