@@ -7,6 +7,15 @@ It's a web page that draws on a 2D canvas, written in Stet. Stet's pages are exp
     stet run --watch    # serves the page, and prints its address
     stet prove --thorough && stet test --thorough --scripts
 
+## Questions for the owner
+
+The spec leaves these open. Each says what the page does today.
+
+1. **Should a kink open as soon as the pressure holds its bend?** It waits until the bend is 6° under the limit. So at full blast a 116° fold stays shut, though the pressure holds 119°. Without the margin, such a kink would flutter.
+2. **Should a foot press all the hose that's under the sandal?** It squeezes only the place that it stepped on. A pinhole just behind that still sprays from under the sandal, and a loop that passes under it still flows.
+3. **Should a nozzle be nudged from the edging while the hose is held further back?** Any hand on the hose turns the nudge off. About 78% of a loose hose's water lands on the patio, and 50 to 70% of a held one's.
+4. **Should anything outlast a reload?** Nothing is saved, not even the list of things to try, and Start over doesn't ask first.
+
 ## How to play
 
 Open the spigot with the slider, or click or turn its red wheel. Then pick a tool and press the hose.
@@ -20,9 +29,11 @@ Open the spigot with the slider, or click or turn its red wheel. Then pick a too
 | 5 | Thumb | Stops a leak, or narrows the nozzle to a fan, for as long as you press. |
 | 6 | Tape | Plugs a pinhole. |
 
+A kink counts as blown open if it clears with the spigot further open than when it last stayed at its deepest, and its fold hasn't changed.
+
 A leak's label gives its leap, rounded down. A bend's label gives the angle that the pressure holds, or for a kink that's already within that, the angle below which it eases.
 
-On a touch screen, each finger is a hand. With the focus on the patio, the arrow keys pick a place, and Space uses the tool there. If that takes hold, the arrows carry the hose, and Space lets go.
+On a touch screen, each finger is a hand. With the focus on the patio, the arrow keys pick a place, and Space uses the tool there. If that takes hold, the arrows carry the hose, and Space lets go. A ring marks the keyboard's place, and another the mouse's.
 
 ## The rules
 
@@ -41,6 +52,7 @@ These are **proved** of the garden that the page shows, on every tick, for any s
 The proofs stop at the garden's values, and take Stet's experimental model of a page on trust. These are **only tested**:
 
 - How much pressure reaches each place, and so how much water flows. That includes that an open spigot gives any pressure at all.
+- That a leak of under a milliliter a tick gets its turn, and isn't always rounded away.
 - That a kink or a thumb raises the pressure behind it, so that the leaks there leap higher, and that turning up the spigot can blow a kink open.
 - How the hose moves, and that the bend which the kink rule is given is the hose's true angle. Also how fast a kink shuts and clears, which is a third of a second.
 - That a drop starts where its jet is, which way it flies, and that it does come down. Also that it marks the spot where it lands, and that the marks dry.
@@ -49,13 +61,13 @@ The proofs stop at the garden's values, and take Stet's experimental model of a 
 
 No rule is left to a check at run time. Indexes and arithmetic that the compiler can't prove safe are guarded, and it isn't proved that those guards never stop the page.
 
-Page tests read some of the canvas's pixels, for the hose, the hands, a foot, the tape, the cursor, the spray, the wet marks, the pots and the cat. The rest of the drawing was checked by eye. The sound's button is tested, but not the sound, and nobody has listened to it.
+Page tests read some of the canvas's pixels, for the hose, the hands, a foot, a tie, the pinholes, the tape, the cursor, the spray, the wet marks, the pots and the cat. The rest of the drawing was checked by eye. The sound's button is tested, but not the sound, and nobody has listened to it.
 
 ## Where it departs from a real hose
 
 - The hose stores no water, so a blockage stops the nozzle at once.
 - The spigot sets the supply's pressure, up to 400 kPa, as a regulator would. That's why turning it up can blow a kink open.
-- A loose nozzle is nudged away from the edging, and its drops keep only part of its swing, so that most of the dance lands on the patio.
+- While no hand is on the hose, the nozzle is nudged away from the edging. Its drops keep only part of its swing. Both are so that most of the dance lands on the patio.
 - A foot squeezes only the place that it stepped on. The hose slides freely over itself, and under feet and the cat.
 
 ## The code
