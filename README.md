@@ -1,39 +1,42 @@
 # The Loose Garden Hose
 
-Turn up a garden hose until it thrashes, then kink it, step on it or thumb its leaks, and see where the pressure goes. The hose swells and reddens where the pressure is high, and goes thin and gray where there's none. The spray paints the patio, and the sun dries it within half a minute. There are four wilted pots, and a cat.
+Turn up a garden hose until it thrashes, then kink it, step on it or thumb its leaks, and see where the pressure goes. Block it at full blast, and it blisters, bursts and needs patching. The hose swells and reddens where the pressure is high, and goes thin and gray where there's none. The spray paints the patio, and the sun dries it within half a minute. There are four wilted pots, and a cat.
 
 It's a web page that draws on a 2D canvas, written in Stet. Stet's pages are experimental, and this one has been tried only in Chromium.
 
     stet run --watch    # serves the page, and prints its address
     stet prove --thorough && stet test --thorough --scripts
 
-## Questions for the owner
-
-The spec leaves these open. Each says what the page does today.
-
-1. **Should a kink open as soon as the pressure holds its bend?** It waits until the bend is 6° under the limit. So at full blast a 116° fold stays shut, though the pressure holds 119°. Without the margin, such a kink would flutter.
-2. **Should a foot press all the hose that's under the sandal?** It squeezes only the place that it stepped on. A pinhole just behind that still sprays from under the sandal, and a loop that passes under it still flows.
-3. **Should a nozzle be nudged from the edging while the hose is held further back?** Any hand on the hose turns the nudge off. About 78% of a loose hose's water lands on the patio, and 50 to 70% of a held one's.
-4. **Should anything outlast a reload?** Nothing is saved, not even the list of things to try, and Start over doesn't ask first.
-
 ## How to play
 
-Open the spigot with the slider, or click or turn its red wheel. Then pick a tool and press the hose.
+Open the spigot with the slider, or click its red wheel, or turn that counterclockwise. Then pick a tool and press the hose.
 
 | Key | Tool | What it does |
 |-|-|-|
 | 1 | Hold | Drags the hose. Held by the neck, it points the way you carry it. If you miss, keep pressing, and you'll catch it when it comes by. A loop that you pull tight can kink. |
 | 2 | Kink | Ties a fold, or unties one. The Fold slider sets the angle of them all. |
-| 3 | Step | Puts a foot down, or lifts it. A third step moves the older foot. |
-| 4 | Poke | Makes a pinhole, even through tape, but not in the brass at either end. |
-| 5 | Thumb | Stops a leak, or narrows the nozzle to a fan, for as long as you press. |
-| 6 | Tape | Plugs a pinhole. |
+| 3 | Step | Puts a foot down, or lifts it. A third step moves the older foot. A foot seals a pinhole or a split that it's on. |
+| 4 | Poke | Makes a pinhole, even through tape, but not in the brass at either end. Bursts a blister that's at least half grown, and turns a smaller one into a pinhole. Reopens a patch as a split, blistered or not, and does nothing to a split. |
+| 5 | Thumb | Stops a leak, or narrows the nozzle or a split to a fan, for as long as you press. |
+| 6 | Tape | Plugs a pinhole. Turns a split into a patch, but only below 20 kPa there, and otherwise says why it won't stick. |
 
 A kink counts as blown open if it clears with the spigot further open than when it last stayed at its deepest, and its fold hasn't changed.
 
-A leak's label gives its leap, rounded down. A bend's label gives the angle that the pressure holds, or for a kink that's already within that, the angle below which it eases.
+A leak's label gives its leap, rounded down. A bend's label gives how far it's shut, and the angle that the pressure holds, or for a kink that's already within that, the angle below which it eases. No label covers the wheel or its own place.
 
 On a touch screen, each finger is a hand. With the focus on the patio, the arrow keys pick a place, and Space uses the tool there. If that takes hold, the arrows carry the hose, and Space lets go. A ring marks the keyboard's place, and another the mouse's.
+
+Nothing outlasts a reload, not even the list of things to try. Start over gives a new hose, and doesn't ask first.
+
+## Blisters and splits
+
+- Sound rubber is **strained** at 350 kPa or more, and a patch at 280 or more. Brass, pinholes, taped pinholes and splits never are.
+- There's one **blister** at most. When there's none, one starts at a strained place that's at least three places from every foot, tie and kink: a patch before sound rubber, and then the furthest along. It stays there, and holds no water.
+- It grows while its place is strained and has no foot on it, and bursts after 8 seconds' growth. Otherwise it shrinks just as fast, until it's gone.
+- A burst leaves a **split**, and there may be several. A split passes as much as the open nozzle would, or under a thumb as much as the thumbed nozzle, and counts under Leaks. Its gush shoves the hose sideways.
+- The hose splits only where a blister has grown full under strain, or where the pin bursts a blister or reopens a patch. A split is mended only by tape, below 20 kPa.
+- Beyond a full blockage, no split gushes and no blister starts or grows.
+- The summary names a part-shut kink or a split that starves the nozzle, and says how to relieve a blister.
 
 ## The rules
 
@@ -41,7 +44,7 @@ These are **proved** of the garden that the page shows, on every tick, for any s
 
 - **The water adds up.** What has left by the nozzle and the leaks equals the whole milliliters that entered. The two totals grow by just what the outlets released.
 - **A kink forms only where the bend beats the pressure inside.** On each tick, a kink deepens just where the bend is over the limit for that place's pressure, until it's shut. The limit is 40°, and one more for each whole 5 kPa that was there as the tick began, so it's 120° at most.
-- **A kink opens again only when the bend is more than 6° under the limit.** Within those 6° it keeps its depth, so a hose bent 115° can stay shut where the pressure holds 119°. Below them it eases on each tick, whether the bend fell or the pressure rose. So it always eases at 30° or less.
+- **A kink opens again only when the bend is more than 6° under the limit.** Within those 6° it keeps its depth, so a hose bent 115° can stay shut where the pressure holds 119°. Without that margin it would flutter. Below them it eases on each tick, whether the bend fell or the pressure rose. So it always eases at 30° or less.
 - **A full blockage stops the water.** Beyond a shut kink or a planted foot, there's no pressure and nothing is released. A pinhole on the kink itself counts as behind it.
 - No water comes through sound rubber, tape or a pinhole under a thumb or a foot, or while the spigot is shut.
 - Pressure never rises from the spigot toward the nozzle.
@@ -67,8 +70,8 @@ Page tests read some of the canvas's pixels, for the hose, the hands, a foot, a 
 
 - The hose stores no water, so a blockage stops the nozzle at once.
 - The spigot sets the supply's pressure, up to 400 kPa, as a regulator would. That's why turning it up can blow a kink open.
-- While no hand is on the hose, the nozzle is nudged away from the edging. Its drops keep only part of its swing. Both are so that most of the dance lands on the patio.
-- A foot squeezes only the place that it stepped on. The hose slides freely over itself, and under feet and the cat.
+- While no hand is on the hose, the nozzle is nudged away from the edging. Its drops keep only part of its swing. Both are so that most of the dance lands on the patio. A hose that's held anywhere isn't nudged, so more of its water lands on the lawn.
+- A foot squeezes only the place that it stepped on, so a pinhole just behind that still sprays from under the sandal. The hose slides freely over itself, and under feet and the cat.
 
 ## The code
 
