@@ -64,9 +64,10 @@ task let_go_on_blur {
   }
 }
 
+// It opens counterclockwise, as a real spigot does.
 fn turn_wheel(id: Int, from: Point, to: Point, opening: F64) {
   turn = turn_between(from - wheel.center, to - wheel.center)
-  turned = (opening + 100.0 * turn / tau).clamp(0.0, 100.0)
+  turned = (opening - 100.0 * turn / tau).clamp(0.0, 100.0)
   @wheel_grips[id] = :turning(to, turned)
   play.set_spigot(turned.round().to_int_clamped(0, 100))
 }

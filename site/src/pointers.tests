@@ -1,7 +1,8 @@
 import test_tabs { BrowserTab, css, wait }
 import ./geometry { toward }
 import ./helpers {
-  canvas, click_at, color_of, is_green, is_ringed, is_skin, open_patio, pixel_of, point_at, resting,
+  canvas, click_at, color_of, is_green, is_red, is_ringed, is_skin, open_patio, pixel_of, point_at,
+  resting,
 }
 
 with test_tabs
@@ -143,16 +144,42 @@ test "on any screen, a tap that slips any way is a click, and a quarter turn is 
 
   point_at(tab, yard.spigot + point(30.0, 0.0))
   tab.pointer_down()
-  point_at(tab, yard.spigot + point(0.0, 30.0))
+  point_at(tab, yard.spigot + point(0.0, -30.0))
   tab.pointer_up()
   expect tab.value("Spigot") == "85"
+}
+
+test "on a phone, a quarter turn counterclockwise opens the spigot, and a click opens it further" {
+  set_time_limit(120s)
+  tab = open_patio()
+  (width, height) = each((844, 390), (320, 640))
+  tab.resize(width, height)
+  wait(200ms)
+
+  // These are pixels of the screen, from the wheel's right to its top, however the yard is turned.
+  hub = pixel_of(tab, yard.spigot)
+  tab.finger_down(canvas, hub.x + 13.0, hub.y)
+  tab.finger_move(canvas, hub.x, hub.y - 13.0)
+  tab.finger_up()
+  expect tab.value("Spigot") == "40"
+  click_at(tab, yard.spigot)
+  expect tab.value("Spigot") == "60"
+}
+
+// At 0% a spoke points right. Five spokes look alike every 20%, so a small turn shows the way.
+test "the wheel is drawn turning counterclockwise as it opens" {
+  tab = open_patio()
+  tab.type("Spigot", "7")
+  wait(200ms)
+  expect is_red(color_of(tab, yard.spigot + toward(-0.07 * tau) * 20.0))
+  expect not is_red(color_of(tab, yard.spigot + toward(0.07 * tau) * 20.0))
 }
 
 test "the wheel turns with a drag, stops at shut, and doesn't count that as a click" {
   tab = open_patio()
   point_at(tab, yard.spigot + point(30.0, 0.0))
   tab.pointer_down()
-  for (x, y, expected) in [(0.0, 30.0, "40"), (30.0, 0.0, "15"), (0.0, -30.0, "0")] {
+  for (x, y, expected) in [(0.0, -30.0, "40"), (30.0, 0.0, "15"), (0.0, 30.0, "0")] {
     point_at(tab, yard.spigot + point(x, y))
     expect tab.value("Spigot") == expected
   }
@@ -166,7 +193,7 @@ test "a slow turn of the wheel adds up, though each move is under half a percent
   point_at(tab, yard.spigot + point(30.0, 0.0))
   tab.pointer_down()
   for step in 0..=10 {
-    point_at(tab, yard.spigot + toward(tau * (0.25 + 0.004 * F64(step))) * 200.0)
+    point_at(tab, yard.spigot + toward(-tau * (0.25 + 0.004 * F64(step))) * 200.0)
   }
 
   expect tab.value("Spigot") == "44"

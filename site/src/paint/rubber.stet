@@ -110,7 +110,7 @@ pub fn paint_spigot(pen: Pen, opening: Percent) {
   line(pen, pipe_start, yard.hose_start - point(8.0, 0.0), 15.0, brass)
   placed(pen, yard.hose_start - point(8.0, 0.0), tau / 2.0, () => paint_nozzle(pen))
 
-  angle = tau * F64(opening) / 100.0
+  angle = -tau * F64(opening) / 100.0
   placed(pen, yard.spigot + shadow_slant * 22.0, angle, () => paint_wheel(pen, 8.0, shadow_color))
   placed(pen, yard.spigot, angle, () => paint_wheel(pen, 9.0, "#8c1d18"))
   placed(pen, yard.spigot, angle, () => paint_wheel(pen, 5.5, "#e5452f"))
