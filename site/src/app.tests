@@ -195,3 +195,12 @@ test "the spigot invites a turn until it has had one, and again after starting o
   wait(200ms)
   expect is_red(color_of(tab, label))
 }
+
+test "on a phone, the invitation is beside the wheel and not on it" {
+  tab = open_patio()
+  tab.resize(320, 640)
+  wait(200ms)
+  expect helpers.is_wheel_in_view(tab)
+  hub = helpers.pixel_of(tab, yard.spigot)
+  expect is_red(tab.color_at(helpers.canvas, hub.x - 30.0, hub.y + 19.0))
+}

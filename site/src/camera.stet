@@ -5,6 +5,9 @@ import ./yard
 
 const yard_center: Point = point(yard.width / 2.0, yard.height / 2.0)
 
+// How far up the screen a thing is drawn, for each unit of its height.
+pub const lift = 0.5
+
 // The canvas's size, in CSS pixels.
 pub data Camera { width: F64, height: F64 }
 

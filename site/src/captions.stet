@@ -13,8 +13,9 @@ pub const thrashing_flow = 340
 
 pub type Tone = water | alarm | calm
 
-// Words to show over a spot in the yard, at some height above it.
-pub data Caption { text: Text, tone: Tone, spot: Point, height: F64 }
+// Words to show over a spot in the yard, at some height above it. What they're about is drawn
+// within `radius` of that spot. A long text is broken into lines, so that it fits on a phone.
+pub data Caption { text: Text, tone: Tone, spot: Point, radius: F64, height: F64 }
 
 // One sentence about the hose as a whole.
 pub fn summary(garden: Garden) -> Text {
@@ -73,8 +74,8 @@ fn about_bend(garden: Garden, place: Place) -> Caption {
     "pressure holds {bend_limit(pressure)}°"
   }
 
-  text = "{verdict}: bent {section.handling.bend}°, {reason}"
-  Caption { text, tone, spot: garden.hose.joints[place], height: 30.0 }
+  text = "{verdict}: bent {section.handling.bend}°\n{reason}"
+  Caption { text, tone, spot: garden.hose.joints[place], radius: 18.0, height: 30.0 }
 }
 
 fn about_leak(garden: Garden, place: Place) -> Caption {
@@ -84,6 +85,7 @@ fn about_leak(garden: Garden, place: Place) -> Caption {
     text: "{decimeters / 10}.{decimeters % 10} m",
     tone: :water,
     spot: garden.hose.joints[place],
+    radius: 5.0,
     height: leap_meters(pressure) * units_per_meter,
   }
 }

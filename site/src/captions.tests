@@ -15,7 +15,7 @@ test "a kink and the leak behind it are labeled, and the dry leak beyond it isn'
   run(edit garden, 3)
   bend = garden.hose.bend(30)
   expect 148 <= bend <= 150
-  expect words(garden) == ["Kinked: bent {bend}°, pressure holds 119°", "2.3 m"]
+  expect words(garden) == ["Kinked: bent {bend}°\npressure holds 119°", "2.3 m"]
   expect summary(garden) == "A kink blocks the hose 2.8 m along. Nothing gets past it."
 
   // With the nozzle and both leaks running, the first has 190 kPa.
@@ -32,7 +32,7 @@ test "a kink that the pressure almost opens says what it would take" {
   run(edit garden, 2)
   garden.spigot = 100
   run(edit garden, 2)
-  expect words(garden)[0] == "Kinked: bent 116°, eases below 113°"
+  expect words(garden)[0] == "Kinked: bent 116°\neases below 113°"
 }
 
 fn degrees_in(label: Str) -> List<Int> {

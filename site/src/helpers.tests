@@ -2,9 +2,10 @@
 import test_tabs { BrowserTab, TestColor, css, open_tab, wait }
 import ./camera { Camera }
 import ./garden { Garden }
-import ./geometry { Point, point }
+import ./geometry { Point, point, toward }
 import ./plumbing { Place, nozzle, ticks_per_second }
 import ./tools { Tool }
+import ./yard
 
 pub const canvas: Text = css("canvas")
 
@@ -58,6 +59,12 @@ pub fn is_skin(color: TestColor) -> Bool { color.r > color.g + 45 and color.g > 
 // Whether the white ring that marks a place is drawn round this spot.
 pub fn is_ringed(tab: BrowserTab, spot: Point) -> Bool {
   color_of(tab, spot + point(0.0, 19.0)).b > 240
+}
+
+// Whether the wheel's hub and the whole of its rim show. A label's red is darker than the rim's.
+pub fn is_wheel_in_view(tab: BrowserTab) -> Bool {
+  rim = List.filled_by(8, i => color_of(tab, yard.spigot + toward(0.8 * F64(i)) * 29.0))
+  color_of(tab, yard.spigot).b is 150..=180 and rim.all(color => is_red(color) and color.r > 190)
 }
 
 pub fn point_at(tab: BrowserTab, spot: Point) {

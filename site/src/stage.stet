@@ -15,6 +15,7 @@ const invitation: Caption = Caption {
   text: "Turn me up!",
   tone: :alarm,
   spot: yard.spigot,
+  radius: yard.wheel_radius,
   height: 70.0,
 }
 

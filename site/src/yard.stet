@@ -9,6 +9,7 @@ pub const units_per_meter = 150.0
 pub const margin = 34.0
 
 pub const spigot: Point = point(70.0, 350.0)
+pub const wheel_radius = 34.0
 pub const hose_start: Point = point(122.0, 350.0)
 
 // The pots stand right on the corners, so that the hose can't get wedged behind one.

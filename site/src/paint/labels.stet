@@ -3,12 +3,11 @@ import browser
 import ../camera { Camera }
 import ../captions { Caption, Tone }
 import ../geometry { Point, point }
+import ../layout { Label }
 import ./pen { Pen, slab }
-import ./water { lift }
 
-const half_height = 11.0
-
-data Label { center: Point, half_size: Point }
+const line_height = 16.0
+const padding: Point = point(9.0, 3.0)
 
 table color_of(tone: Tone) -> Str {
   :water => "#1672ad"
@@ -16,36 +15,30 @@ table color_of(tone: Tone) -> Str {
   :calm  => "#17573a"
 }
 
-// A caption that would cover an earlier one is left out.
 pub fn paint_captions(pen: Pen, camera: Camera, captions: [Caption]) {
   pen.font = "600 13px system-ui, sans-serif"
   pen.text_align = :center
   pen.text_baseline = :middle
-  var shown = List<Label>()
-  for caption in captions {
-    label = label_for(caption, pen.measure_text(caption.text).width, camera)
-    if shown.any(other => other.overlaps(label)) { continue }
-    shown.push(label)
-    slab(
-      pen,
-      label.center - label.half_size,
-      label.half_size * 2.0,
-      half_height,
-      color_of(caption.tone),
-    )
-    pen.fill_style = "white"
-    pen.fill_text(caption.text, label.center.x, label.center.y + 0.5)
+  for label in layout.labels_for(captions, camera, text => size_of(pen, text)) {
+    paint_label(pen, label)
   }
 }
 
-fn label_for(caption: Caption, text_width: F64, camera: Camera) -> Label {
-  half_size = point(text_width / 2.0 + 9.0, half_height)
-  wanted = camera.to_screen(caption.spot + camera.up() * (lift * caption.height)) - point(0.0, 19.0)
-  inset = half_size + point(4.0, 4.0)
-  Label { center: wanted.max(inset).min(point(camera.width, camera.height) - inset), half_size }
+fn size_of(pen: Pen, text: Str) -> Point {
+  var size = point(0.0, 0.0)
+  for line in text.lines() {
+    size = point(max(size.x, pen.measure_text(line).width), size.y + line_height)
+  }
+
+  size + padding * 2.0
 }
 
-fn Label.overlaps(self, other: Label) -> Bool {
-  gap = (@center - other.center).abs() - @half_size - other.half_size
-  gap.x < 0.0 and gap.y < 0.0
+fn paint_label(pen: Pen, label: Label) {
+  corner = label.area.center - label.area.half_size
+  slab(pen, corner, label.area.half_size * 2.0, 11.0, color_of(label.caption.tone))
+  pen.fill_style = "white"
+  for row, line in label.caption.text.lines() {
+    middle = corner.y + padding.y + line_height * (F64(row) + 0.5)
+    pen.fill_text(line, label.area.center.x, middle + 0.5)
+  }
 }

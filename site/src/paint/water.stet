@@ -1,13 +1,11 @@
 // Draws the water in the air and on the ground.
 import browser
+import ../camera { lift }
 import ../geometry { Point }
 import ../spray { Drop }
 import ../wetness { Wetness, columns, rows }
 import ../yard { margin }
 import ./pen { Pen, shadow_slant, spare_pen, stroke, trace_line }
-
-// How far up the screen a thing is drawn, for each unit of its height.
-pub const lift = 0.5
 
 // A drop is drawn as the streak that it would leave in a photograph with this exposure.
 const exposure = 0.016
