@@ -27,7 +27,9 @@ pub fn summary(garden: Garden) -> Text {
   if water.first_blockage() is some(place) { return about_blockage(garden, place) }
 
   flow = water.outflow(nozzle)
-  if water.sections[nozzle].handling.is_thumbed {
+  if flow < thrashing_flow and deepest_kink(garden) is some(place) {
+    "A part-shut kink {how_far(place)} is holding water back from the nozzle."
+  } else if water.sections[nozzle].handling.is_thumbed {
     "Your thumb lets less water out, so it comes out harder."
   } else if flow >= thrashing_flow {
     "The jet pushes hard enough to make a loose end thrash."
@@ -41,10 +43,19 @@ pub fn summary(garden: Garden) -> Text {
 fn about_blockage(garden: Garden, place: Place) -> Text {
   is_kink = garden.plumbing.sections[place].kink == 100
   cause = if is_kink { "A kink" } else { "A foot" }
-  meters = F64(place) * link_length / units_per_meter
   is_accident = is_kink and not garden.meddling.is_tied(place)
   remark = if is_accident { "Give it slack to clear it." } else { "Nothing gets past it." }
-  "{cause} blocks the hose {meters.to_fixed(1)} m along. {remark}"
+  "{cause} blocks the hose {how_far(place)}. {remark}"
+}
+
+fn deepest_kink(garden: Garden) -> Place? {
+  sections = garden.plumbing.sections
+  depth = try sections.map(section => section.kink).max()
+  try sections.find_where(section => depth > 0 and section.kink == depth)
+}
+
+fn how_far(place: Place) -> Text {
+  "{(F64(place) * link_length / units_per_meter).to_fixed(1)} m along"
 }
 
 // The most important come first, since there may not be room for them all.
@@ -65,7 +76,11 @@ pub fn captions(garden: Garden) -> List<Caption> {
 fn about_bend(garden: Garden, place: Place) -> Caption {
   section = garden.plumbing.sections[place]
   pressure = garden.plumbing.pressures[place]
-  (verdict, tone) = if section.kink > 0 { ("Kinked", Tone.alarm) } else { ("Open", Tone.calm) }
+  (verdict, tone) = if section.kink > 0 {
+    ("Kinked: {section.kink}% shut,", Tone.alarm)
+  } else {
+    ("Open:", Tone.calm)
+  }
 
   // A kink outlasts the bend that made it, and then that limit no longer explains it.
   reason = if section.kink > 0 and section.handling.bend <= bend_limit(pressure) {
@@ -74,7 +89,7 @@ fn about_bend(garden: Garden, place: Place) -> Caption {
     "pressure holds {bend_limit(pressure)}°"
   }
 
-  text = "{verdict}: bent {section.handling.bend}°\n{reason}"
+  text = "{verdict} bent {section.handling.bend}°\n{reason}"
   Caption { text, tone, spot: garden.hose.joints[place], radius: 18.0, height: 30.0 }
 }
 

@@ -15,7 +15,7 @@ test "a kink and the leak behind it are labeled, and the dry leak beyond it isn'
   run(edit garden, 3)
   bend = garden.hose.bend(30)
   expect 148 <= bend <= 150
-  expect words(garden) == ["Kinked: bent {bend}°\npressure holds 119°", "2.3 m"]
+  expect words(garden) == ["Kinked: 100% shut, bent {bend}°\npressure holds 119°", "2.3 m"]
   expect summary(garden) == "A kink blocks the hose 2.8 m along. Nothing gets past it."
 
   // With the nozzle and both leaks running, the first has 190 kPa.
@@ -32,7 +32,7 @@ test "a kink that the pressure almost opens says what it would take" {
   run(edit garden, 2)
   garden.spigot = 100
   run(edit garden, 2)
-  expect words(garden)[0] == "Kinked: bent 116°\neases below 113°"
+  expect words(garden)[0] == "Kinked: 100% shut, bent 116°\neases below 113°"
 }
 
 fn degrees_in(label: Str) -> List<Int> {
@@ -98,4 +98,41 @@ test "the summary follows the spigot" {
   garden.spigot = spigot
   garden.tick()
   expect summary(garden).contains(word)
+}
+
+test "a 100° fold at full blast settles part shut, and its label and the summary say so" {
+  var garden = Garden()
+  garden.spigot = 100
+  garden.meddling.fold = 100
+  Tool.kink.apply(edit garden, 33, 1)
+  run(edit garden, 3)
+  expect garden.plumbing.sections[33].kink == 65
+  expect (garden.plumbing.pressures[0] - 320_000).abs() <= 2000
+  expect words(garden)[0].starts_with("Kinked: 65% shut, bent ")
+  expect summary(garden) == "A part-shut kink 3.1 m along is holding water back from the nozzle."
+}
+
+test "a kink's label gives its depth on each tick, and the summary names it until it's shut" {
+  var garden = Garden(), depths = Set<Int>()
+  Tool.kink.apply(edit garden, 30, 1)
+  for _ in 0..60 {
+    garden.tick()
+    depth = garden.plumbing.sections[30].kink
+    _ = depths.add(depth)
+    expect about_bend(garden, 30).text.starts_with("Kinked: {depth}% shut, ") == (depth > 0)
+    expect summary(garden).starts_with("A part-shut kink 2.8 m along") == (0 < depth < 100)
+  }
+
+  expect depths.size == 21
+}
+
+test "of two part-shut kinks, the summary names the deeper" {
+  var garden = Garden()
+  Tool.kink.apply(edit garden, 45, 1)
+  for _ in 0..8 { garden.tick() }
+
+  Tool.kink.apply(edit garden, 15, 1)
+  while garden.plumbing.sections[15].kink == 0 { garden.tick() }
+
+  expect summary(garden).starts_with("A part-shut kink 4.2 m along")
 }

@@ -33,7 +33,7 @@ fn is_on_screen(area: Area, camera: Camera) -> Bool {
 
 test "anywhere on any screen, a kink's label is shown, and leaves the wheel and the kink in view" {
   camera = screens[each(0..4)]
-  text = "Kinked: 100% shut\nbent 150°, pressure holds 119°"
+  text = "Kinked: 100% shut, bent 150°\npressure holds 119°"
   for x in 41..=959 by 17 {
     for y in 41..=659 by 17 {
       spot = point(F64(x), F64(y))
