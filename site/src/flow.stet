@@ -44,7 +44,7 @@ pub fn pressures_along(sections: [Section], spigot: Percent) -> List<Pascals> {
 // How fast water leaves the hose at this section.
 pub fn outflow(section: Section, pressure: Pascals) -> Rate {
   claim if result > 0 {
-    pressure > 0 and (section.wall == :nozzle or section.is_leaking())
+    pressure > 0 and (section.wall == :nozzle or section.is_leaking() or section.is_gushing())
   }
 
   resistance = outlet_resistance(section) else return 0
@@ -73,7 +73,7 @@ fn resistance_of(section: Section) -> F64 {
 
 fn outlet_resistance(section: Section) -> F64? {
   if section.is_leaking() { return pinhole_resistance }
-  if section.wall != :nozzle { return none }
+  if section.wall != :nozzle and not section.is_gushing() { return none }
   if section.handling.is_thumbed { thumbed_nozzle_resistance } else { nozzle_resistance }
 }
 

@@ -4,7 +4,10 @@ import ./flowers { Flowers }
 import ./geometry { Point, toward }
 import ./hose { Hose, Loads }
 import ./meddling { Meddling }
-import ./plumbing { Place, Plumbing, differ_only_in_walls, nozzle, section_count }
+import ./plumbing {
+  Place, Plumbing, blisters_by_the_rule, differ_only_in_walls, nozzle, section_count,
+  wall_after_tick,
+}
 import ./section { Handling, Percent, obeys_kink_rule }
 import ./spray { Aim, Jet, Pattern, Spray }
 import ./wetness { Wetness }
@@ -39,10 +42,16 @@ pub fn Garden.tick(edit self) {
   claim Plumbing.tick.calls.size == 1
   claim before Plumbing.tick(_, spigot, _) { spigot == old @spigot }
 
-  // Hands, feet, holes and tape stay as the player left them, so the claims below are about those.
+  // Hands and feet stay as the player left them, so the claims below are about those.
   claim identical(@meddling.hands, old @meddling.hands)
   claim @meddling.feet.map(foot => foot.place) == (old @meddling.feet).map(foot => foot.place)
-  claim every place, was in old @plumbing.sections { @plumbing.sections[place].wall == was.wall }
+
+  // The only wall that changes is that of a full blister, which splits.
+  claim every place, section in @plumbing.sections {
+    section.wall == wall_after_tick(old @plumbing, place)
+  }
+
+  claim blisters_by_the_rule(old @plumbing, @plumbing)
 
   // The totals grow by just what came out on this tick.
   claim @plumbing.left_by_nozzle == old @plumbing.left_by_nozzle + @plumbing.released[nozzle]
@@ -88,12 +97,14 @@ pub fn Garden.tick(edit self) {
     }
   }
 
-  // Water leaves only by the nozzle or a bare pinhole, and only while the spigot is open.
-  claim every place, was in old @plumbing.sections {
-    is_covered = @meddling.feet.any(foot => foot.place == place)
-      or @meddling.hands.any(hand => hand.place == place and hand.is_thumbing)
+  // Water leaves only by the nozzle, a bare pinhole or a split with no foot on it, and only while
+  // the spigot is open.
+  claim every place, section in @plumbing.sections {
+    is_underfoot = @meddling.feet.any(foot => foot.place == place)
+    is_thumbed = @meddling.hands.any(hand => hand.place == place and hand.is_thumbing)
+    is_open = section.wall == :split or (section.wall == :holed and not is_thumbed)
     if @plumbing.released[place] > 0 {
-      old @spigot > 0 and (place == nozzle or (was.wall == :holed and not is_covered))
+      old @spigot > 0 and (place == nozzle or (is_open and not is_underfoot))
     }
   }
 
@@ -102,6 +113,11 @@ pub fn Garden.tick(edit self) {
     (section.handling.squash > 0) == @meddling.feet.any(foot => foot.place == place)
       and section.handling.is_thumbed
         == @meddling.hands.any(hand => hand.place == place and hand.is_thumbing)
+  }
+
+  // The blister's rule is told of each tie, and of no other.
+  claim every place, section in @plumbing.sections {
+    section.handling.is_tied == @meddling.ties.any(tie => tie.place == place)
   }
 
   // Each outlet that released water squirts just that much, and nothing else squirts.
@@ -176,6 +192,7 @@ fn Garden.handling(self, place: Place) -> Handling {
     bend: @hose.bend(place),
     squash: @meddling.squash(place),
     is_thumbed: @meddling.is_thumbed(place),
+    is_tied: @meddling.is_tied(place),
   }
 }
 

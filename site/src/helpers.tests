@@ -9,8 +9,28 @@ import ./yard
 
 pub const canvas: Text = css("canvas")
 
-pub fn run(edit garden: Garden, seconds: Int) {
-  for _ in 0..seconds * ticks_per_second { garden.tick() }
+pub fn run(edit garden: Garden, seconds: Int) { run_ticks(edit garden, seconds * ticks_per_second) }
+
+pub fn run_ticks(edit garden: Garden, ticks: Int) {
+  for _ in 0..ticks { garden.tick() }
+}
+
+// A new hose at full blast with a foot on 40. Its blister has just started, or has had this long
+// to grow, so after 9 seconds there's a split at 37.
+pub fn blistered(seconds: Int = 0) -> Garden {
+  var garden = Garden()
+  Tool.step.apply(edit garden, 40, 1)
+  garden.spigot = 100
+  while garden.plumbing.blister is none { garden.tick() }
+
+  run_ticks(edit garden, max(seconds * ticks_per_second - 1, 0))
+  garden
+}
+
+pub fn growth(garden: Garden) -> Int { garden.plumbing.blister?.growth else 0 }
+
+pub fn is_near_kilopascals(garden: Garden, place: Place, expected: Int) -> Bool {
+  (garden.plumbing.pressures[place] - 1000 * expected).abs() <= 2000
 }
 
 // Takes the nozzle to one spot, and then walks it to another, with a thumb on it.

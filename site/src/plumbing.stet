@@ -1,7 +1,8 @@
 // The water in the hose, counted in whole milliliters. Water can't be compressed, so whatever
 // enters during a tick pushes the same amount out during that tick.
+import ./blister { Blister, after_tick, obeys_blister_rule }
 import ./flow
-import ./section { Handling, Pascals, Percent, Section, bend_limit, obeys_kink_rule }
+import ./section { Handling, Pascals, Percent, Section, Wall, bend_limit, obeys_kink_rule }
 import ./shares
 
 pub const ticks_per_second = 60
@@ -13,6 +14,9 @@ pub const section_count = nozzle + 1
 
 pub type Place = Int where 0 <= it <= nozzle
 
+// The spigot's brass covers the first section, and the nozzle's covers the last two.
+pub fn is_clear_of_brass(place: Place) -> Bool { 0 < place < nozzle - 1 }
+
 type Sixtieths = Int where 0 <= it < ticks_per_second
 
 pub type Plumbing {
@@ -23,6 +27,7 @@ pub type Plumbing {
   pub readonly entered: Int = 0,
   pub readonly left_by_nozzle: Int = 0,
   pub readonly left_by_leaks: Int = 0,
+  pub readonly blister: Blister? = none,
   // The part of a milliliter that's waiting at the spigot.
   waiting: Sixtieths = 0,
   ticks: Size = 0,
@@ -41,6 +46,8 @@ pub type Plumbing {
       if @sections[i].is_blocked() { @released[j] == 0 and @pressures[j] == 0 }
     }
   }
+  // A blister is on rubber that could be strained.
+  claim if @blister is some(blister) { @sections[blister.place].wall == :sound }
   // Only a tick moves water or changes a kink, so no tool can go around its rules.
   claim every method except [tick] { differ_only_in_walls(old self, self) }
 
@@ -52,6 +59,19 @@ pub spec fn differ_only_in_walls(before: Plumbing, after: Plumbing) -> Bool {
     and every i, section in after.sections {
       section.kink == before.sections[i].kink and section.handling == before.sections[i].handling
     }
+}
+
+// The wall at this place once a tick has begun, which bursts a blister that has 8 seconds' growth.
+pub spec fn wall_after_tick(before: Plumbing, place: Place) -> Wall {
+  is_bursting = before.blister is some(blister) and blister.place == place and blister.growth == 480
+  if is_bursting { :split } else { before.sections[place].wall }
+}
+
+// Whether a tick took the blister on by its rule. One that has burst leaves room for another.
+pub spec fn blisters_by_the_rule(before: Plumbing, after: Plumbing) -> Bool {
+  has_burst = before.blister is some(blister) and blister.growth == 480
+  was: Blister? = if has_burst { none } else { before.blister }
+  obeys_blister_rule(was, after.blister, after.sections, after.pressures)
 }
 
 pub fn Plumbing.new() -> Plumbing {
@@ -99,19 +119,25 @@ pub fn Plumbing.tick(edit self, spigot: Percent, handlings: [Handling]) {
     if handlings[i].bend <= 30 { section.kink == 0 or section.kink < (old @sections)[i].kink }
   }
 
-  // Water never comes through sound rubber, tape, a pinhole under a thumb or a foot, or a shut
-  // spigot.
+  // A blister answers to the pressures that the tick leaves.
+  claim blisters_by_the_rule(old self, self)
+
+  // Water never comes through sound rubber, a blister, tape, a pinhole under a thumb, anything
+  // under a foot, or a shut spigot.
   claim every i in 0..section_count {
-    @sections[i].wall == (old @sections)[i].wall and @sections[i].handling == handlings[i]
+    @sections[i].wall == wall_after_tick(old self, i) and @sections[i].handling == handlings[i]
   }
 
   claim every i, section in @sections {
     if @released[i] > 0 {
       is_bare = not handlings[i].is_thumbed and handlings[i].squash == 0
-      spigot > 0 and (i == nozzle or (section.wall == :holed and is_bare))
+      is_open_split = section.wall == :split and handlings[i].squash == 0
+      spigot > 0 and (i == nozzle or (section.wall == :holed and is_bare) or is_open_split)
     }
   }
 
+  // It bursts before the water runs, so that all of this tick's figures are for the same hose.
+  if @blister is some(blister) and blister.is_full() { @burst(blister.place) }
   sections = List.filled_by(section_count, i => @sections[i].handled(handlings[i], @pressures[i]))
   pressures = flow.pressures_along(sections, spigot)
   rates = List.filled_by(section_count, i => Int(flow.outflow(sections[i], pressures[i])))
@@ -124,9 +150,17 @@ pub fn Plumbing.tick(edit self, spigot: Percent, handlings: [Handling]) {
   @entered += entering
   @left_by_nozzle += released[nozzle]
   @left_by_leaks += released[..nozzle].sum()
+  @blister = after_tick(@blister, sections, pressures)
   @sections = sections
   @pressures = pressures
   @released = released
+}
+
+fn Plumbing.burst(edit self, place: Place) {
+  require place != nozzle
+
+  @sections[place].wall = :split
+  @blister = none
 }
 
 // Steps round the total flow by the golden ratio, which is about 610/987. That spreads the odd
@@ -154,9 +188,10 @@ pub fn Plumbing.outflow(self, place: Place) -> flow.Rate {
   // An open outlet with any pressure to speak of draws water.
   spec section = @sections[place]
   spec is_bare = not section.handling.is_thumbed and section.handling.squash == 0
-  claim if @pressures[place] >= 100 and (place == nozzle or (section.wall == :holed and is_bare)) {
-    result > 0
-  }
+  spec is_open = place == nozzle
+    or (section.wall == :holed and is_bare)
+    or (section.wall == :split and section.handling.squash == 0)
+  claim if @pressures[place] >= 100 and is_open { result > 0 }
 
   flow.outflow(@sections[place], @pressures[place])
 }

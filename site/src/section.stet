@@ -16,10 +16,15 @@ const crease_memory = 6
 
 const kink_per_tick = 5
 
-pub type Wall = sound | holed | taped | nozzle
+pub type Wall = sound | holed | taped | split | nozzle
 
 // What the world is doing to a section from the outside.
-pub data Handling { bend: Degrees = 0, squash: Percent = 0, is_thumbed: Bool = false }
+pub data Handling {
+  bend: Degrees = 0,
+  squash: Percent = 0,
+  is_thumbed: Bool = false,
+  is_tied: Bool = false,
+}
 
 // A section's hole comes just before the place where it's kinked or squashed.
 pub data Section { wall: Wall = :sound, kink: Percent = 0, handling: Handling = Handling {} }
@@ -64,6 +69,12 @@ pub fn Section.is_blocked(self) -> Bool {
 pub fn Section.is_leaking(self) -> Bool {
   @wall == :holed and not @handling.is_thumbed and @handling.squash == 0
 }
+
+// A foot seals a split, but a thumb only narrows it.
+pub fn Section.is_gushing(self) -> Bool { @wall == :split and @handling.squash == 0 }
+
+// Whether it has a foot, a tie or a kink on it.
+pub fn Section.is_pinched(self) -> Bool { @handling.squash > 0 or @handling.is_tied or @kink > 0 }
 
 // The section after one tick of this handling, with this pressure inside it.
 pub fn Section.handled(self, handling: Handling, pressure: Pascals) -> Section {

@@ -2,7 +2,7 @@
 import ./garden { Garden }
 import ./geometry { Point, angle_of, distance, distance_to_line, toward }
 import ./meddling { Foot, Hand, Tie }
-import ./plumbing { Place, differ_only_in_walls, nozzle, section_count }
+import ./plumbing { Place, differ_only_in_walls, is_clear_of_brass, nozzle, section_count }
 
 // How near to the hose a press has to be.
 const reach = 55.0
@@ -41,9 +41,6 @@ pub fn Tool.suits(self, garden: Garden, place: Place) -> Bool {
     :tape => wall == :holed
   }
 }
-
-// The spigot's brass covers the first section, and the nozzle's covers the last two.
-fn is_clear_of_brass(place: Place) -> Bool { 0 < place < nozzle - 1 }
 
 fn can_toggle(place: Place, taken: [Place]) -> Bool {
   has_room = elbow_room <= place <= nozzle - elbow_room

@@ -60,8 +60,26 @@ fn paint_wall(pen: Pen, wall: Wall) {
         line(pen, point(x, -8.0), point(x + 3.0, 8.0), 1.0, "#89929b")
       }
     }
+    :split => paint_split(pen)
     :nozzle => paint_nozzle(pen)
   }
+}
+
+// A dark gash, with pale lips of torn rubber.
+fn paint_split(pen: Pen) {
+  pen.begin_path()
+  for (x, y) in [
+    (-15.0, 0.0), (-9.0, -4.0), (-7.0, -10.0), (-2.0, -5.0), (2.0, -11.0), (5.0, -5.0), (10.0, -7.0),
+    (15.0, 1.0), (8.0, 4.0), (6.0, 10.0), (1.0, 5.0), (-4.0, 11.0), (-6.0, 5.0), (-11.0, 6.0),
+  ] {
+    pen.line_to(x, y)
+  }
+
+  pen.close_path()
+  stroke(pen, 6.0, "#5c1410")
+  stroke(pen, 3.5, "#ffd9c4")
+  pen.fill_style = "#10303c"
+  pen.fill()
 }
 
 fn paint_section(pen: Pen, hose: Hose, plumbing: Plumbing, place: Place) {
