@@ -1,8 +1,9 @@
 // Where strained rubber blisters, and how the blister grows and shrinks.
 import ./plumbing { Place, is_clear_of_brass, section_count, ticks_per_second }
-import ./section { Pascals, Section }
+import ./section { Pascals, Section, Wall }
 
 pub const rubber_strain: Pascals = 350_000
+const patch_strain: Pascals = 280_000
 
 pub const full_growth: Int = 8 * ticks_per_second
 
@@ -15,6 +16,8 @@ pub type Growth = Int where 1 <= it <= full_growth
 pub data Blister { place: Place, growth: Growth = 1 }
 
 pub fn Blister.is_full(self) -> Bool { @growth == full_growth }
+
+pub fn Blister.is_half_grown(self) -> Bool { 2 * @growth >= full_growth }
 
 pub fn Blister.is_growing(self, sections: [Section], pressures: [Pascals]) -> Bool {
   is_strained(@place, sections, pressures) and sections[@place].handling.squash == 0
@@ -32,14 +35,23 @@ pub fn after_tick(was: Blister?, sections: [Section], pressures: [Pascals]) -> B
 }
 
 fn is_strained(place: Place, sections: [Section], pressures: [Pascals]) -> Bool {
+  if not is_clear_of_brass(place) { return false }
   match sections[place].wall {
-    :sound => is_clear_of_brass(place) and pressures[place] >= rubber_strain
+    :sound => pressures[place] >= rubber_strain
+    :patched => pressures[place] >= patch_strain
     :holed | :taped | :split | :nozzle => false
   }
 }
 
+// A patch gives before sound rubber does.
 fn weakest_place(sections: [Section], pressures: [Pascals]) -> Place? {
+  furthest_strained(:patched, sections, pressures)
+    else furthest_strained(:sound, sections, pressures)
+}
+
+fn furthest_strained(wall: Wall, sections: [Section], pressures: [Pascals]) -> Place? {
   for place in reverse 0..section_count {
+    if sections[place].wall != wall { continue }
     if is_strained(place, sections, pressures) and has_room(place, sections) { return place }
   }
 
@@ -67,7 +79,7 @@ pub spec fn obeys_blister_rule(
     (none, some(new)) => new.growth == 1
       and may_start(new.place, sections, pressures)
       and every other in 0..section_count {
-        if may_start(other, sections, pressures) { other <= new.place }
+        if may_start(other, sections, pressures) { gives_no_later(new.place, other, sections) }
       }
     (some(before), none) => before.growth == 1 and not may_grow(before.place, sections, pressures)
     (some(before), some(after)) => after.place == before.place
@@ -76,12 +88,15 @@ pub spec fn obeys_blister_rule(
   }
 }
 
+spec fn gives_no_later(place: Place, other: Place, sections: [Section]) -> Bool {
+  wall = sections[place].wall
+  if wall == sections[other].wall { place >= other } else { wall == :patched }
+}
+
 spec fn may_grow(place: Place, sections: [Section], pressures: [Pascals]) -> Bool {
-  section = sections[place]
-  section.handling.squash == 0
-    and section.wall == :sound
-    and 1 <= place <= 58
-    and pressures[place] >= 350_000
+  (wall, pressure) = (sections[place].wall, pressures[place])
+  is_weak = (wall == :sound and pressure >= 350_000) or (wall == :patched and pressure >= 280_000)
+  is_weak and 1 <= place <= 58 and sections[place].handling.squash == 0
 }
 
 spec fn may_start(place: Place, sections: [Section], pressures: [Pascals]) -> Bool {

@@ -1,5 +1,5 @@
 import ./garden { Garden, first_pinhole }
-import ./helpers { blistered, growth, is_near_kilopascals, run, run_ticks }
+import ./helpers { blistered, growth, is_near_kilopascals, patched, run, run_ticks }
 import ./plumbing { nozzle }
 import ./spray { leap_decimeters }
 import ./tools { Tool }
@@ -19,6 +19,14 @@ test "sound rubber is strained from just 350 kPa, and brass never is" {
   for place in 1..=58 { sections[place].wall = wall }
 
   expect start_in(sections, 400_000) is none
+}
+
+test "a patch is strained from just 280 kPa, and the furthest one gives before sound rubber" {
+  var sections = sound_hose()
+  for place in [10, 20] { sections[place].wall = :patched }
+
+  expect start_in(sections, 279_999) is none
+  expect start_in(sections, each(280_000, 400_000)) == 20
 }
 
 test "a blister keeps three places from a foot, a tie or a kink, on either side" {
@@ -137,4 +145,20 @@ test "a foot behind a split dries it and blisters the hose again, so there can b
   Tool.step.apply(edit garden, 20, 1)
   run(edit garden, 1)
   expect garden.plumbing.outflow(37) > 250 and garden.plumbing.outflow(17) > 250
+}
+
+test "a patch holds with the nozzle open, but blisters and bursts when it's thumbed" {
+  var garden = patched()
+  expect is_near_kilopascals(garden, 37, 168)
+  for _ in 0..60 * ticks_per_second {
+    garden.tick()
+    expect garden.plumbing.blister is none and garden.plumbing.released[37] == 0
+  }
+
+  Tool.thumb.apply(edit garden, nozzle, 1)
+  run(edit garden, 8)
+  expect is_near_kilopascals(garden, 37, 291) and garden.plumbing.blister?.place == 37
+  expect garden.plumbing.sections[37].wall == :patched
+  garden.tick()
+  expect garden.plumbing.sections[37].wall == :split
 }

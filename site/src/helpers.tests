@@ -27,6 +27,18 @@ pub fn blistered(seconds: Int = 0) -> Garden {
   garden
 }
 
+// The same hose, with its split at 37 patched, both feet lifted, and no blister left.
+pub fn patched() -> Garden {
+  var garden = blistered(seconds: 9)
+  Tool.step.apply(edit garden, 20, 1)
+  run(edit garden, 1)
+  Tool.tape.apply(edit garden, 37, 1)
+  for place in [20, 40] { Tool.step.apply(edit garden, place, 1) }
+
+  run(edit garden, 1)
+  garden
+}
+
 pub fn growth(garden: Garden) -> Int { garden.plumbing.blister?.growth else 0 }
 
 pub fn is_near_kilopascals(garden: Garden, place: Place, expected: Int) -> Bool {

@@ -17,6 +17,9 @@ pub type Place = Int where 0 <= it <= nozzle
 // The spigot's brass covers the first section, and the nozzle's covers the last two.
 pub fn is_clear_of_brass(place: Place) -> Bool { 0 < place < nozzle - 1 }
 
+// Tape sticks to a split only below this pressure.
+pub const tape_limit: Pascals = 20_000
+
 type Sixtieths = Int where 0 <= it < ticks_per_second
 
 pub type Plumbing {
@@ -47,7 +50,7 @@ pub type Plumbing {
     }
   }
   // A blister is on rubber that could be strained.
-  claim if @blister is some(blister) { @sections[blister.place].wall == :sound }
+  claim if @blister is some(blister) { @sections[blister.place].wall is :sound | :patched }
   // Only a tick moves water or changes a kink, so no tool can go around its rules.
   claim every method except [tick] { differ_only_in_walls(old self, self) }
 
@@ -169,19 +172,58 @@ fn luck_at(tick: Size, total: Int) -> Int { tick * 610 % 987 * total / 987 }
 
 // A pin goes through rubber and tape, but not through the brass nozzle.
 pub fn Plumbing.poke(edit self, place: Place) {
-  claim every i, was in old @sections {
-    @sections[i].wall == if i == place and i != nozzle { :holed } else { was.wall }
+  claim is_poked(old self, self, place)
+
+  if @blister is some(blister) and blister.place == place {
+    if blister.is_half_grown() { @burst(place) } else { @blister = none }
   }
 
-  if @sections[place].wall != :nozzle { @sections[place].wall = :holed }
+  @sections[place].wall = after_pin(@sections[place].wall)
+}
+
+table after_pin(wall: Wall) -> Wall {
+  :sound or :holed or :taped => :holed
+  :split or :patched         => :split
+  :nozzle                    => :nozzle
+}
+
+pub spec fn is_poked(before: Plumbing, after: Plumbing, place: Place) -> Bool {
+  is_on_blister = before.blister is some(blister) and blister.place == place
+  is_burst = is_on_blister and before.blister is some(grown) and grown.growth >= 240
+  is_torn = is_burst or before.sections[place].wall is :patched | :split
+  wall: Wall = if place == nozzle { :nozzle } else if is_torn { :split } else { :holed }
+  (if is_on_blister { after.blister is none } else { after.blister == before.blister })
+    and every i, was in before.sections {
+      after.sections[i].wall == if i == place { wall } else { was.wall }
+    }
 }
 
 pub fn Plumbing.tape(edit self, place: Place) {
-  claim every i, was in old @sections {
-    @sections[i].wall == if i == place and was.wall == :holed { :taped } else { was.wall }
-  }
+  claim is_taped(old self, self, place)
 
-  if @sections[place].wall == :holed { @sections[place].wall = :taped }
+  match @sections[place].wall {
+    :holed => @sections[place].wall = :taped
+    :split if not @refuses_tape(place) => @sections[place].wall = :patched
+    else => {}
+  }
+}
+
+// Whether there's a split here, with too much pressure in it for tape to stick.
+pub fn Plumbing.refuses_tape(self, place: Place) -> Bool {
+  @sections[place].wall == :split and @pressures[place] >= tape_limit
+}
+
+pub spec fn is_taped(before: Plumbing, after: Plumbing, place: Place) -> Bool {
+  after.blister == before.blister and every i, was in before.sections {
+    after.sections[i].wall
+      == if i == place and was.wall == :holed {
+        :taped
+      } else if i == place and was.wall == :split and before.pressures[i] < 20_000 {
+        :patched
+      } else {
+        was.wall
+      }
+  }
 }
 
 pub fn Plumbing.outflow(self, place: Place) -> flow.Rate {

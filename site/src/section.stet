@@ -16,7 +16,8 @@ const crease_memory = 6
 
 const kink_per_tick = 5
 
-pub type Wall = sound | holed | taped | split | nozzle
+// Tape over a pinhole is `taped`, and over a split it's `patched`.
+pub type Wall = sound | holed | taped | split | patched | nozzle
 
 // What the world is doing to a section from the outside.
 pub data Handling {

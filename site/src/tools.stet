@@ -2,7 +2,9 @@
 import ./garden { Garden }
 import ./geometry { Point, angle_of, distance, distance_to_line, toward }
 import ./meddling { Foot, Hand, Tie }
-import ./plumbing { Place, differ_only_in_walls, is_clear_of_brass, nozzle, section_count }
+import ./plumbing {
+  Place, differ_only_in_walls, is_clear_of_brass, is_poked, is_taped, nozzle, section_count,
+}
 
 // How near to the hose a press has to be.
 const reach = 55.0
@@ -22,9 +24,9 @@ pub table Tool | label: Str | is_held: Bool | hint: Str {
   hold         | "Hold"     | true          | "Drag the hose by its neck to aim it, or from further back to let it whip."
   kink         | "Kink"     | false         | "Press the hose to tie a fold in it, and again to untie it. It kinks if the bend beats the pressure."
   step         | "Step"     | false         | "Press the hose to stand on it, and press the foot to lift it. You have two feet."
-  poke         | "Poke"     | false         | "Press the hose to poke a pinhole. Every leak steals pressure from the rest."
-  thumb        | "Thumb"    | true          | "Press and hold a leak to stop it, or the nozzle to make it fan out."
-  tape         | "Tape"     | false         | "Press a pinhole to plug it with tape."
+  poke         | "Poke"     | false         | "Press the hose to poke a pinhole, or a big blister to burst it. Every leak steals pressure from the rest."
+  thumb        | "Thumb"    | true          | "Press and hold a leak to stop it, or the nozzle or a split to make it fan out."
+  tape         | "Tape"     | false         | "Press a pinhole to plug it, or a split to patch it once its pressure is off."
 }
 
 pub fn Tool.shortcut(self) -> Text { "{Int(self) + 1}" }
@@ -37,8 +39,8 @@ pub fn Tool.suits(self, garden: Garden, place: Place) -> Bool {
     :kink => can_toggle(place, garden.meddling.ties.map(tie => tie.place))
     :step => can_toggle(place, garden.meddling.feet.map(foot => foot.place))
     :poke => is_clear_of_brass(place)
-    :thumb => wall is :holed | :nozzle
-    :tape => wall == :holed
+    :thumb => wall is :holed | :split | :nozzle
+    :tape => wall is :holed | :split
   }
 }
 
@@ -87,6 +89,14 @@ pub fn Tool.apply(self, edit garden: Garden, place: Place, hand_id: Int) {
   // No tool moves water, changes a kink or shifts the hose. That's left to the next tick.
   claim differ_only_in_walls(old garden.plumbing, garden.plumbing)
   claim identical(garden.hose, old garden.hose)
+
+  // Only the pin splits the hose or ends a blister, and only tape mends it.
+  spec was = old garden.plumbing
+  claim match self {
+    :poke if 1 <= place <= 58 => is_poked(was, garden.plumbing, place)
+    :tape => is_taped(was, garden.plumbing, place)
+    else => identical(garden.plumbing, was)
+  }
 
   if not @suits(garden, place) { return }
   match self {

@@ -1,6 +1,6 @@
 import ./garden { first_pinhole }
 import ./geometry { point, toward }
-import ./helpers { run }
+import ./helpers { blistered, growth, is_near_kilopascals, patched, run, run_ticks }
 import ./plumbing { nozzle }
 import ./section
 
@@ -258,4 +258,73 @@ test "no way of playing tears the hose" (moves: [Move; 12]) {
     joints = garden.hose.joints
     for at in 1..section_count { expect 10.0 < distance(joints[at], joints[at - 1]) < 18.0 }
   }
+}
+
+fn wall_at(garden: Garden, place: Place) -> section.Wall { garden.plumbing.sections[place].wall }
+
+test "a thumb narrows a split, and a foot seals it" {
+  var garden = blistered(seconds: 9)
+  Tool.thumb.apply(edit garden, 37, 1)
+  run(edit garden, 1)
+  expect (garden.plumbing.outflow(37) - 310).abs() <= 3
+  garden.meddling.let_go(1)
+  for place in [40, 37] { Tool.step.apply(edit garden, place, 1) }
+
+  garden.tick()
+  expect garden.plumbing.outflow(37) == 0 and garden.plumbing.pressures[37] > 100_000
+}
+
+test "tape sticks to a split at 15 kPa, but not at 22 or 149" {
+  var garden = blistered(seconds: 9)
+  for (spigot, kilopascals) in [(100, 149), (15, 22), (10, 15)] {
+    garden.spigot = section.Percent(spigot)
+    garden.tick()
+    expect is_near_kilopascals(garden, 37, kilopascals)
+    expect garden.plumbing.refuses_tape(37) == (spigot > 10)
+    Tool.tape.apply(edit garden, 37, 1)
+    expect wall_at(garden, 37) == if spigot > 10 { :split } else { :patched }
+  }
+}
+
+test "with a foot or a kink behind it, a split takes tape at full blast" {
+  var garden = blistered(seconds: 9)
+  each(Tool.step, Tool.kink).apply(edit garden, 20, 1)
+  run(edit garden, 2)
+  expect garden.plumbing.outflow(37) == 0 and garden.plumbing.blister?.place == 17
+  Tool.tape.apply(edit garden, 37, 1)
+  expect wall_at(garden, 37) == :patched
+}
+
+test "a pin makes a pinhole of a small blister, and bursts a big one at once" {
+  var garden = blistered(seconds: 3)
+  Tool.poke.apply(edit garden, 37, 1)
+  expect wall_at(garden, 37) == :holed and garden.plumbing.blister is none
+  garden.tick()
+  expect garden.plumbing.blister?.place == 36 and growth(garden) == 1
+  run(edit garden, 5)
+  Tool.poke.apply(edit garden, 36, 1)
+  expect wall_at(garden, 36) == :split and garden.plumbing.blister is none
+}
+
+test "a blister is big enough for the pin to burst from just 4 seconds' growth" {
+  var garden = blistered()
+  ticks = each(239, 240)
+  run_ticks(edit garden, ticks - 1)
+  Tool.poke.apply(edit garden, 37, 1)
+  expect wall_at(garden, 37) == if ticks == 240 { :split } else { :holed }
+}
+
+test "a pin reopens a patch, with or without a small blister, and does nothing to a split" {
+  var garden = patched()
+  if each(true, false) {
+    Tool.thumb.apply(edit garden, nozzle, 1)
+    run(edit garden, 1)
+    expect garden.plumbing.blister?.place == 37
+  }
+
+  Tool.poke.apply(edit garden, 37, 2)
+  expect wall_at(garden, 37) == :split and garden.plumbing.blister is none
+  before = copy garden.plumbing
+  Tool.poke.apply(edit garden, 37, 2)
+  expect garden.plumbing == before
 }

@@ -61,8 +61,16 @@ fn paint_wall(pen: Pen, wall: Wall) {
       }
     }
     :split => paint_split(pen)
+    :patched => paint_patch(pen)
     :nozzle => paint_nozzle(pen)
   }
+}
+
+// It's longer than a pinhole's strip of gray tape, and striped like a warning.
+fn paint_patch(pen: Pen) {
+  slab(pen, point(-15.0, -12.0), point(30.0, 24.0), 4.0, "#26282b")
+  slab(pen, point(-13.5, -10.5), point(27.0, 21.0), 3.0, "#ffd23e")
+  for x in [-6.5, 6.5] { line(pen, point(x - 3.0, -9.5), point(x + 3.0, 9.5), 4.0, "#26282b") }
 }
 
 // A dark gash, with pale lips of torn rubber.
