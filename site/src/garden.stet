@@ -2,13 +2,13 @@
 import ./cat { Cat }
 import ./flowers { Flowers }
 import ./geometry { Point, toward }
-import ./hose { Hose, Loads }
+import ./hose { Gush, Hose, Loads }
 import ./meddling { Meddling }
 import ./plumbing {
   Place, Plumbing, blisters_by_the_rule, differ_only_in_walls, nozzle, section_count,
   wall_after_tick,
 }
-import ./section { Handling, Percent, obeys_kink_rule }
+import ./section { Handling, Percent, Wall, obeys_kink_rule }
 import ./spray { Aim, Jet, Pattern, Spray }
 import ./wetness { Wetness }
 import ./yard
@@ -159,9 +159,19 @@ spec fn Garden.has_squirted(self, place: Place, before: Hose) -> Bool {
 
 // Whether a jet has this outlet's pressure and pattern, and follows it from where it was before.
 spec fn Garden.is_jet_of(self, place: Place, jet: Jet, before: Hose) -> Bool {
-  is_fanned = @plumbing.sections[nozzle].handling.is_thumbed
+  section = @plumbing.sections[place]
+  pattern: Pattern = if section.wall == :holed {
+    :fountain
+  } else if section.handling.is_thumbed {
+    :fan
+  } else if place == nozzle {
+    :stream
+  } else {
+    :gush
+  }
+
   jet.pressure == @plumbing.pressures[place]
-    and jet.pattern == (if place < nozzle { :fountain } else if is_fanned { :fan } else { :stream })
+    and jet.pattern == pattern
     and identical(jet.from.position, mouth_of(before, place))
     and identical(jet.to.position, mouth_of(@hose, place))
 }
@@ -180,6 +190,7 @@ fn Garden.splash(edit self, landing: Point) {
 fn Garden.loads(self) -> Loads {
   Loads {
     nozzle_flow: @plumbing.outflow(nozzle),
+    gushes: @plumbing.splits().map(place => Gush { place, flow: @plumbing.outflow(place) }),
     pulls: @meddling.pulls(),
     folds: @meddling.folds(),
     pinned: @meddling.feet.map(foot => foot.place),
@@ -197,27 +208,35 @@ fn Garden.handling(self, place: Place) -> Handling {
 }
 
 fn Garden.jet(self, place: Place, before: Hose) -> Jet {
+  section = @plumbing.sections[place]
   Jet {
-    pattern: pattern_of(place == nozzle, @plumbing.sections[place].handling.is_thumbed),
+    pattern: pattern_of(section.wall, section.handling.is_thumbed),
     pressure: @plumbing.pressures[place],
-    from: aim_of(before, place),
-    to: aim_of(@hose, place),
+    from: aim_of(before, place, section.wall),
+    to: aim_of(@hose, place, section.wall),
   }
 }
 
-table pattern_of(is_nozzle: Bool, is_thumbed: Bool) -> Pattern {
-  true  | false => :stream
-  true  | true  => :fan
-  false | _     => :fountain
+table pattern_of(wall: Wall, is_thumbed: Bool) -> Pattern {
+  :nozzle or :split | true  => :fan
+  :nozzle           | false => :stream
+  :split            | false => :gush
+  _                 | _     => :fountain
 }
 
-// The nozzle points along the hose, and the pinholes lean to alternate sides of it.
-fn aim_of(hose: Hose, place: Place) -> Aim {
+// The nozzle points along the hose, a split across it, and the pinholes lean to alternate sides.
+fn aim_of(hose: Hose, place: Place, wall: Wall) -> Aim {
   along = hose.direction(place)
   if place == nozzle {
     return Aim { position: hose.joints[place] + along * 10.0, direction: along }
   }
 
   side = if place % 2 == 0 { 1.0 } else { -1.0 }
-  Aim { position: hose.joints[place], direction: along.rotate(toward(0.7 * side)) }
+  direction = if wall == :split {
+    hose.gush_direction(place)
+  } else {
+    along.rotate(toward(0.7 * side))
+  }
+
+  Aim { position: hose.joints[place], direction }
 }

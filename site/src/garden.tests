@@ -1,6 +1,6 @@
 import ./captions
 import ./geometry { distance, point, turn_between }
-import ./helpers { carry_nozzle, run }
+import ./helpers { blistered, carry_nozzle, run }
 import ./spray { Drop }
 import ./tools { Tool }
 
@@ -126,12 +126,12 @@ test "a thrashing hose lands most of its water on the patio, and each drop marks
   expect on_patio + on_lawn + garden.spray.drops.size == garden.plumbing.entered
 }
 
-fn nozzle_travel_in_a_second(edit garden: Garden) -> F64 {
+fn travel_in_a_second(edit garden: Garden, place: Place) -> F64 {
   var traveled = 0.0
   for _ in 0..60 {
-    before = garden.hose.joints[nozzle]
+    before = garden.hose.joints[place]
     garden.tick()
-    traveled += distance(before, garden.hose.joints[nozzle])
+    traveled += distance(before, garden.hose.joints[place])
   }
 
   traveled
@@ -141,10 +141,10 @@ test "a thrashing hose goes still when a foot cuts off its jet" {
   var garden = Garden()
   garden.spigot = 100
   run(edit garden, 2)
-  expect nozzle_travel_in_a_second(edit garden) > 500.0
+  expect travel_in_a_second(edit garden, nozzle) > 500.0
   Tool.step.apply(edit garden, 8, 1)
   run(edit garden, 5)
-  expect nozzle_travel_in_a_second(edit garden) < 10.0
+  expect travel_in_a_second(edit garden, nozzle) < 10.0
 }
 
 test "the hose can't be dragged into a pot" {
@@ -165,4 +165,58 @@ test "a loop that's pulled tight kinks the hose, and some slack lets it flow aga
   garden.meddling.move_hand(1, point(700.0, 500.0))
   run(edit garden, 2)
   expect garden.plumbing.first_blockage() is none
+}
+
+test "the hose writhes at a split for as long as it gushes" {
+  var garden = blistered(seconds: 7)
+  expect travel_in_a_second(edit garden, 37) < 10.0
+  for _ in 0..15 { expect travel_in_a_second(edit garden, 37) > 60.0 }
+
+  Tool.step.apply(edit garden, 20, 1)
+  run(edit garden, 4)
+  expect travel_in_a_second(edit garden, 37) < 10.0
+}
+
+test "a split gushes across the hose, and fans out under a thumb" {
+  var garden = blistered(seconds: 9), drop_count = 0, stray_count = 0
+  is_thumbed = each(false, true)
+  Tool.tape.apply(edit garden, first_pinhole, 1)
+  (if is_thumbed { Tool.thumb } else { Tool.hold }).apply(edit garden, 37, 1)
+  run(edit garden, 1)
+  for _ in 0..120 {
+    for drop in fresh_drops(edit garden) {
+      // The gush has no direction as it swings over the top.
+      if drop.velocity.length() < 300.0 { continue }
+      across = turn_between(garden.hose.direction(37), drop.velocity).to_degrees().abs()
+      expect 50.0 < across < 130.0 and distance(drop.position, garden.hose.joints[37]) < 25.0
+      drop_count += 1
+      if (across - 90.0).abs() > 7.0 { stray_count += 1 }
+    }
+  }
+
+  expect drop_count > 400 and (stray_count > drop_count / 4) == is_thumbed
+}
+
+test "a split's gush paints the patio, and can water a pot or wake the cat" {
+  var garden = blistered(seconds: 9), on_patio = 0
+  garden.tape(first_pinhole)
+  run(edit garden, 2)
+  for spot in landings(edit garden) {
+    if garden.wetness.level_at(spot) > 0 { on_patio += 1 }
+  }
+
+  expect on_patio > 0
+
+  // A kink keeps the nozzle dry, and unlike a foot it lets the split be carried about.
+  Tool.step.apply(edit garden, 40, 1)
+  Tool.kink.apply(edit garden, 50, 1)
+  run(edit garden, 1)
+  (bloom, bed) = (garden.flowers.bloom(0), copy garden.cat.position)
+  Tool.hold.apply(edit garden, 37, 1)
+  for spot in [point(200.0, 150.0), point(100.0, 240.0), point(240.0, 100.0), bed] {
+    garden.meddling.move_hand(1, spot)
+    run(edit garden, 3)
+  }
+
+  expect garden.flowers.bloom(0) > bloom and garden.cat.position != bed
 }

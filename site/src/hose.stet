@@ -25,6 +25,10 @@ const thrust = 0.17
 // A loose nozzle rolls from side to side, by up to this many radians, so no dance repeats itself.
 const widest_roll = 0.2
 
+// The hose rolls as a split shoves it, which swings the gush from one side to the other and back.
+// This is in radians a second.
+const gush_roll_rate = 6.0
+
 // A running nozzle is nudged toward the middle when it's this near to the edging.
 const edge_zone = 220.0
 
@@ -37,10 +41,12 @@ pub const neck: Place = nozzle - 6
 
 pub data Pull { place: Place, target: Point, heading: Point? = none }
 pub data Fold { place: Place, radians: F64 }
+pub data Gush { place: Place, flow: Int }
 
 // Everything that acts on the hose during a tick.
 pub data Loads {
   nozzle_flow: Int = 0,
+  gushes: List<Gush> = [],
   pulls: List<Pull> = [],
   folds: List<Fold> = [],
   pinned: List<Place> = [],
@@ -63,6 +69,12 @@ pub fn Hose.new() -> Hose {
 // The way that water runs at this place.
 pub fn Hose.direction(self, place: Place) -> Point {
   (@joints[min(place + 1, nozzle)] - @joints[max(place - 1, 0)]).normalize_or_zero()
+}
+
+// The way that a split here would gush, seen from above. It's shorter as it swings over the top.
+pub fn Hose.gush_direction(self, place: Place) -> Point {
+  roll = gush_roll_rate * @seconds + 1.5 * (1.3 * @seconds).sin() + F64(place)
+  @direction(place).perpendicular() * (3.0 * roll.sin()).clamp(-1.0, 1.0)
 }
 
 pub fn Hose.velocity(self, place: Place) -> Point { @velocities[place] }
@@ -95,6 +107,10 @@ fn Hose.step(edit self, loads: Loads) {
   claim every place in loads.pinned { identical(@joints[place], (old @joints)[place]) }
 
   @recoil(thrust * F64(loads.nozzle_flow).powi(2), loads.pulls.is_empty())
+  for gush in loads.gushes {
+    @push(gush.place, @gush_direction(gush.place) * (-thrust * F64(gush.flow).powi(2)))
+  }
+
   for place in 1..nozzle { @twist(place, -stiffness * @turn(place)) }
   for fold in loads.folds { @hold_fold(fold) }
   for pull in loads.pulls { @pull(pull) }

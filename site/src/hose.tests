@@ -92,3 +92,13 @@ test "however it's yanked, the hose keeps its length and stays on the patio" {
     }
   }
 }
+
+test "a split shoves the hose straight across itself, away from its gush" {
+  var hose = Hose()
+  place: Place = each(20, 23)
+  for at, edit joint in hose.joints { joint = point(60.0 + link_length * F64(at), 350.0) }
+
+  hose.step(Loads { gushes: [Gush { place, flow: 500 }] })
+  expect hose.velocity(place).dot(hose.gush_direction(place)) < -10.0
+  expect hose.velocity(place).x.abs() < 1.0
+}

@@ -240,6 +240,15 @@ pub fn Plumbing.outflow(self, place: Place) -> flow.Rate {
 
 spec fn Plumbing.drawn(self) -> Int { range_list(0, section_count).sum(place => @outflow(place)) }
 
+pub fn Plumbing.splits(self) -> List<Place> {
+  var places = List<Place>()
+  for place in 0..section_count {
+    if @sections[place].wall == :split { places.push(place) }
+  }
+
+  places
+}
+
 pub fn Plumbing.first_blockage(self) -> Place? {
   claim match result {
     some(place) => @sections[place].is_blocked() and not @sections[..place].any(Section.is_blocked)

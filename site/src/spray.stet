@@ -18,6 +18,7 @@ pub data Drop { position: Point, velocity: Point, height: F64, climb: F64 }
 
 pub table Pattern | scatter: F64 {
   stream          | 0.018
+  gush            | 0.07
   fan             | 0.14
   fountain        | 0.13
 }
