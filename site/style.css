@@ -69,8 +69,11 @@ h2 { margin: 0 0 0.5rem; font-size: 1.05rem }
 
 .chart { display: block; width: 100%; border-radius: 0.25rem; background: #f3ead3 }
 .chart circle { fill: var(--water) }
+.chart line { stroke: #4a1410; stroke-dasharray: 4 3 }
+.chart text { font-size: 11px; text-anchor: end; fill: #4a1410; stroke: #f3ead3; stroke-width: 3; stroke-linejoin: round; paint-order: stroke }
+.chart .blister { fill: #ff5c93; stroke: #6e1020; stroke-width: 1.5 }
 .chart-ends { display: flex; justify-content: space-between; margin: 0.375rem 0 0 }
-.summary { min-height: 2lh; margin: 0.375rem 0 0; line-height: 1.3; color: var(--muted-foreground) }
+.summary { min-height: 3lh; margin: 0.375rem 0 0; line-height: 1.3; color: var(--muted-foreground) }
 .chart-ends, .ledger { font-variant-numeric: tabular-nums }
 
 .ledger { display: grid; grid-template-columns: repeat(3, 1fr); gap: 0.5rem; margin: 0 }

@@ -2,7 +2,8 @@ import test_tabs { css, wait }
 import ./garden { Garden, first_pinhole }
 import ./geometry { point }
 import ./helpers {
-  click_at, color_of, flow_in_a_second, is_green, is_red, is_skin, ledger, open_patio, resting, run,
+  click_at, color_of, flow_in_a_second, is_green, is_red, is_skin, ledger, open_blocked_patio,
+  open_patio, resting, run,
 }
 import ./tools { Tool }
 import ./yard
@@ -203,4 +204,53 @@ test "on a phone, the invitation is beside the wheel and not on it" {
   expect helpers.is_wheel_in_view(tab)
   hub = helpers.pixel_of(tab, yard.spigot)
   expect is_red(tab.color_at(helpers.canvas, hub.x - 30.0, hub.y + 19.0))
+}
+
+// Rubber under pressure is red, and a blister is pink.
+fn is_blister(color: test_tabs.TestColor) -> Bool { color.r > 240 and color.b > color.g + 40 }
+
+test "a blister is drawn swelling and quivering" {
+  set_time_limit(120s)
+  tab = open_blocked_patio()
+  across = (resting(38) - resting(36)).normalize_or_zero().perpendicular()
+  wait(500ms)
+  expect is_blister(color_of(tab, resting(37)))
+  expect not is_blister(color_of(tab, resting(37) + across * 17.0))
+  wait(4500ms)
+  expect is_blister(color_of(tab, resting(37) + across * 17.0))
+
+  // Growth alone would take its edge past this spot just once.
+  edge = resting(37) + across * 21.0
+  var crossings = 0, was_inside = false
+  for _ in 0..10 {
+    wait(100ms)
+    if is_blister(color_of(tab, edge)) != was_inside {
+      crossings += 1
+      was_inside = not was_inside
+    }
+  }
+
+  expect crossings >= 2
+}
+
+test "on a phone, the wheel, a kink and its blister can all be seen" {
+  set_time_limit(120s)
+  tab = open_patio()
+  (width, height) = each((844, 390), (320, 640))
+  tab.resize(width, height)
+  tab.type("Spigot", "100")
+  for key in ["2", "right", "right", "right", "space", "tab"] { tab.press_in(helpers.canvas, key) }
+
+  var model = Garden()
+  run(edit model, 1)
+  model.spigot = 100
+  Tool.kink.apply(edit model, 33, 1)
+  for _ in 0..2 {
+    wait(2s)
+    run(edit model, 2)
+    joints = model.hose.joints
+    knot = color_of(tab, joints[32].mix(joints[34], 0.5))
+    expect helpers.is_wheel_in_view(tab) and knot.b > knot.g + 30 and knot.b > knot.r
+    expect is_blister(color_of(tab, joints[30]))
+  }
 }

@@ -1,4 +1,5 @@
 // Puts into words what the water is doing.
+import ./blister { Blister, full_radius }
 import ./garden { Garden }
 import ./geometry { Point }
 import ./hose { link_length }
@@ -17,8 +18,23 @@ pub type Tone = water | alarm | calm
 // within `radius` of that spot. A long text is broken into lines, so that it fits on a phone.
 pub data Caption { text: Text, tone: Tone, spot: Point, radius: F64, height: F64 }
 
-// One sentence about the hose as a whole.
+// A few sentences about the hose as a whole.
 pub fn summary(garden: Garden) -> Text {
+  blister = garden.plumbing.blister else return about_flow(garden)
+  advice = if is_growing(garden, blister) {
+    "Turn the spigot down or free the flow to relieve the blister."
+  } else {
+    "The blister is shrinking."
+  }
+
+  "{about_flow(garden)} {advice}"
+}
+
+fn is_growing(garden: Garden, blister: Blister) -> Bool {
+  blister.is_growing(garden.plumbing.sections, garden.plumbing.pressures)
+}
+
+fn about_flow(garden: Garden) -> Text {
   water = garden.plumbing
   if garden.spigot == 0 {
     return "The spigot is shut, and the sun is drying the patio."
@@ -61,6 +77,7 @@ fn how_far(place: Place) -> Text {
 // The most important come first, since there may not be room for them all.
 pub fn captions(garden: Garden) -> List<Caption> {
   var all = List<Caption>()
+  if garden.plumbing.blister is some(blister) { all.push(about_blister(garden, blister)) }
   for place in 0..section_count {
     is_tied = garden.meddling.is_tied(place)
     if is_tied or garden.plumbing.sections[place].kink > 0 { all.push(about_bend(garden, place)) }
@@ -71,6 +88,17 @@ pub fn captions(garden: Garden) -> List<Caption> {
   }
 
   all
+}
+
+fn about_blister(garden: Garden, blister: Blister) -> Caption {
+  (trend, tone) = if is_growing(garden, blister) {
+    ("swelling", Tone.alarm)
+  } else {
+    ("shrinking", Tone.calm)
+  }
+
+  text = "Blister {trend}\n{blister.percent()}% to bursting"
+  Caption { text, tone, spot: garden.hose.joints[blister.place], radius: full_radius, height: 60.0 }
 }
 
 fn about_bend(garden: Garden, place: Place) -> Caption {

@@ -1,8 +1,10 @@
 import ./garden { first_pinhole }
 import ./geometry { point }
-import ./helpers { run }
+import ./helpers { blistered, run }
 import ./meddling
 import ./tools { Tool }
+
+const advice = "Turn the spigot down or free the flow to relieve the blister."
 
 fn words(garden: Garden) -> List<Text> { captions(garden).map(caption => caption.text) }
 
@@ -15,12 +17,16 @@ test "a kink and the leak behind it are labeled, and the dry leak beyond it isn'
   run(edit garden, 3)
   bend = garden.hose.bend(30)
   expect 148 <= bend <= 150
-  expect words(garden) == ["Kinked: 100% shut, bent {bend}°\npressure holds 119°", "2.3 m"]
-  expect summary(garden) == "A kink blocks the hose 2.8 m along. Nothing gets past it."
+  expect words(garden) == [
+    "Blister swelling\n31% to bursting",
+    "Kinked: 100% shut, bent {bend}°\npressure holds 119°",
+    "2.3 m",
+  ]
+  expect summary(garden) == "A kink blocks the hose 2.8 m along. Nothing gets past it. {advice}"
 
   // With the nozzle and both leaks running, the first has 190 kPa.
   garden.meddling.fold = 40
-  run(edit garden, 2)
+  run(edit garden, 4)
   expect words(garden)[0].starts_with("Open: ") and words(garden)[1] == "1.1 m"
 }
 
@@ -32,7 +38,7 @@ test "a kink that the pressure almost opens says what it would take" {
   run(edit garden, 2)
   garden.spigot = 100
   run(edit garden, 2)
-  expect words(garden)[0] == "Kinked: 100% shut, bent 116°\neases below 113°"
+  expect words(garden)[1] == "Kinked: 100% shut, bent 116°\neases below 113°"
 }
 
 fn degrees_in(label: Str) -> List<Int> {
@@ -135,4 +141,18 @@ test "of two part-shut kinks, the summary names the deeper" {
   while garden.plumbing.sections[15].kink == 0 { garden.tick() }
 
   expect summary(garden).starts_with("A part-shut kink 4.2 m along")
+}
+
+test "a blister's label says how near bursting it is, and the summary how to relieve it" {
+  var garden = blistered(seconds: 6)
+  expect words(garden)[0] == "Blister swelling\n75% to bursting"
+  expect summary(garden).ends_with(advice)
+
+  // Either half of the advice works.
+  if each(true, false) { garden.spigot = 50 } else { Tool.step.apply(edit garden, 40, 1) }
+  run(edit garden, 2)
+  expect words(garden)[0] == "Blister shrinking\n50% to bursting"
+  expect summary(garden).ends_with(". The blister is shrinking.")
+  run(edit garden, 4)
+  expect not summary(garden).contains("blister")
 }

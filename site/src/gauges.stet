@@ -1,6 +1,7 @@
 // The readings beside the patio: where the pressure is, where the water went, and what's been
 // tried.
 import icons { Icon }
+import ./blister { rubber_strain }
 import ./captions
 import ./dares { Dare }
 import ./paint/rubber { pressure_hue, pressure_saturation }
@@ -26,6 +27,16 @@ pub view Pressure() {
       aria-label="The pressure in each section, from the spigot to the nozzle"
     >
       for place, pressure in @pressures key place { <Bar place={place} pressure={pressure}/> }
+      <StrainLine/>
+      if @water.blister is some(blister) {
+        <ellipse
+          class="blister"
+          cx={middle_of(blister.place)}
+          cy={top_of(@pressures[blister.place])}
+          rx={4 + blister.percent() / 25}
+          ry={4 + blister.percent() / 33}
+        />
+      }
     </svg>
     <p class="chart-ends">
       <span>"Spigot " <b>{kilopascals(@pressures[0])}</b></span>
@@ -37,7 +48,7 @@ pub view Pressure() {
 
 // Each bar has a stub below zero, so that an empty section still shows. A dot marks a leak.
 view Bar(place: Int, pressure: Pascals) {
-  live top = chart_height - chart_height * pressure / mains_pressure
+  live top = top_of(pressure)
 
   <rect
     x={bar_pitch * place}
@@ -47,8 +58,19 @@ view Bar(place: Int, pressure: Pascals) {
     rx="1"
     fill="hsl({pressure_hue(pressure)} {pressure_saturation(pressure)}% 44%)"
   />
-  if @leaking[place] { <circle cx={bar_pitch * place + 2} cy={@top - 5} r="3"/> }
+  if @leaking[place] { <circle cx={middle_of(place)} cy={@top - 5} r="3"/> }
 }
+
+view StrainLine() {
+  (right, height) = (bar_pitch * section_count, top_of(rubber_strain))
+
+  <line x1="0" x2={right} y1={height} y2={height}/>
+  <text x={right - 3} y={height + 13}>"Blisters at {kilopascals(rubber_strain)}"</text>
+}
+
+fn middle_of(place: Int) -> Int { bar_pitch * place + 2 }
+
+fn top_of(pressure: Pascals) -> Int { chart_height - chart_height * pressure / mains_pressure }
 
 pub view Ledger() {
   <section>

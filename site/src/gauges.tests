@@ -1,6 +1,8 @@
 import test_tabs { css, wait }
 import ./garden { Garden, first_pinhole }
-import ./helpers { click_at, end_pressures, flow_in_a_second, open_patio, point_at, resting, run }
+import ./helpers {
+  click_at, end_pressures, flow_in_a_second, open_blocked_patio, open_patio, point_at, resting, run,
+}
 import ./tools { Tool }
 import ./geometry
 
@@ -104,4 +106,22 @@ test "a dare is ticked off when it's done, and stays ticked" {
     expect tab.count(css(".done")) == 1 and tab.has_text(css(".done"), "Make a leak leap 2 meters")
     expect tab.is_visible("1 of 6")
   }
+}
+
+test "the chart marks 350 kPa, and a blister that grows more slowly in slow motion" {
+  set_time_limit(120s)
+  tab = open_blocked_patio()
+  expect tab.attribute(css(".chart line"), "y1") == "10"
+  expect tab.texts(css(".chart text")) == ["Blisters at 350 kPa"]
+  wait(1s)
+  expect tab.attribute(css(".chart .blister"), "cx") == "187"
+  expect tab.has_text(css(".summary"), "to relieve the blister")
+
+  // A second of slow motion undoes only two fifths of that growth.
+  tab.click("Slow motion")
+  tab.type("Spigot", "50")
+  wait(2300ms)
+  expect tab.count(css(".chart .blister")) == 1
+  wait(400ms)
+  expect tab.count(css(".chart .blister")) == 0
 }

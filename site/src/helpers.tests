@@ -65,6 +65,16 @@ pub fn open_patio() -> BrowserTab {
   tab
 }
 
+// Opens the page, steps on 40, and turns the spigot to 100, so that a blister is starting at 37.
+pub fn open_blocked_patio() -> BrowserTab {
+  tab = open_patio()
+  tab.click("Step")
+  click_at(tab, resting(40))
+  wait(300ms)
+  tab.type("Spigot", "100")
+  tab
+}
+
 // Where a place on the hose lies in the yard, until something disturbs it.
 pub fn resting(place: Place) -> Point {
   var garden = Garden()

@@ -6,7 +6,6 @@ import ../geometry { Point, point }
 import ../layout { Label }
 import ./pen { Pen, slab }
 
-const line_height = 16.0
 const padding: Point = point(9.0, 3.0)
 
 table color_of(tone: Tone) -> Str {
@@ -16,15 +15,17 @@ table color_of(tone: Tone) -> Str {
 }
 
 pub fn paint_captions(pen: Pen, camera: Camera, captions: [Caption]) {
-  pen.font = "600 13px system-ui, sans-serif"
+  // On a phone, the larger type would cover most of the hose.
+  (font_size, line_height) = if camera.scale() < 0.5 { (11, 13.0) } else { (13, 16.0) }
+  pen.font = "600 {font_size}px system-ui, sans-serif"
   pen.text_align = :center
   pen.text_baseline = :middle
-  for label in layout.labels_for(captions, camera, text => size_of(pen, text)) {
-    paint_label(pen, label)
+  for label in layout.labels_for(captions, camera, text => size_of(pen, text, line_height)) {
+    paint_label(pen, label, line_height)
   }
 }
 
-fn size_of(pen: Pen, text: Str) -> Point {
+fn size_of(pen: Pen, text: Str, line_height: F64) -> Point {
   var size = point(0.0, 0.0)
   for line in text.lines() {
     size = point(max(size.x, pen.measure_text(line).width), size.y + line_height)
@@ -33,7 +34,7 @@ fn size_of(pen: Pen, text: Str) -> Point {
   size + padding * 2.0
 }
 
-fn paint_label(pen: Pen, label: Label) {
+fn paint_label(pen: Pen, label: Label, line_height: F64) {
   corner = label.area.center - label.area.half_size
   slab(pen, corner, label.area.half_size * 2.0, 11.0, color_of(label.caption.tone))
   pen.fill_style = "white"

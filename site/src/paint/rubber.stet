@@ -1,12 +1,13 @@
 // Draws the hose and its brass. It swells and changes color with the pressure inside.
 import browser
 import math { tau }
+import ../blister { Blister }
 import ../geometry { Point, angle_of, point, toward }
 import ../hose { Hose }
 import ../plumbing { Place, Plumbing, nozzle, section_count }
 import ../section { Pascals, Percent, Wall, mains_pressure }
 import ../yard
-import ./pen { Pen, disc, line, placed, shadow_color, shadow_slant, slab, stroke }
+import ./pen { Pen, disc, line, oval, placed, shadow_color, shadow_slant, slab, stroke }
 
 const brass = "#dcae45"
 const dark_brass = "#96701f"
@@ -36,6 +37,7 @@ pub fn paint_hose(pen: Pen, hose: Hose, plumbing: Plumbing) {
 
   // Each section is finished before the next, so that a loop crosses over itself.
   for place in 0..section_count { paint_section(pen, hose, plumbing, place) }
+  if plumbing.blister is some(blister) { paint_blister(pen, hose, blister) }
   for place, section in plumbing.sections {
     placed(
       pen,
@@ -44,6 +46,19 @@ pub fn paint_hose(pen: Pen, hose: Hose, plumbing: Plumbing) {
       () => paint_wall(pen, section.wall),
     )
   }
+}
+
+// The rubber pales as it stretches, and shakes harder. Its growth changes on each tick, so that
+// times the quiver, which then slows with the rest of the garden.
+fn paint_blister(pen: Pen, hose: Hose, blister: Blister) {
+  (spot, angle) = (hose.joints[blister.place], angle_of(hose.direction(blister.place)))
+  (radius, percent) = (blister.radius(), blister.percent())
+  quiver = (0.9 * F64(blister.growth)).sin() * (1.0 + F64(percent) / 50.0)
+  (long, wide) = (radius - quiver, radius + quiver)
+  disc(pen, spot, radius + 8.0 + quiver, "rgb(255 214 0 / 0.6)")
+  oval(pen, spot, long + 2.0, wide + 2.0, "#6e1020", angle: angle)
+  oval(pen, spot, long, wide, "hsl(340 95% {52 + percent / 5}%)", angle: angle)
+  oval(pen, spot - shadow_slant * radius, 0.3 * long, 0.17 * wide, "#fff0f4", angle: -0.65)
 }
 
 fn paint_wall(pen: Pen, wall: Wall) {
@@ -70,15 +85,18 @@ fn paint_wall(pen: Pen, wall: Wall) {
 fn paint_patch(pen: Pen) {
   slab(pen, point(-15.0, -12.0), point(30.0, 24.0), 4.0, "#26282b")
   slab(pen, point(-13.5, -10.5), point(27.0, 21.0), 3.0, "#ffd23e")
-  for x in [-6.5, 6.5] { line(pen, point(x - 3.0, -9.5), point(x + 3.0, 9.5), 4.0, "#26282b") }
+  for x in [-6.5, 6.5] {
+    line(pen, point(x - 3.0, -9.5), point(x + 3.0, 9.5), 4.0, "#26282b")
+  }
 }
 
 // A dark gash, with pale lips of torn rubber.
 fn paint_split(pen: Pen) {
   pen.begin_path()
   for (x, y) in [
-    (-15.0, 0.0), (-9.0, -4.0), (-7.0, -10.0), (-2.0, -5.0), (2.0, -11.0), (5.0, -5.0), (10.0, -7.0),
-    (15.0, 1.0), (8.0, 4.0), (6.0, 10.0), (1.0, 5.0), (-4.0, 11.0), (-6.0, 5.0), (-11.0, 6.0),
+    (-15.0, 0.0), (-9.0, -4.0), (-7.0, -10.0), (-2.0, -5.0), (2.0, -11.0), (5.0, -5.0),
+    (10.0, -7.0), (15.0, 1.0), (8.0, 4.0), (6.0, 10.0), (1.0, 5.0), (-4.0, 11.0), (-6.0, 5.0),
+    (-11.0, 6.0),
   ] {
     pen.line_to(x, y)
   }
