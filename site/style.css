@@ -61,6 +61,7 @@ canvas.can-press { cursor: pointer }
 
 .hint { display: flex; flex: 1; gap: 1rem; align-items: center }
 .hint p { flex: 1; margin: 0; line-height: 1.3 }
+.hint .refusal { font-weight: 600; color: #b52a17 }
 .fold { gap: 0; width: 8rem }
 
 aside { grid-area: gauges; display: flex; flex-direction: column; padding: 0 1.25rem; overflow-y: auto }
@@ -71,6 +72,7 @@ h2 { margin: 0 0 0.5rem; font-size: 1.05rem }
 .chart circle { fill: var(--water) }
 .chart line { stroke: #4a1410; stroke-dasharray: 4 3 }
 .chart text { font-size: 11px; text-anchor: end; fill: #4a1410; stroke: #f3ead3; stroke-width: 3; stroke-linejoin: round; paint-order: stroke }
+.chart .split { fill: var(--water); stroke: #10303c; stroke-linejoin: round }
 .chart .blister { fill: #ff5c93; stroke: #6e1020; stroke-width: 1.5 }
 .chart-ends { display: flex; justify-content: space-between; margin: 0.375rem 0 0 }
 .summary { min-height: 3lh; margin: 0.375rem 0 0; line-height: 1.3; color: var(--muted-foreground) }

@@ -239,8 +239,7 @@ test "on a phone, the wheel, a kink and its blister can all be seen" {
   (width, height) = each((844, 390), (320, 640))
   tab.resize(width, height)
   tab.type("Spigot", "100")
-  for key in ["2", "right", "right", "right", "space", "tab"] { tab.press_in(helpers.canvas, key) }
-
+  helpers.press_keys(tab, "2 right right right space tab")
   var model = Garden()
   run(edit model, 1)
   model.spigot = 100

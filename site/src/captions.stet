@@ -3,8 +3,8 @@ import ./blister { Blister, full_radius }
 import ./garden { Garden }
 import ./geometry { Point }
 import ./hose { link_length }
-import ./plumbing { Place, nozzle, section_count }
-import ./section { bend_limit, easing_limit }
+import ./plumbing { Place, nozzle, section_count, tape_limit }
+import ./section { Pascals, bend_limit, easing_limit }
 import ./spray { leap_decimeters, leap_meters }
 import ./yard { units_per_meter }
 
@@ -40,11 +40,10 @@ fn about_flow(garden: Garden) -> Text {
     return "The spigot is shut, and the sun is drying the patio."
   }
 
-  if water.first_blockage() is some(place) { return about_blockage(garden, place) }
-
   flow = water.outflow(nozzle)
-  if flow < thrashing_flow and deepest_kink(garden) is some(place) {
-    "A part-shut kink {how_far(place)} is holding water back from the nozzle."
+  causes = [about_pinch(garden), about_splits(garden)].filter_map(cause => cause)
+  if flow < thrashing_flow and not causes.is_empty() {
+    causes.join(" ")
   } else if water.sections[nozzle].handling.is_thumbed {
     "Your thumb lets less water out, so it comes out harder."
   } else if flow >= thrashing_flow {
@@ -53,6 +52,20 @@ fn about_flow(garden: Garden) -> Text {
     "The jet is starting to push the hose around."
   } else {
     "The nozzle is only dribbling."
+  }
+}
+
+fn about_pinch(garden: Garden) -> Text? {
+  if garden.plumbing.first_blockage() is some(place) { return about_blockage(garden, place) }
+  "A part-shut kink {how_far(try deepest_kink(garden))} is holding water back from the nozzle."
+}
+
+fn about_splits(garden: Garden) -> Text? {
+  gushing = garden.plumbing.splits().filter(place => garden.plumbing.outflow(place) > 0)
+  match gushing {
+    [] => none
+    [place] => "A split {how_far(place)} is stealing the water."
+    else => "{gushing.size} splits are stealing the water."
   }
 }
 
@@ -74,17 +87,33 @@ fn how_far(place: Place) -> Text {
   "{(F64(place) * link_length / units_per_meter).to_fixed(1)} m along"
 }
 
-// The most important come first, since there may not be room for them all.
-pub fn captions(garden: Garden) -> List<Caption> {
+pub fn kilopascals(pressure: Pascals) -> Text { "{(pressure + 500) / 1000} kPa" }
+
+pub fn why_tape_fails(pressure: Pascals) -> Text {
+  "Tape won't stick at {kilopascals(pressure)}.\nIt needs less than {kilopascals(tape_limit)}."
+}
+
+// The most important come first, since there may not be room for them all. `refused` is a split
+// that tape has just failed to stick to.
+pub fn captions(garden: Garden, refused: Place? = none) -> List<Caption> {
   var all = List<Caption>()
+  if refused is some(place) {
+    all.push(at_split(garden, place, why_tape_fails(garden.plumbing.pressures[place]), :alarm))
+  }
+
   if garden.plumbing.blister is some(blister) { all.push(about_blister(garden, blister)) }
   for place in 0..section_count {
     is_tied = garden.meddling.is_tied(place)
     if is_tied or garden.plumbing.sections[place].kink > 0 { all.push(about_bend(garden, place)) }
   }
 
+  for place in garden.plumbing.splits() {
+    if place != refused { all.push(about_split(garden, place)) }
+  }
+
   for place in 0..nozzle {
-    if garden.plumbing.outflow(place) > 0 { all.push(about_leak(garden, place)) }
+    is_pinhole = garden.plumbing.sections[place].wall == :holed
+    if is_pinhole and garden.plumbing.outflow(place) > 0 { all.push(about_leak(garden, place)) }
   }
 
   all
@@ -119,6 +148,16 @@ fn about_bend(garden: Garden, place: Place) -> Caption {
 
   text = "{verdict} bent {section.handling.bend}°\n{reason}"
   Caption { text, tone, spot: garden.hose.joints[place], radius: 18.0, height: 30.0 }
+}
+
+// It gives the pressure, since that decides whether tape will stick.
+fn about_split(garden: Garden, place: Place) -> Caption {
+  tone = if garden.plumbing.refuses_tape(place) { Tone.alarm } else { Tone.calm }
+  at_split(garden, place, "Split: {kilopascals(garden.plumbing.pressures[place])}", tone)
+}
+
+fn at_split(garden: Garden, place: Place, text: Str, tone: Tone) -> Caption {
+  Caption { text, tone, spot: garden.hose.joints[place], radius: hose.split_radius, height: 40.0 }
 }
 
 fn about_leak(garden: Garden, place: Place) -> Caption {

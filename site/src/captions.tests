@@ -156,3 +156,30 @@ test "a blister's label says how near bursting it is, and the summary how to rel
   run(edit garden, 4)
   expect not summary(garden).contains("blister")
 }
+
+test "a split is labeled with its pressure and not a leap, or with why tape won't stick" {
+  garden = blistered(seconds: 9)
+  expect words(garden) == ["Split: 149 kPa", "1.1 m"]
+  expect captions(garden, refused: 37).map(caption => caption.text)
+    == ["Tape won't stick at 149 kPa.\nIt needs less than 20 kPa.", "1.1 m"]
+}
+
+test "the summary names the splits that take the nozzle's water, and not a dry one" {
+  var garden = blistered(seconds: 9)
+  stealing = "A split 3.5 m along is stealing the water."
+  expect summary(garden) == "A foot blocks the hose 3.7 m along. Nothing gets past it. {stealing}"
+  Tool.step.apply(edit garden, 40, 1)
+  for spigot in [15, 100] {
+    garden.spigot = spigot
+    garden.tick()
+    expect summary(garden) == stealing
+  }
+
+  Tool.step.apply(edit garden, 20, 1)
+  run(edit garden, 1)
+  expect summary(garden) == "A foot blocks the hose 1.9 m along. Nothing gets past it. {advice}"
+  run(edit garden, 8)
+  Tool.step.apply(edit garden, 20, 1)
+  garden.tick()
+  expect summary(garden) == "2 splits are stealing the water."
+}

@@ -1,5 +1,6 @@
 // The controls around the patio.
 import icons { Icon }
+import ./captions
 import ./hiss
 import ./meddling { sharpest_fold }
 import ./play
@@ -37,7 +38,14 @@ pub view Toolbar() {
       }
     </div>
     <div class="hint">
-      <p>{play.tool.hint}</p>
+      <p aria-live="polite" class.refusal={play.refused is not none}>
+        if play.refused is some(place) {
+          {captions.why_tape_fails(play.scene.plumbing.pressures[place])}
+          " Turn the spigot down, or kink or step behind the split."
+        } else {
+          {play.tool.hint}
+        }
+      </p>
       if play.tool == :kink { <Fold/> }
     </div>
   </div>

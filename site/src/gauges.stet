@@ -2,7 +2,7 @@
 // tried.
 import icons { Icon }
 import ./blister { rubber_strain }
-import ./captions
+import ./captions { kilopascals }
 import ./dares { Dare }
 import ./paint/rubber { pressure_hue, pressure_saturation }
 import ./play
@@ -28,6 +28,9 @@ pub view Pressure() {
     >
       for place, pressure in @pressures key place { <Bar place={place} pressure={pressure}/> }
       <StrainLine/>
+      for place in @water.splits() key place {
+        <path class="split" d="M{middle_of(place)} {top_of(@pressures[place])} l-6 -8 h12 z"/>
+      }
       if @water.blister is some(blister) {
         <ellipse
           class="blister"
@@ -99,5 +102,3 @@ pub view Checklist() {
     </ul>
   </section>
 }
-
-fn kilopascals(pressure: Pascals) -> Text { "{(pressure + 500) / 1000} kPa" }

@@ -75,6 +75,11 @@ pub fn open_blocked_patio() -> BrowserTab {
   tab
 }
 
+// Presses each of these keys with the focus on the patio.
+pub fn press_keys(tab: BrowserTab, keys: Str) {
+  for key in keys.words() { tab.press_in(canvas, key) }
+}
+
 // Where a place on the hose lies in the yard, until something disturbs it.
 pub fn resting(place: Place) -> Point {
   var garden = Garden()

@@ -1,6 +1,7 @@
-import test_tabs { wait }
+import test_tabs { css, wait }
 import ./helpers {
-  canvas, click_at, color_of, flow_in_a_second, is_ringed, is_skin, open_patio, point_at, resting,
+  canvas, click_at, color_of, flow_in_a_second, is_ringed, is_skin, open_blocked_patio, open_patio,
+  point_at, press_keys, resting,
 }
 
 with test_tabs
@@ -108,4 +109,34 @@ test "on a tall screen, where the yard is turned, Down still carries the hose do
 
   wait(1s)
   expect is_skin(color_of(tab, resting(30) + point(48.0, 0.0)))
+}
+
+test "a split can be thumbed, taped and reopened by keys, and the page says why tape won't stick" {
+  set_time_limit(120s)
+  tab = open_blocked_patio()
+  wait(8200ms)
+  expect tab.count(css(".chart .split")) == 1 and tab.count(css(".chart .blister")) == 0
+  expect (tab.attribute(css(".chart .split"), "d") else "").starts_with("M187 51 ")
+
+  // The pinhole passes 48 mL a second beside the split's 499, and 61 beside the thumbed 310.
+  expect flow_in_a_second(tab) == [547, 0, 547]
+  press_keys(tab, "5 right space")
+  expect flow_in_a_second(tab) == [371, 0, 371]
+  press_keys(tab, "space 6")
+  wait(100ms)
+  expect tab.count(css(".refusal")) == 0
+  tab.press("space")
+  expect tab.has_text(css(".refusal"), "Tape won't stick at 149 kPa.")
+  expect tab.has_text(css(".refusal"), "Turn the spigot down, or kink or step behind the split.")
+  tab.type("Spigot", "15")
+  wait(100ms)
+  press_keys(tab, "right space")
+  expect tab.has_text(css(".refusal"), "Tape won't stick at 22 kPa.")
+  tab.type("Spigot", "10")
+  wait(100ms)
+  expect tab.count(css(".refusal")) == 0 and tab.count(css(".chart .split")) == 1
+  press_keys(tab, "right space")
+  expect tab.count(css(".chart .split")) == 0
+  press_keys(tab, "4 space")
+  expect tab.count(css(".chart .split")) == 1
 }

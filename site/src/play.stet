@@ -20,6 +20,16 @@ pub var tool = Tool.hold
 pub var is_slow = false
 pub var has_turned_spigot = false
 
+// Where the last tool was used, if that was the tape.
+var taped: Place? = none
+
+// A split that tape has just failed to stick to, for as long as it would fail again.
+pub live refused = if @taped is some(place) and @scene.plumbing.refuses_tape(place) {
+  @taped
+} else {
+  none
+}
+
 // The part of a tick that the frames so far have left over.
 var ticks_owed = 0.0
 
@@ -67,10 +77,14 @@ pub fn set_fold(fold: Degrees) { @scene.meddling.fold = fold }
 
 pub fn choose(chosen: Tool) {
   @tool = chosen
+  @taped = none
   @open_hands.clear()
 }
 
-pub fn use_tool(id: Int, place: Place) { @tool.apply(edit @scene, place, id) }
+pub fn use_tool(id: Int, place: Place) {
+  @tool.apply(edit @scene, place, id)
+  @taped = if @tool == :tape { place } else { none }
+}
 
 // Uses the tool on whatever part of the hose is near this spot.
 pub fn reach(id: Int, spot: Point) {

@@ -20,9 +20,9 @@ const invitation: Caption = Caption {
 }
 
 live shown_captions = if play.has_turned_spigot {
-  captions.captions(play.scene)
+  captions.captions(play.scene, refused: play.refused)
 } else {
-  [invitation] + captions.captions(play.scene)
+  [invitation] + captions.captions(play.scene, refused: play.refused)
 }
 
 live marked = if pointers.hover is some(spot) and not pointers.is_over_wheel {
