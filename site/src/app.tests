@@ -253,3 +253,26 @@ test "on a phone, the wheel, a kink and its blister can all be seen" {
     expect is_blister(color_of(tab, joints[30]))
   }
 }
+
+// With the spigot shut, the burst doesn't move the hose.
+test "a split is drawn as a dark gash, its patch is yellow, and starting over clears them" {
+  set_time_limit(120s)
+  tab = open_blocked_patio()
+  wait(5s)
+  tab.type("Spigot", "0")
+  wait(100ms)
+  spot = resting(37)
+  for (tool, expected) in [
+    ("Poke", (16, 48, 60)), ("Tape", (255, 210, 62)), ("Poke", (16, 48, 60)),
+  ] {
+    tab.click(tool)
+    click_at(tab, spot)
+    wait(100ms)
+    color = color_of(tab, spot)
+    expect (Int(color.r), Int(color.g), Int(color.b)) == expected
+  }
+
+  tab.click("Start over")
+  wait(1s)
+  expect is_green(color_of(tab, spot)) and tab.count(css(".chart .split")) == 0
+}

@@ -1,8 +1,8 @@
 import test_tabs { BrowserTab, css, wait }
 import ./geometry { toward }
 import ./helpers {
-  canvas, click_at, color_of, is_green, is_red, is_ringed, is_skin, open_patio, pixel_of, point_at,
-  resting,
+  canvas, click_at, color_of, is_green, is_red, is_ringed, is_skin, open_blocked_patio, open_patio,
+  pixel_of, point_at, resting,
 }
 
 with test_tabs
@@ -243,4 +243,32 @@ test "a press on the wheel is forgotten when the window loses the focus" {
   point_at(tab, yard.spigot + point(0.0, 30.0))
   tab.pointer_up()
   expect tab.value("Spigot") == "15"
+}
+
+test "on a phone, fingers burst a blister, and patch the split with a foot behind it" {
+  set_time_limit(120s)
+  tab = open_blocked_patio()
+  tab.resize(320, 640)
+  tab.click("Poke")
+  wait(4500ms)
+  tap_at(tab, resting(37) + point(0.0, 12.0))
+  expect tab.count(css(".chart .split")) == 1 and tab.count(css(".chart circle")) == 1
+  tab.click("Tape")
+  wait(100ms)
+  tap_at(tab, resting(37))
+  expect tab.has_text(css(".refusal"), "Tape won't stick at 149 kPa.")
+
+  tab.click("Step")
+  expect tab.count(css(".refusal")) == 0
+  tap_at(tab, resting(10))
+  wait(1s)
+  tab.click("Tape")
+  tap_at(tab, resting(37))
+  expect tab.count(css(".chart .split")) == 0 and tab.count(css(".refusal")) == 0
+}
+
+fn tap_at(tab: BrowserTab, spot: Point) {
+  pixel = pixel_of(tab, spot)
+  tab.finger_down(canvas, pixel.x, pixel.y)
+  tab.finger_up()
 }

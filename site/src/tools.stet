@@ -1,6 +1,7 @@
 // The things that a player can do to the hose, and where on it each one lands.
 import ./garden { Garden }
 import ./geometry { Point, angle_of, distance, distance_to_line, toward }
+import ./hose { split_radius }
 import ./meddling { Foot, Hand, Tie }
 import ./plumbing {
   Place, differ_only_in_walls, is_clear_of_brass, is_poked, is_taped, nozzle, section_count,
@@ -37,7 +38,10 @@ pub fn Tool.suits(self, garden: Garden, place: Place) -> Bool {
   match self {
     :hold => true
     :kink => can_toggle(place, garden.meddling.ties.map(tie => tie.place))
-    :step => can_toggle(place, garden.meddling.feet.map(foot => foot.place))
+    // A blister forms only three places from a foot, and the other foot has to be able to reach it.
+    :step => wall == :split
+      or garden.plumbing.blister?.place == place
+      or can_toggle(place, garden.meddling.feet.map(foot => foot.place))
     :poke => is_clear_of_brass(place)
     :thumb => wall is :holed | :split | :nozzle
     :tape => wall is :holed | :split
@@ -53,6 +57,7 @@ fn can_toggle(place: Place, taken: [Place]) -> Bool {
 // The place that a press at this spot would act on.
 pub fn Tool.place_near(self, garden: Garden, spot: Point) -> Place? {
   if @prop_under(garden, spot) is some(place) { return place }
+  if self is :poke | :step and @damage_under(garden, spot) is some(place) { return place }
 
   var nearest: Place? = none, shortest = reach
   for place in 0..section_count {
@@ -74,6 +79,28 @@ fn Tool.prop_under(self, garden: Garden, spot: Point) -> Place? {
     :step => garden.meddling.feet.last_where(foot => is_on_sandal(spot, joints, foot))?.place
     else => none
   }
+}
+
+// The blister, split or patch that's drawn at this spot. Each covers some of the places beside it.
+fn Tool.damage_under(self, garden: Garden, spot: Point) -> Place? {
+  var under = List<Place>()
+  for place in 0..section_count {
+    radius = damage_radius(garden, place) else continue
+    if distance(spot, garden.hose.joints[place]) < radius and @suits(garden, place) {
+      under.push(place)
+    }
+  }
+
+  under.min_by(place => distance(spot, garden.hose.joints[place]))
+}
+
+fn damage_radius(garden: Garden, place: Place) -> F64? {
+  is_torn = garden.plumbing.sections[place].wall is :split | :patched
+  if garden.plumbing.blister is some(blister) and blister.place == place {
+    return max(blister.radius(), split_radius)
+  }
+
+  if is_torn { split_radius } else { none }
 }
 
 fn is_on_band(spot: Point, joints: [Point], tie: Tie) -> Bool {

@@ -268,8 +268,8 @@ test "a thumb narrows a split, and a foot seals it" {
   run(edit garden, 1)
   expect (garden.plumbing.outflow(37) - 310).abs() <= 3
   garden.meddling.let_go(1)
-  for place in [40, 37] { Tool.step.apply(edit garden, place, 1) }
-
+  if each(true, false) { Tool.step.apply(edit garden, 40, 1) }
+  Tool.step.apply(edit garden, 37, 1)
   garden.tick()
   expect garden.plumbing.outflow(37) == 0 and garden.plumbing.pressures[37] > 100_000
 }
@@ -327,4 +327,34 @@ test "a pin reopens a patch, with or without a small blister, and does nothing t
   before = copy garden.plumbing
   Tool.poke.apply(edit garden, 37, 2)
   expect garden.plumbing == before
+}
+
+test "a pin or a foot that's pressed anywhere on a blister or a split lands on that" {
+  (seconds, radius) = each((0, 13.0), (7, 23.0), (9, 15.0))
+  garden = blistered(seconds: seconds)
+  for eighth in 0..8 {
+    spot = garden.hose.joints[37] + toward(0.8 * F64(eighth)) * radius
+    expect Tool.poke.place_near(garden, spot) == 37
+
+    // The other foot's sandal is drawn over the edge of a big blister.
+    is_on_foot = is_on_sandal(spot, garden.hose.joints, garden.meddling.feet[0])
+    expect Tool.step.place_near(garden, spot) == if is_on_foot { 40 } else { 37 }
+  }
+
+  for tool in [Tool.poke, Tool.step] {
+    expect tool.place_near(garden, garden.hose.joints[35]) == 35
+  }
+}
+
+test "a pin that's pressed on the end of a patch reopens it" {
+  garden = patched()
+  expect Tool.poke.place_near(garden, garden.hose.joints[each(36, 38)]) == 37
+}
+
+test "the second foot can stand on a blister beside the first, but not on the bare hose there" {
+  var garden = blistered(seconds: 2)
+  for place in [36, 38, 37] { Tool.step.apply(edit garden, place, 1) }
+
+  run(edit garden, 1)
+  expect garden.meddling.feet.map(foot => foot.place) == [40, 37] and growth(garden) == 60
 }
