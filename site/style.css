@@ -83,7 +83,7 @@ h2 { margin: 0 0 0.5rem; font-size: 1.05rem }
 .ledger dd { margin: 0; font-size: 1.125rem; font-weight: 700; color: var(--water) }
 
 h2 small { float: right; font-family: var(--font-sans); font-weight: 400; color: var(--muted-foreground) }
-.dares { display: grid; gap: 0.25rem; margin: 0; padding: 0 }
+.dares { display: grid; gap: 0.125rem; margin: 0; padding: 0 }
 .dares li { position: relative; display: flex; gap: 0.5rem; align-items: center; margin: 0 }
 .dares svg { color: var(--muted-foreground) }
 .dares .done { text-decoration: line-through }

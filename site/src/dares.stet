@@ -14,6 +14,8 @@ pub table Dare | label: Str {
   tame         | "Catch it by the neck at full blast"
   leap         | "Make a leak leap 2 meters"
   unkink       | "Blow a gentle kink open with the spigot"
+  burst        | "Burst the hose"
+  patch        | "Patch a split with the spigot fully open"
   wake_cat     | "Wake the cat"
   water_pots   | "Bring all four pots into bloom"
 }
@@ -63,6 +65,8 @@ fn Dares.is_met(self, dare: Dare, garden: Garden) -> Bool {
     :unkink => @chokes.any(
       (fold, choke) => water.sections[fold.0].kink == 0 and garden.spigot > choke.spigot
     )
+    :burst => water.bursts > 0
+    :patch => garden.has_patched_at_full_blast
     :wake_cat => garden.cat.is_running()
     :water_pots => garden.flowers.count_in_bloom() == yard.pots.size
   }

@@ -1,7 +1,7 @@
 import ./captions
 import ./garden { first_pinhole }
 import ./geometry { point }
-import ./helpers { carry_nozzle }
+import ./helpers { blistered, carry_nozzle }
 import ./tools { Tool }
 
 fn play(edit garden: Garden, edit dares: Dares, spigot: Percent, seconds: Int) {
@@ -183,4 +183,34 @@ test "the pots count only once all four are in bloom" {
   }
 
   expect dares.done.has(:water_pots)
+}
+
+test "the hose counts as burst by pressure or by a pin, but not when a blister makes a pinhole" {
+  var garden = blistered(seconds: each(2, 5)), dares = Dares()
+  play(edit garden, edit dares, 100, 1)
+  expect not dares.done.has(:burst)
+  if each(true, false) {
+    Tool.poke.apply(edit garden, 37, 1)
+    play(edit garden, edit dares, 100, 1)
+    expect dares.done.has(:burst) == (garden.plumbing.sections[37].wall == :split)
+  }
+
+  play(edit garden, edit dares, 100, 8)
+  expect dares.done.has(:burst)
+}
+
+test "a patch counts only if the spigot is fully open as the tape sticks" {
+  var garden = blistered(seconds: 9), dares = Dares()
+  (taped_at, then) = each((10, 100), (99, 100), (100, 100), (100, 0))
+
+  // Neither tape that won't stick nor tape on a pinhole counts.
+  for place in [37, first_pinhole] { Tool.tape.apply(edit garden, place, 1) }
+
+  if taped_at > 10 { Tool.step.apply(edit garden, 20, 1) }
+  play(edit garden, edit dares, taped_at, 1)
+  expect not dares.done.has(:patch)
+  Tool.tape.apply(edit garden, 37, 1)
+  play(edit garden, edit dares, then, 1)
+  expect garden.plumbing.sections[37].wall == :patched
+  expect dares.done.has(:patch) == (taped_at == 100)
 }

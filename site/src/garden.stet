@@ -24,6 +24,8 @@ pub type Garden {
   pub readonly wetness: Wetness = Wetness(),
   pub readonly flowers: Flowers = Flowers(),
   pub readonly cat: Cat = Cat(),
+  // This is noted as the tape goes on, since the spigot may be turned before the next tick.
+  pub readonly has_patched_at_full_blast: Bool = false,
 }
   claim every method except [tick] { differ_only_in_walls(old @plumbing, @plumbing) }
 
@@ -35,7 +37,12 @@ pub fn Garden.new() -> Garden {
 }
 
 pub fn Garden.poke(edit self, place: Place) { @plumbing.poke(place) }
-pub fn Garden.tape(edit self, place: Place) { @plumbing.tape(place) }
+
+pub fn Garden.tape(edit self, place: Place) {
+  is_patching = @plumbing.sections[place].wall == :split and not @plumbing.refuses_tape(place)
+  if is_patching and @spigot == 100 { @has_patched_at_full_blast = true }
+  @plumbing.tape(place)
+}
 
 pub fn Garden.tick(edit self) {
   // The water runs once, from the spigot as it's set.

@@ -99,12 +99,12 @@ test "a dare is ticked off when it's done, and stays ticked" {
   tab.click("Step")
   click_at(tab, resting(30))
   wait(500ms)
-  expect tab.is_visible("0 of 6")
+  expect tab.is_visible("0 of 8")
   for spigot in ["100", "0"] {
     tab.type("Spigot", spigot)
     wait(200ms)
     expect tab.count(css(".done")) == 1 and tab.has_text(css(".done"), "Make a leak leap 2 meters")
-    expect tab.is_visible("1 of 6")
+    expect tab.is_visible("1 of 8")
   }
 }
 

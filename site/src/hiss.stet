@@ -1,4 +1,5 @@
-// The sound of the water: a low rush from the nozzle, and a high hiss from the leaks.
+// The sound of the water: a low rush from the nozzle, a high hiss from the leaks, and a pop
+// when a blister bursts.
 import browser
 import random
 import ./play
@@ -28,6 +29,7 @@ task follow_the_water {
   noise = start_noise(context)
   rush = Voice(context, noise)
   hiss = Voice(context, noise)
+  var bursts_heard = play.scene.plumbing.bursts
   loop {
     // A hidden tab's water stands still, so it should be silent too.
     level = if @is_on and Window.is_visible() { 1.0 } else { 0.0 }
@@ -39,8 +41,25 @@ task follow_the_water {
       level * F64(water.outflow(nozzle)) / 1800.0,
     )
     hiss.tune(3000.0 + F64(water.pressures[0]) / 120.0, level * F64(leaking).sqrt() / 160.0)
+    if level > 0.0 and water.bursts > bursts_heard { pop(context) }
+    bursts_heard = water.bursts
     await sleep(50ms)
   }
+}
+
+// A tone that drops steeply as it dies away.
+fn pop(context: AudioContext) {
+  (now, end) = (context.current_time, context.current_time + 0.18)
+  tone = OscillatorNode(context, type: :triangle)
+  tone.frequency.set_value_at_time(900, now)
+  tone.frequency.exponential_ramp_to_value_at_time(60, end)
+  volume = GainNode(context)
+  volume.gain.set_value_at_time(0.7, now)
+  volume.gain.exponential_ramp_to_value_at_time(0.001, end)
+  tone.connect(volume)
+  volume.connect(context.destination)
+  tone.start(now)
+  tone.stop(end)
 }
 
 fn start_noise(context: AudioContext) -> AudioBufferSourceNode {

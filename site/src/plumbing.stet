@@ -31,6 +31,7 @@ pub type Plumbing {
   pub readonly left_by_nozzle: Int = 0,
   pub readonly left_by_leaks: Int = 0,
   pub readonly blister: Blister? = none,
+  pub readonly bursts: Size = 0,
   // The part of a milliliter that's waiting at the spigot.
   waiting: Sixtieths = 0,
   ticks: Size = 0,
@@ -164,6 +165,7 @@ fn Plumbing.burst(edit self, place: Place) {
 
   @sections[place].wall = :split
   @blister = none
+  @bursts += 1
 }
 
 // Steps round the total flow by the golden ratio, which is about 610/987. That spreads the odd

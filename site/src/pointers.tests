@@ -265,6 +265,10 @@ test "on a phone, fingers burst a blister, and patch the split with a foot behin
   tab.click("Tape")
   tap_at(tab, resting(37))
   expect tab.count(css(".chart .split")) == 0 and tab.count(css(".refusal")) == 0
+  wait(100ms)
+  for dare in ["Burst the hose", "Patch a split with the spigot fully open"] {
+    expect tab.count(css(".done", text: "{dare}, done")) == 1
+  }
 }
 
 fn tap_at(tab: BrowserTab, spot: Point) {
