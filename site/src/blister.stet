@@ -61,6 +61,17 @@ fn weakest_place(sections: [Section], pressures: [Pascals]) -> Place? {
 }
 
 fn furthest_strained(wall: Wall, sections: [Section], pressures: [Pascals]) -> Place? {
+  require sections.size == section_count and pressures.size == section_count
+  claim if result is some(place) {
+    sections[place].wall == wall and may_start(place, sections, pressures)
+  }
+
+  claim every other in 0..section_count {
+    if sections[other].wall == wall and may_start(other, sections, pressures) {
+      result is some(place) and place >= other
+    }
+  }
+
   for place in reverse 0..section_count {
     if sections[place].wall != wall { continue }
     if is_strained(place, sections, pressures) and has_room(place, sections) { return place }
@@ -70,6 +81,11 @@ fn furthest_strained(wall: Wall, sections: [Section], pressures: [Pascals]) -> P
 }
 
 fn has_room(place: Place, sections: [Section]) -> Bool {
+  require sections.size == section_count
+  claim result == every other, section in sections {
+    if section.is_pinched() { other <= place - 3 or other >= place + 3 }
+  }
+
   for near in max(place - clearance + 1, 0)..min(place + clearance, section_count) {
     if sections[near].is_pinched() { return false }
   }

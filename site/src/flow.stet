@@ -22,9 +22,8 @@ pub fn pressures_along(sections: [Section], spigot: Percent) -> List<Pascals> {
     }
   }
 
-  claim if spigot == 0 {
-    every pressure in result { pressure == 0 }
-  }
+  // The spigot sets the most that there can be, so there's none when it's shut.
+  claim every pressure in result { pressure <= 4000 * spigot }
 
   intakes = intakes_along(sections)
   var pressures = List<Pascals>()
@@ -50,6 +49,13 @@ pub fn outflow(section: Section, pressure: Pascals) -> Rate {
   resistance = outlet_resistance(section) else return 0
   if pressure == 0 { return 0 }
   (F64(pressure) / resistance).sqrt().round().to_int_clamped(0, 1000)
+}
+
+pub proof fn a_split_passes_what_the_nozzle_would(split: Section, pressure: Pascals) {
+  claim if split.wall == :split {
+    as_nozzle = outflow(Section { ..split, wall: :nozzle }, pressure)
+    outflow(split, pressure) == if split.handling.squash == 0 { as_nozzle } else { 0 }
+  }
 }
 
 // For each section, the flow that one pascal would drive into it and all that lies beyond it. The

@@ -28,6 +28,8 @@ pub type Garden {
   pub readonly has_patched_at_full_blast: Bool = false,
 }
   claim every method except [tick] { differ_only_in_walls(old @plumbing, @plumbing) }
+  // Nothing else can split the hose, mend it or touch its blister.
+  claim every method except [tick, poke, tape] { identical(@plumbing, old @plumbing) }
 
 // It starts with a dribble and one leak, so that there's something to see at once.
 pub fn Garden.new() -> Garden {
@@ -59,6 +61,18 @@ pub fn Garden.tick(edit self) {
   }
 
   claim blisters_by_the_rule(old @plumbing, @plumbing)
+
+  // Nothing beyond a full blockage is harmed, and the player can always save the hose, by turning
+  // the spigot below 70%. A blister that's there in either case is the old one, and has shrunk.
+  claim if @plumbing.blister is some(now) {
+    is_cut_off = any place in 0..now.place { @plumbing.sections[place].is_blocked() }
+    if is_cut_off or old @spigot < 70 {
+      old @plumbing.blister is some(was) and was.place == now.place and now.growth < was.growth
+    }
+  }
+
+  // No split is beyond mending, since shutting the spigot lets tape stick anywhere.
+  claim every place in 0..section_count { old @spigot > 0 or not @plumbing.refuses_tape(place) }
 
   // The totals grow by just what came out on this tick.
   claim @plumbing.left_by_nozzle == old @plumbing.left_by_nozzle + @plumbing.released[nozzle]

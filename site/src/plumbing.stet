@@ -80,7 +80,8 @@ pub spec fn blisters_by_the_rule(before: Plumbing, after: Plumbing) -> Bool {
 
 pub fn Plumbing.new() -> Plumbing {
   claim result.left_by_nozzle == 0 and result.left_by_leaks == 0
-  claim every section in result.sections { section.kink == 0 }
+  claim every section in result.sections { section.kink == 0 and section.wall is :sound | :nozzle }
+  claim result.blister is none
 
   var sections = List.filled(section_count, Section {})
   sections[nozzle].wall = :nozzle
@@ -125,6 +126,7 @@ pub fn Plumbing.tick(edit self, spigot: Percent, handlings: [Handling]) {
 
   // A blister answers to the pressures that the tick leaves.
   claim blisters_by_the_rule(old self, self)
+  claim every pressure in @pressures { pressure <= 4000 * spigot }
 
   // Water never comes through sound rubber, a blister, tape, a pinhole under a thumb, anything
   // under a foot, or a shut spigot.
