@@ -162,3 +162,15 @@ test "a patch holds with the nozzle open, but blisters and bursts when it's thum
   garden.tick()
   expect garden.plumbing.sections[37].wall == :split
 }
+
+// The pressure is highest at the spigot while any water still gets past the foot.
+test "a blister can start far behind a foot, if only that part is strained as it comes down" {
+  var garden = Garden()
+  garden.spigot = 98
+  Tool.step.apply(edit garden, 40, 1)
+  while garden.plumbing.blister is none { garden.tick() }
+
+  expect garden.plumbing.pressures[6] >= 350_000 and garden.plumbing.pressures[7] < 350_000
+  run(edit garden, 1)
+  expect garden.plumbing.blister?.place == 6
+}

@@ -241,10 +241,7 @@ test "a hose with everything on it at once stays in one piece" {
 type Finger = Int where 0 <= it <= 2
 type Move = press(Tool, Place, Finger) | drag(Finger, u8, u8) | lift(Finger) | turn(section.Percent)
 
-test "no way of playing tears the hose" (moves: [Move; 12]) {
-  set_time_limit(120s)
-  var garden = Garden()
-  garden.spigot = 100
+fn play_without_tearing(edit garden: Garden, moves: [Move]) {
   for move in moves {
     match move {
       :press(tool, place, finger) => tool.apply(edit garden, place, finger)
@@ -258,6 +255,38 @@ test "no way of playing tears the hose" (moves: [Move; 12]) {
     joints = garden.hose.joints
     for at in 1..section_count { expect 10.0 < distance(joints[at], joints[at - 1]) < 18.0 }
   }
+}
+
+test "no way of playing tears the hose" (moves: [Move; 12]) {
+  set_time_limit(120s)
+  var garden = Garden()
+  garden.spigot = 100
+  play_without_tearing(edit garden, moves)
+}
+
+test "nor does any way of playing with a split that's gushing" (moves: [Move; 12]) {
+  set_time_limit(120s)
+  var garden = blistered(seconds: 4)
+  Tool.poke.apply(edit garden, 37, 1)
+  play_without_tearing(edit garden, moves)
+}
+
+test "a hose that's burst over and over gushes from every split, and stays in one piece" {
+  set_time_limit(120s)
+  var garden = blistered(seconds: 9)
+  Tool.step.apply(edit garden, 40, 1)
+
+  // A foot that seals the first split bursts the hose behind that, while there's room to.
+  while garden.plumbing.splits()[0] > 3 {
+    place = garden.plumbing.splits()[0]
+    Tool.step.apply(edit garden, place, 1)
+    run(edit garden, 9)
+    Tool.step.apply(edit garden, place, 1)
+  }
+
+  play_without_tearing(edit garden, List.filled(30, Move.turn(100)))
+  water = garden.plumbing
+  expect water.splits().size == 11 and water.splits().all(place => water.outflow(place) > 0)
 }
 
 fn wall_at(garden: Garden, place: Place) -> section.Wall { garden.plumbing.sections[place].wall }
@@ -336,7 +365,7 @@ test "a pin or a foot that's pressed anywhere on a blister or a split lands on t
     spot = garden.hose.joints[37] + toward(0.8 * F64(eighth)) * radius
     expect Tool.poke.place_near(garden, spot) == 37
 
-    // The other foot's sandal is drawn over the edge of a big blister.
+    // A press on the other foot's sandal still lifts that.
     is_on_foot = is_on_sandal(spot, garden.hose.joints, garden.meddling.feet[0])
     expect Tool.step.place_near(garden, spot) == if is_on_foot { 40 } else { 37 }
   }
