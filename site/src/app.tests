@@ -276,3 +276,24 @@ test "a split is drawn as a dark gash, its patch is yellow, and starting over cl
   wait(1s)
   expect is_green(color_of(tab, spot)) and tab.count(css(".chart .split")) == 0
 }
+
+test "a split that has writhed under the edge of the sandal can still be seen" {
+  set_time_limit(120s)
+  tab = open_blocked_patio()
+  var model = Garden()
+  run(edit model, 1)
+  Tool.step.apply(edit model, 40, 1)
+  helpers.run_ticks(edit model, 18)
+  model.spigot = 100
+
+  // The gush would hide it too, so the spigot is shut first.
+  wait(11600ms)
+  helpers.run_ticks(edit model, 696)
+  tab.type("Spigot", "0")
+  model.spigot = 0
+  wait(2s)
+  run(edit model, 2)
+  (split, foot) = (model.hose.joints[37], model.meddling.feet[0])
+  expect (split - model.hose.joints[40]).dot(geometry.toward(foot.angle)).abs() < 20.0
+  expect color_of(tab, split).r < 30 and color_of(tab, split).g < 60
+}

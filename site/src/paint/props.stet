@@ -7,6 +7,7 @@ import ../hose { Hose }
 import ../meddling { Foot }
 import ../plumbing { Place }
 import ./pen { Pen, disc, line, oval, placed, shadow_color, shadow_slant, slab, stroke }
+import ./rubber
 
 const skin = "#e9ae83"
 const dark_skin = "#a96a45"
@@ -15,6 +16,14 @@ pub fn paint_props(pen: Pen, garden: Garden) {
   hose = garden.hose
   for tie in garden.meddling.ties { paint_tie(pen, hose, tie.place) }
   for foot in garden.meddling.feet { paint_foot(pen, hose.joints[foot.place], foot) }
+
+  // A blister forms three places behind a foot, and a writhing hose swings that under the sandal.
+  for foot in garden.meddling.feet {
+    behind = Place.of(foot.place - 3) else continue
+    is_underfoot = garden.meddling.feet.any(other => other.place == behind)
+    if not is_underfoot { rubber.repaint_damage(pen, hose, garden.plumbing, behind) }
+  }
+
   for hand in garden.meddling.hands {
     placed(
       pen,

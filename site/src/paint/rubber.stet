@@ -38,14 +38,21 @@ pub fn paint_hose(pen: Pen, hose: Hose, plumbing: Plumbing) {
   // Each section is finished before the next, so that a loop crosses over itself.
   for place in 0..section_count { paint_section(pen, hose, plumbing, place) }
   if plumbing.blister is some(blister) { paint_blister(pen, hose, blister) }
-  for place, section in plumbing.sections {
-    placed(
-      pen,
-      hose.joints[place],
-      angle_of(hose.direction(place)),
-      () => paint_wall(pen, section.wall),
-    )
+  for place, section in plumbing.sections { paint_wall_at(pen, hose, place, section.wall) }
+}
+
+// Draws any blister, split or patch at this place again, over whatever has covered it.
+pub fn repaint_damage(pen: Pen, hose: Hose, plumbing: Plumbing, place: Place) {
+  if plumbing.blister is some(blister) and blister.place == place {
+    paint_blister(pen, hose, blister)
   }
+
+  wall = plumbing.sections[place].wall
+  if wall is :split | :patched { paint_wall_at(pen, hose, place, wall) }
+}
+
+fn paint_wall_at(pen: Pen, hose: Hose, place: Place, wall: Wall) {
+  placed(pen, hose.joints[place], angle_of(hose.direction(place)), () => paint_wall(pen, wall))
 }
 
 // The rubber pales as it stretches, and shakes harder. Its growth changes on each tick, so that
