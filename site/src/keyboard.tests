@@ -137,6 +137,15 @@ test "a split can be thumbed, taped and reopened by keys, and the page says why 
   expect tab.count(css(".refusal")) == 0 and tab.count(css(".chart .split")) == 1
   press_keys(tab, "right space")
   expect tab.count(css(".chart .split")) == 0
+
+  // When the patch bursts, no tape has been refused yet.
+  tab.type("Spigot", "100")
+  wait(8200ms)
+  expect tab.count(css(".refusal")) == 0 and tab.count(css(".chart .split")) == 1
+  tab.type("Spigot", "0")
+  wait(100ms)
+  press_keys(tab, "right space")
+  expect tab.count(css(".chart .split")) == 0
   press_keys(tab, "4 space")
   expect tab.count(css(".chart .split")) == 1
 }

@@ -20,12 +20,12 @@ pub var tool = Tool.hold
 pub var is_slow = false
 pub var has_turned_spigot = false
 
-// Where the last tool was used, if that was the tape.
-var taped: Place? = none
+// Where the last tool was used, if that was tape which didn't stick.
+var failed_tape: Place? = none
 
 // A split that tape has just failed to stick to, for as long as it would fail again.
-pub live refused = if @taped is some(place) and @scene.plumbing.refuses_tape(place) {
-  @taped
+pub live refused = if @failed_tape is some(place) and @scene.plumbing.refuses_tape(place) {
+  place
 } else {
   none
 }
@@ -77,13 +77,13 @@ pub fn set_fold(fold: Degrees) { @scene.meddling.fold = fold }
 
 pub fn choose(chosen: Tool) {
   @tool = chosen
-  @taped = none
+  @failed_tape = none
   @open_hands.clear()
 }
 
 pub fn use_tool(id: Int, place: Place) {
   @tool.apply(edit @scene, place, id)
-  @taped = if @tool == :tape { place } else { none }
+  @failed_tape = if @tool == :tape and @scene.plumbing.refuses_tape(place) { place } else { none }
 }
 
 // Uses the tool on whatever part of the hose is near this spot.
