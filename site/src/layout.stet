@@ -14,7 +14,7 @@ const sides: List<Point> = [
 ]
 
 // How much further out it goes, each time that it has tried all the sides.
-const detours: List<F64> = [0.0, 15.0, 30.0, 50.0]
+const detours: List<F64> = [0.0, 15.0, 30.0, 50.0, 75.0, 100.0]
 
 pub data Area { center: Point, half_size: Point }
 

@@ -77,3 +77,25 @@ test "on a thrashing hose full of ties and leaks, no label hides the wheel, a ti
     }
   }
 }
+
+test "wherever a kink and its blister lie, both are labeled, and they and the wheel stay in view" {
+  camera = screens[each(0..4)]
+  var garden = Garden()
+  garden.spigot = 100
+  Tool.kink.apply(edit garden, 33, 1)
+  run(edit garden, 3)
+  [blister, kink, ..] = captions.captions(garden) else panic("both have captions")
+  for x in 83..=917 by 49 {
+    for y in 83..=617 by 41 {
+      for eighth in 0..8 {
+        spot = point(F64(x), F64(y))
+        behind = spot + toward(0.8 * F64(eighth)) * 42.0
+        moved = [Caption { ..blister, spot: behind }, Caption { ..kink, spot }]
+        labels = labels_for(moved, camera, roomy_size)
+        expect labels.size == 2 and not is_hidden(yard.spigot, 33.0, labels, camera)
+        expect not is_hidden(spot, 17.0, labels, camera)
+        expect not is_hidden(behind, 24.0, labels, camera)
+      }
+    }
+  }
+}
