@@ -7,6 +7,11 @@ It's a web page that draws on a 2D canvas, written in Stet. Stet's pages are exp
     stet run --watch    # serves the page, and prints its address
     stet prove --thorough && stet test --thorough --scripts
 
+## Questions for the owner
+
+1. **Should a blister wait until a foot or a kink has finished closing?** It starts as soon as any place is strained, as the ticket says. While water still gets past, that can be well behind the blockage. With the spigot already at 98, a step on 40 blisters place 6, and at 100 a step on 50 blisters 37.
+2. **May the second foot stand right beside the first, to reach a blister or a split?** It may. Otherwise feet keep five places apart, and a blister forms only three from a foot.
+
 ## How to play
 
 Open the spigot with the slider, or click its red wheel, or turn that counterclockwise. Then pick a tool and press the hose.
@@ -22,7 +27,7 @@ Open the spigot with the slider, or click its red wheel, or turn that counterclo
 
 A kink counts as blown open if it clears with the spigot further open than when it last stayed at its deepest, and its fold hasn't changed.
 
-A leak's label gives its leap, rounded down. A bend's label gives how far it's shut, and the angle that the pressure holds, or for a kink that's already within that, the angle below which it eases. No label covers the wheel or its own place.
+A leak's label gives its leap, rounded down. A bend's label gives how far it's shut, and the angle that the pressure holds, or for a kink that's already within that, the angle below which it eases. A blister's gives how near bursting it is, and a split's gives its pressure. A label moves aside so as not to cover the wheel, its own place, or a bend, blister or split, and is left out if there's no room.
 
 On a touch screen, each finger is a hand. With the focus on the patio, the arrow keys pick a place, and Space uses the tool there. If that takes hold, the arrows carry the hose, and Space lets go. A ring marks the keyboard's place, and another the mouse's.
 
@@ -33,38 +38,44 @@ Nothing outlasts a reload, not even the list of things to try. Start over gives 
 - Sound rubber is **strained** at 350 kPa or more, and a patch at 280 or more. Brass, pinholes, taped pinholes and splits never are.
 - There's one **blister** at most. When there's none, one starts at a strained place that's at least three places from every foot, tie and kink: a patch before sound rubber, and then the furthest along. It stays there, and holds no water.
 - It grows while its place is strained and has no foot on it, and bursts after 8 seconds' growth. Otherwise it shrinks just as fast, until it's gone.
-- A burst leaves a **split**, and there may be several. A split passes as much as the open nozzle would, or under a thumb as much as the thumbed nozzle, and counts under Leaks. Its gush shoves the hose sideways.
+- A burst leaves a **split**, and there may be several. A split passes as much as the open nozzle would, or under a thumb as much as the thumbed nozzle, and counts under Leaks. Its gush swings from side to side, and shoves the hose the other way.
 - The hose splits only where a blister has grown full under strain, or where the pin bursts a blister or reopens a patch. A split is mended only by tape, below 20 kPa.
 - Beyond a full blockage, no split gushes and no blister starts or grows.
-- The summary names a part-shut kink or a split that starves the nozzle, and says how to relieve a blister.
+- A pin or a foot that's pressed anywhere on a blister, a split or a patch lands on that place. A press on a sandal still lifts it.
+- While the nozzle has too little water to thrash, the summary names any part-shut kink and any gushing split. It also says how to relieve a blister.
+- A blister that the pin bursts pops, and counts for "Burst the hose". A reopened patch does neither.
 
 ## The rules
 
 These are **proved** of the garden that the page shows, on every tick, for any spigot setting and any handling of the hose. Between ticks, no tool can move water or change a kink.
 
-- **The water adds up.** What has left by the nozzle and the leaks equals the whole milliliters that entered. The two totals grow by just what the outlets released.
+- **The water adds up.** What has left by the nozzle, the pinholes and the splits equals the whole milliliters that entered, through every burst. The two totals grow by just what the outlets released.
 - **A kink forms only where the bend beats the pressure inside.** On each tick, a kink deepens just where the bend is over the limit for that place's pressure, until it's shut. The limit is 40°, and one more for each whole 5 kPa that was there as the tick began, so it's 120° at most.
 - **A kink opens again only when the bend is more than 6° under the limit.** Within those 6° it keeps its depth, so a hose bent 115° can stay shut where the pressure holds 119°. Without that margin it would flutter. Below them it eases on each tick, whether the bend fell or the pressure rose. So it always eases at 30° or less.
-- **A full blockage stops the water.** Beyond a shut kink or a planted foot, there's no pressure and nothing is released. A pinhole on the kink itself counts as behind it.
-- No water comes through sound rubber, tape or a pinhole under a thumb or a foot, or while the spigot is shut.
-- Pressure never rises from the spigot toward the nozzle.
+- **A full blockage stops the water.** Beyond a shut kink or a planted foot, there's no pressure and nothing is released. A pinhole or a split on the kink itself counts as behind it.
+- **A blister starts, grows and shrinks by the rules above,** given each tick's pressures. None starts or grows beyond a full blockage, or with the spigot under 70%.
+- **The hose splits only where a blister has had 8 seconds' growth, or where the pin bursts a half-grown blister or reopens a patch,** and there it always does.
+- **A split is mended only by tape, below 20 kPa.** There the tape always sticks, so shutting the spigot lets any split be mended.
+- At a given pressure, a split draws just what the nozzle would, thumbed or not, unless a foot is on it.
+- No water comes through sound rubber, a blister, tape, a patch, a pinhole under a thumb, or a pinhole or a split under a foot, or while the spigot is shut.
+- Pressure never rises from the spigot toward the nozzle, and is at most 4 kPa for each percent that the spigot is open.
 - An open outlet with 0.1 kPa or more behind it draws water. All that the outlets draw enters, a whole milliliter at a time, and each releases its own part to within a milliliter a tick.
-- **The spray is the water that was released.** Each outlet squirts one drop for each milliliter, in a jet that has that outlet's position and pressure, and nothing else squirts. A leak makes a fountain, and the nozzle a stream, or a fan under a thumb. A drop leaves the air only by splashing, once.
+- **The spray is the water that was released.** Each outlet squirts one drop for each milliliter, in a jet that has that outlet's position and pressure, and nothing else squirts. A pinhole makes a fountain, a split a gush and the nozzle a stream, and a thumb makes a fan of either of those two. A drop leaves the air only by splashing, once.
 - The hose never comes off the spigot, or moves under a foot. A foot presses harder on each tick until it's planted.
 
 The proofs stop at the garden's values, and take Stet's experimental model of a page on trust. These are **only tested**:
 
-- How much pressure reaches each place, and so how much water flows. That includes that an open spigot gives any pressure at all.
+- How much pressure reaches each place, and so how much water flows. That includes that an open spigot gives any pressure at all, and that a blockage gives enough for a blister.
 - That a leak of under a milliliter a tick gets its turn, and isn't always rounded away.
 - That a kink or a thumb raises the pressure behind it, so that the leaks there leap higher, and that turning up the spigot can blow a kink open.
-- How the hose moves, and that the bend which the kink rule is given is the hose's true angle. Also how fast a kink shuts and clears, which is a third of a second.
+- How the hose moves, a split's writhing included, and that the bend which the kink rule is given is the hose's true angle. Also how fast a kink shuts and clears, which is a third of a second.
 - That a drop starts where its jet is, which way it flies, and that it does come down. Also that it marks the spot where it lands, and that the marks dry.
 - That a press, a finger or a key uses the right tool on the right place, and that every hand lets go when the window loses the focus.
-- The figures, the chart, the captions' words, the things to try, the pots and the cat.
+- The figures, the chart, the captions' words and where they go, the things to try, the pots and the cat.
 
 No rule is left to a check at run time. Indexes and arithmetic that the compiler can't prove safe are guarded, and it isn't proved that those guards never stop the page.
 
-Page tests read some of the canvas's pixels, for the hose, the hands, a foot, a tie, the pinholes, the tape, the cursor, the spray, the wet marks, the pots and the cat. The rest of the drawing was checked by eye. The sound's button is tested, but not the sound, and nobody has listened to it.
+Page tests read some of the canvas's pixels, for the hose, the hands, a foot, a tie, the pinholes, the tape, a blister, a split, a patch, the wheel, the cursor, the spray, the wet marks, the pots and the cat. The rest of the drawing was checked by eye. The sound's button is tested, but not the sound. The pop was checked by hand to start once for each burst, and only with the sound on. Nobody has listened to any of it.
 
 ## Where it departs from a real hose
 
@@ -79,10 +90,10 @@ It's all in site/src.
 
 | Files | What's in them |
 |-|-|
-| section, flow, shares, plumbing | The water's rules, and their claims |
+| section, flow, shares, plumbing, blister | The rules of the water and the rubber, and their claims |
 | garden | The whole scene. The claims on its tick tie those rules to the hose, the player and the spray |
 | hose, meddling, tools, spray, wetness, flowers, cat | The rest of the simulation, as plain values |
-| captions, dares, camera, yard, geometry | What's said about it, and where things are |
+| captions, layout, dares, camera, yard, geometry | What's said about it, and where things are |
 | play, pointers, keyboard, hiss | The page's state, input and sound |
 | app, stage, controls, gauges, paint/ | The views and the drawing |
 
