@@ -9,8 +9,7 @@ It's a web page that draws on a 2D canvas, written in Stet. Stet's pages are exp
 
 ## Questions for the owner
 
-1. **Should a blister wait until a foot or a kink has finished closing?** It starts as soon as any place is strained, as the ticket says. While water still gets past, that can be well behind the blockage. With the spigot already at 98, a step on 40 blisters place 6, and at 100 a step on 50 blisters 37.
-2. **May the second foot stand right beside the first, to reach a blister or a split?** It may. Otherwise feet keep five places apart, and a blister forms only three from a foot.
+1. **Should Undo take back a burst, a reopened patch or a patch?** It doesn't. The Undo ticket asks for "the latest poke or piece of tape", but it doesn't lift the rule that only a blister or the pin splits the hose, and only tape below 20 kPa mends it. Taking back a burst or a reopened patch would mend a split without that, and taking a patch off would split the hose. So Undo passes over those three presses, and takes back the one before. If Undo should be an exception to the rule, say so.
 
 ## How to play
 
@@ -33,15 +32,27 @@ On a touch screen, each finger is a hand. With the focus on the patio, the arrow
 
 Nothing outlasts a reload, not even the list of things to try. Start over gives a new hose, and doesn't ask first.
 
+## Undo
+
+- **Undo**, Ctrl+Z or Command+Z takes back the latest poke or piece of tape at once, and then the one before, and so on. A pinhole closes and leaves no mark. Tape comes off its pinhole, or is whole again if the pin went through it.
+- A press that changed nothing doesn't count, and nor do the other tools or the sliders.
+- Undo never mends a split or takes off a patch. A poke that made a split, and tape that patched one, don't count either (question 1).
+- It changes one place on the hose, and doesn't turn back time. The totals, the spray, the wet marks, the pots, the cat and the things to try stay as they are. A pinhole that was made in a small blister closes to plain rubber.
+- It never closes the pinhole that the hose came with.
+- With nothing to take back, as on a new hose or after Start over, the button is grayed out and the keys do nothing.
+- Each place that it changes is marked for a second, in slow motion too.
+
 ## Blisters and splits
 
 - Sound rubber is **strained** at 350 kPa or more, and a patch at 280 or more. Brass, pinholes, taped pinholes and splits never are.
 - There's one **blister** at most. When there's none, one starts at a strained place that's at least three places from every foot, tie and kink: a patch before sound rubber, and then the furthest along. It stays there, and holds no water.
+- It starts as soon as any place is strained, even far behind a foot or a kink that's still closing. With the spigot already at 98, a step on 40 blisters place 6.
 - It grows while its place is strained and has no foot on it, and bursts after 8 seconds' growth. Otherwise it shrinks just as fast, until it's gone.
 - A burst leaves a **split**, and there may be several. A split passes as much as the open nozzle would, or under a thumb as much as the thumbed nozzle, and counts under Leaks. Its gush swings from side to side, and shoves the hose the other way.
 - The hose splits only where a blister has grown full under strain, or where the pin bursts a blister or reopens a patch. A split is mended only by tape, below 20 kPa.
 - Beyond a full blockage, no split gushes and no blister starts or grows.
 - A pin or a foot that's pressed anywhere on a blister, a split or a patch lands on that place. A press on a sandal still lifts it.
+- The second foot may stand right beside the first to reach a blister or a split. Otherwise feet keep five places apart.
 - While the nozzle has too little water to thrash, the summary names any part-shut kink and any gushing split. It also says how to relieve a blister.
 - A blister that the pin bursts pops, and counts for "Burst the hose". A reopened patch does neither.
 
