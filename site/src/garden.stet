@@ -2,6 +2,7 @@
 import ./cat { Cat }
 import ./flowers { Flowers }
 import ./geometry { Point, toward }
+import ./history { Press }
 import ./hose { Gush, Hose, Loads }
 import ./meddling { Meddling }
 import ./plumbing {
@@ -26,24 +27,41 @@ pub type Garden {
   pub readonly cat: Cat = Cat(),
   // This is noted as the tape goes on, since the spigot may be turned before the next tick.
   pub readonly has_patched_at_full_blast: Bool = false,
+  // What Undo can take back, with the latest last.
+  pub readonly history: List<Press> = [],
 }
   claim every method except [tick] { differ_only_in_walls(old @plumbing, @plumbing) }
   // Nothing else can split the hose, mend it or touch its blister.
-  claim every method except [tick, poke, tape] { identical(@plumbing, old @plumbing) }
+  claim every method except [tick, poke, tape, undo] { identical(@plumbing, old @plumbing) }
 
 // It starts with a dribble and one leak, so that there's something to see at once.
 pub fn Garden.new() -> Garden {
-  var garden = Garden {}
-  garden.poke(first_pinhole)
-  garden
+  var plumbing = Plumbing()
+  plumbing.poke(first_pinhole)
+  Garden { plumbing }
 }
 
-pub fn Garden.poke(edit self, place: Place) { @plumbing.poke(place) }
+pub fn Garden.poke(edit self, place: Place) {
+  found = @plumbing.sections[place].wall
+  @plumbing.poke(place)
+  press = Press { place, found, left: @plumbing.sections[place].wall }
+  if press.can_be_undone() { @history.push(press) }
+}
 
 pub fn Garden.tape(edit self, place: Place) {
-  is_patching = @plumbing.sections[place].wall == :split and not @plumbing.refuses_tape(place)
+  found = @plumbing.sections[place].wall
+  is_patching = found == :split and not @plumbing.refuses_tape(place)
   if is_patching and @spigot == 100 { @has_patched_at_full_blast = true }
   @plumbing.tape(place)
+  press = Press { place, found, left: @plumbing.sections[place].wall }
+  if press.can_be_undone() { @history.push(press) }
+}
+
+// Takes back the latest press that it can, and returns the place that it changed.
+pub fn Garden.undo(edit self) -> Place? {
+  press = try @history.pop()
+  @plumbing.restore(press.place, press.found)
+  press.place
 }
 
 pub fn Garden.tick(edit self) {

@@ -4,6 +4,7 @@ import ./camera { Camera }
 import ./garden { Garden }
 import ./geometry { Point, point, toward }
 import ./plumbing { Place, nozzle, ticks_per_second }
+import ./section { Wall }
 import ./tools { Tool }
 import ./yard
 
@@ -38,6 +39,8 @@ pub fn patched() -> Garden {
   run(edit garden, 1)
   garden
 }
+
+pub fn wall_at(garden: Garden, place: Place) -> Wall { garden.plumbing.sections[place].wall }
 
 pub fn growth(garden: Garden) -> Int { garden.plumbing.blister?.growth else 0 }
 

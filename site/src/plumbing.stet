@@ -230,6 +230,13 @@ pub spec fn is_taped(before: Plumbing, after: Plumbing, place: Place) -> Bool {
   }
 }
 
+// Puts a pinhole, open or taped, back as it was before a press.
+pub fn Plumbing.restore(edit self, place: Place, wall: Wall) {
+  proved require @sections[place].wall is :holed | :taped and wall is :sound | :holed | :taped
+
+  @sections[place].wall = wall
+}
+
 pub fn Plumbing.outflow(self, place: Place) -> flow.Rate {
   // An open outlet with any pressure to speak of draws water.
   spec section = @sections[place]

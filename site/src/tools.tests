@@ -1,6 +1,6 @@
 import ./garden { first_pinhole }
 import ./geometry { point, toward }
-import ./helpers { blistered, growth, is_near_kilopascals, patched, run, run_ticks }
+import ./helpers { blistered, growth, is_near_kilopascals, patched, run, run_ticks, wall_at }
 import ./plumbing { nozzle }
 import ./section
 
@@ -288,8 +288,6 @@ test "a hose that's burst over and over gushes from every split, and stays in on
   water = garden.plumbing
   expect water.splits().size == 11 and water.splits().all(place => water.outflow(place) > 0)
 }
-
-fn wall_at(garden: Garden, place: Place) -> section.Wall { garden.plumbing.sections[place].wall }
 
 test "a thumb narrows a split, and a foot seals it" {
   var garden = blistered(seconds: 9)
