@@ -42,7 +42,6 @@ canvas.can-press { cursor: pointer }
 
 .tools, .options { display: flex; gap: 0.375rem }
 .options { grid-area: options; padding: 0.625rem 1.25rem }
-.options button { flex: 1 }
 
 :is(.tools, .options) button {
   flex-direction: column;
@@ -55,7 +54,9 @@ canvas.can-press { cursor: pointer }
   background: #fffdf7;
 }
 
-:is(.tools, .options) button:hover { border-color: var(--primary) }
+.options button { flex: auto; width: auto }
+
+:is(.tools, .options) button:enabled:hover { border-color: var(--primary) }
 :is(.tools, .options) button[aria-pressed=true] { background: var(--primary); color: var(--primary-foreground) }
 :is(.tools, .options) svg { width: 1.375rem; height: 1.375rem; color: inherit }
 

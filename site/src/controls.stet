@@ -86,10 +86,20 @@ pub view Options() {
       <Icon name={if hiss.is_on { icons.volume_2 } else { icons.volume_x }}/>
       "Sound"
     </button>
+    <button
+      aria-keyshortcuts="Control+Z Meta+Z"
+      disabled={not play.can_undo}
+      on.click={play.undo()}
+    >
+      <Icon name={icons.undo_2}/>
+      "Undo"
+    </button>
     <button on.click={play.start_over()}><Icon name={icons.rotate_ccw}/>"Start over"</button>
   </div>
 }
 
 pub view KeyHelp() {
-  <p id="keys">"Keys 1 to 6 pick a tool. On the patio, the arrows move it and Space uses it."</p>
+  <p id="keys">
+    "Keys 1 to 6 pick a tool. On the patio, the arrows move it and Space uses it. Ctrl+Z or ⌘Z is Undo."
+  </p>
 }

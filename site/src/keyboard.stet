@@ -10,8 +10,13 @@ const hand_id = -2
 
 const hand_stride = 24.0
 
-const commands: List<Command<Tool>> =
-  Tool.all.map(tool => Command { id: tool, label: tool.label, keys: tool.shortcut() })
+type Shortcut = choose(Tool) | undo
+
+const commands: List<Command<Shortcut>> = Tool.all.map(tool => Command {
+  id: Shortcut.choose(tool),
+  label: tool.label,
+  keys: tool.shortcut(),
+}) + [Command { id: Shortcut.undo, label: "Undo", keys: "mod+z" }]
 
 var listener = shortcuts.Listener()
 
@@ -19,7 +24,11 @@ var listener = shortcuts.Listener()
 pub var cursor: Place? = none
 
 pub fn press_anywhere(event: KeyEvent) {
-  if @listener.press(event, commands) is some(tool) { play.choose(tool) }
+  match @listener.press(event, commands) {
+    some(:choose(tool)) => play.choose(tool)
+    some(:undo) => play.undo()
+    none => {}
+  }
 }
 
 pub fn press_on_canvas(event: KeyEvent) {

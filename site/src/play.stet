@@ -30,6 +30,8 @@ pub live refused = if @failed_tape is some(place) and @scene.plumbing.refuses_ta
   none
 }
 
+pub live can_undo = not @scene.history.is_empty()
+
 // The part of a tick that the frames so far have left over.
 var ticks_owed = 0.0
 
@@ -50,6 +52,8 @@ pub fn advance(seconds: F64) {
 }
 
 pub fn toggle_slow_motion() { @is_slow = not @is_slow }
+
+pub fn undo() { _ = @scene.undo() }
 
 pub fn start_over() {
   @scene = Garden()
