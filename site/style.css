@@ -103,9 +103,10 @@ h2 small { float: right; font-family: var(--font-sans); font-weight: 400; color:
   .fold { width: 6rem }
 }
 
+/* The options come before the gauges, so that the patio is in sight when Undo marks a place. */
 @media (max-width: 62rem) {
   main {
-    grid-template: "header" auto "stage" max(18rem, 100svh - 14.5rem) "tools" auto "gauges" auto "options" auto / minmax(0, 1fr);
+    grid-template: "header" auto "stage" max(18rem, 100svh - 14.5rem) "tools" auto "options" auto "gauges" auto / minmax(0, 1fr);
     height: auto;
   }
 
@@ -116,5 +117,6 @@ h2 small { float: right; font-family: var(--font-sans); font-weight: 400; color:
   .toolbar { flex-direction: column; align-items: stretch }
   .tools button { flex: 1; width: auto }
   .hint { min-height: 3.5rem }
+  .options { padding: 0 1rem 0.75rem }
   aside { display: grid; grid-template-columns: repeat(auto-fit, minmax(17rem, 1fr)); column-gap: 2rem }
 }

@@ -13,6 +13,8 @@ const longest_frame_seconds = 0.1
 
 const slow_motion_pace = 0.4
 
+const undo_mark_time = 1s
+
 pub var scene = Garden()
 pub var progress = Dares()
 pub var framing = Camera { width: yard.width, height: yard.height }
@@ -31,6 +33,9 @@ pub live refused = if @failed_tape is some(place) and @scene.plumbing.refuses_ta
 }
 
 pub live can_undo = not @scene.history.is_empty()
+
+// The places that Undo has just changed, with the latest last.
+pub var undone = List<Place>()
 
 // The part of a tick that the frames so far have left over.
 var ticks_owed = 0.0
@@ -53,9 +58,18 @@ pub fn advance(seconds: F64) {
 
 pub fn toggle_slow_motion() { @is_slow = not @is_slow }
 
-pub fn undo() { _ = @scene.undo() }
+pub action undo() {
+  overlap if running
+
+  place = @scene.undo() else return
+  @undone.push(place)
+  await sleep(undo_mark_time)
+  _ = @undone.remove(0)
+}
 
 pub fn start_over() {
+  undo.stop()
+  @undone.clear()
   @scene = Garden()
   @progress = Dares()
   @has_turned_spigot = false

@@ -1,6 +1,8 @@
 import test_tabs { BrowserTab, css, wait }
+import ./geometry { point }
 import ./helpers {
-  canvas, click_at, flow_in_a_second, ledger, open_blocked_patio, open_patio, resting,
+  canvas, click_at, color_of, is_green, flow_in_a_second, ledger, open_blocked_patio, open_patio,
+  resting,
 }
 
 with test_tabs
@@ -71,7 +73,7 @@ test "a second poke in one place, and tape on the lawn, leave just one thing to 
   for _ in 0..2 { use_at(tab, "Poke", 20) }
 
   tab.click("Tape")
-  click_at(tab, geometry.point(300.0, 690.0))
+  click_at(tab, point(300.0, 690.0))
   expect leaks_at(tab, [12, 20])
   tab.click("Undo")
   expect leaks_at(tab, [12]) and tab.is_disabled("Undo")
@@ -121,6 +123,55 @@ test "Undo stays grayed out after a burst, and after its patch" {
     expect tab.is_disabled("Undo")
     tab.press("ctrl+z")
     expect tab.count(css(".chart .split")) == splits
+  }
+}
+
+// Whether Undo's purple ring is drawn round this place.
+fn is_marked(tab: BrowserTab, place: Place) -> Bool {
+  color = color_of(tab, resting(place) + point(30.0, 0.0))
+  color.b > 190 and color.g < 70
+}
+
+test "each place that Undo changes is marked for a second, in slow motion too" {
+  set_time_limit(120s)
+  tab = open_patio()
+  for place in [30, 20] { use_at(tab, "Poke", place) }
+
+  tab.type("Spigot", "0")
+  tab.click("Slow motion")
+  for expected in [(true, false), (true, true), (false, true), (false, false)] {
+    tab.press("ctrl+z")
+    wait(400ms)
+    expect (is_marked(tab, 20), is_marked(tab, 30)) == expected
+    wait(100ms)
+  }
+
+  tab.type("Spigot", "15")
+  wait(200ms)
+  expect is_green(color_of(tab, resting(20))) and is_green(color_of(tab, resting(30)))
+}
+
+test "Start over clears Undo's marks, and the next one has its whole second" {
+  tab = open_patio()
+  for place in [30, 20] { use_at(tab, "Poke", place) }
+
+  for _ in 0..2 { tab.click("Undo") }
+
+  tab.click("Start over")
+  wait(700ms)
+  expect not is_marked(tab, 20) and not is_marked(tab, 30)
+  use_at(tab, "Poke", 25)
+  tab.click("Undo")
+  wait(800ms)
+  expect is_marked(tab, 25)
+}
+
+test "on a phone, the whole patio and Undo can be on the screen at once" {
+  tab = open_patio()
+  for (width, height) in [(390, 800), (320, 640)] {
+    tab.resize(width, height)
+    button = tab.bounding_box("Undo")
+    expect button.y + button.height - tab.bounding_box(canvas).y <= F64(height)
   }
 }
 

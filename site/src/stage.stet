@@ -63,7 +63,7 @@ fn animate(canvas: HTMLCanvasElement) {
     camera = camera_for(canvas)
     play.set_framing(camera)
     if not picture.fits(camera, pixel_ratio()) { picture = Picture(pen, camera, pixel_ratio()) }
-    picture.paint(play.scene, @ringed, @shown_captions)
+    picture.paint(play.scene, @ringed, play.undone, @shown_captions)
 
     now = await Window.next_frame()
     play.advance((now - last_frame) / 1000.0)

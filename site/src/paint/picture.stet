@@ -39,7 +39,7 @@ pub fn Picture.fits(self, camera: Camera, pixel_ratio: F64) -> Bool {
   @camera == camera and @pixel_ratio == pixel_ratio
 }
 
-pub fn Picture.paint(self, garden: Garden, ringed: [Place], captions: [Caption]) {
+pub fn Picture.paint(self, garden: Garden, ringed: [Place], undone: [Place], captions: [Caption]) {
   @pen.reset_transform()
   @pen.draw_image(@ground.canvas, 0, 0)
   @use_yard_units(@pen)
@@ -51,6 +51,7 @@ pub fn Picture.paint(self, garden: Garden, ringed: [Place], captions: [Caption])
   props.paint_props(@pen, garden)
   for place in ringed { props.paint_marker(@pen, garden.hose.joints[place]) }
   water.paint_spray(@pen, garden.spray.drops, @camera.up())
+  for place in undone { props.paint_undo_mark(@pen, garden.hose.joints[place]) }
   @pen.set_transform(@pixel_ratio, 0, 0, @pixel_ratio, 0, 0)
   labels.paint_captions(@pen, @camera, captions)
 }

@@ -42,6 +42,14 @@ pub fn paint_marker(pen: Pen, spot: Point) {
   stroke(pen, 3.0, "white")
 }
 
+// A purple ring round a place that Undo has changed. It's wide enough to go round a marker.
+pub fn paint_undo_mark(pen: Pen, spot: Point) {
+  pen.begin_path()
+  pen.arc(spot.x, spot.y, 30, 0, math.tau)
+  stroke(pen, 11.0, "white")
+  stroke(pen, 7.0, "#8a1fd6")
+}
+
 // A band round both legs of the fold, with a knot in the middle.
 fn paint_tie(pen: Pen, hose: Hose, place: Place) {
   (behind, ahead) = (hose.joints[place - 1], hose.joints[place + 1])
