@@ -2,7 +2,7 @@
 import ./cat { Cat }
 import ./flowers { Flowers }
 import ./geometry { Point, toward }
-import ./history { Press }
+import ./history { Press, leads_to }
 import ./hose { Gush, Hose, Loads }
 import ./meddling { Meddling }
 import ./plumbing {
@@ -33,9 +33,24 @@ pub type Garden {
   claim every method except [tick] { differ_only_in_walls(old @plumbing, @plumbing) }
   // Nothing else can split the hose, mend it or touch its blister.
   claim every method except [tick, poke, tape, undo] { identical(@plumbing, old @plumbing) }
+  claim every method except [poke, tape, undo] { identical(@history, old @history) }
+  claim leads_to(@history, @plumbing.sections)
+  // The pinhole that the hose came with is always there, though it may be under tape.
+  claim @plumbing.sections[12].wall is :holed | :taped
+  claim every press in @history { press.place != 12 or press.found != :sound }
+  // No blister or split can come between a press and its undoing.
+  claim every press in @history { @plumbing.sections[press.place].wall is :holed | :taped }
+  // A pinhole closes only with the first press at its place, so none is left over for sound rubber.
+  claim every later, press in @history {
+    every earlier in 0..later {
+      @history[earlier].place != press.place or press.found != :sound
+    }
+  }
 
 // It starts with a dribble and one leak, so that there's something to see at once.
 pub fn Garden.new() -> Garden {
+  claim result.history.is_empty()
+
   var plumbing = Plumbing()
   plumbing.poke(first_pinhole)
   Garden { plumbing }
@@ -59,6 +74,30 @@ pub fn Garden.tape(edit self, place: Place) {
 
 // Takes back the latest press that it can, and returns the place that it changed.
 pub fn Garden.undo(edit self) -> Place? {
+  spec was = old @plumbing.sections
+  claim match (old @history).last() {
+    none => result is none and identical(self, old self)
+    some(latest) => result == latest.place
+      and @history == (old @history)[..old @history.size - 1]
+      and was[latest.place].wall == latest.left
+      and @plumbing.sections[latest.place].wall == latest.found
+  }
+
+  // It changes the wall at that one place, and doesn't turn back time.
+  claim every place, section in @plumbing.sections {
+    (section.wall != was[place].wall) == (result == place)
+  }
+
+  claim identical(self, Garden { ..old self, plumbing: @plumbing, history: @history })
+  claim @plumbing.blister == old @plumbing.blister and @plumbing.bursts == old @plumbing.bursts
+
+  // It never makes or mends a split, or puts on or takes off a patch.
+  claim every place, section in @plumbing.sections {
+    if section.wall is :split | :patched or was[place].wall is :split | :patched {
+      section.wall == was[place].wall
+    }
+  }
+
   press = try @history.pop()
   @plumbing.restore(press.place, press.found)
   press.place

@@ -1,6 +1,7 @@
 // The things that a player can do to the hose, and where on it each one lands.
 import ./garden { Garden }
 import ./geometry { Point, angle_of, distance, distance_to_line, toward }
+import ./history { is_noted }
 import ./hose { split_radius }
 import ./meddling { Foot, Hand, Tie }
 import ./plumbing {
@@ -124,6 +125,15 @@ pub fn Tool.apply(self, edit garden: Garden, place: Place, hand_id: Int) {
     :tape => is_taped(was, garden.plumbing, place)
     else => identical(garden.plumbing, was)
   }
+
+  // Whichever tool it is, Undo is told of the press just if it made, taped or reopened a pinhole.
+  claim is_noted(
+    old garden.history,
+    garden.history,
+    place,
+    was.sections[place].wall,
+    garden.plumbing.sections[place].wall,
+  )
 
   if not @suits(garden, place) { return }
   match self {
