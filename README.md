@@ -40,7 +40,7 @@ Nothing outlasts a reload, not even the list of things to try. Start over gives 
 - It changes one place on the hose, and doesn't turn back time. The totals, the spray, the wet marks, the pots, the cat and the things to try stay as they are. A pinhole that was made in a small blister closes to plain rubber.
 - It never closes the pinhole that the hose came with.
 - With nothing to take back, as on a new hose or after Start over, the button is grayed out and the keys do nothing.
-- Each place that it changes is marked for a second, in slow motion too.
+- Each place that it changes has a purple ring for a second, in slow motion too. On a phone the buttons are just under the tools, so that the patio is in sight.
 
 ## Blisters and splits
 
@@ -67,6 +67,9 @@ These are **proved** of the garden that the page shows, on every tick, for any s
 - **A blister starts, grows and shrinks by the rules above,** given each tick's pressures. None starts or grows beyond a full blockage, or with the spigot under 70%.
 - **The hose splits only where a blister has had 8 seconds' growth, or where the pin bursts a half-grown blister or reopens a patch,** and there it always does.
 - **A split is mended only by tape, below 20 kPa.** There the tape always sticks, so shutting the spigot lets any split be mended.
+- **Undo takes back the latest press that made, taped or reopened a pinhole,** and then the one before. It puts back the rubber, pinhole or tape that the press found, however long the water has run since. No other press counts, and with none left, as on a new hose, it does nothing.
+- **Undo changes just that one place.** The totals, the spray, the wet marks, the pots, the cat, the spigot, the hands, feet and ties, and any blister, split or patch stay as they are.
+- **The pinhole that the hose came with is always there,** open or under tape.
 - At a given pressure, a split draws just what the nozzle would, thumbed or not, unless a foot is on it.
 - No water comes through sound rubber, a blister, tape, a patch, a pinhole under a thumb, or a pinhole or a split under a foot, or while the spigot is shut.
 - Pressure never rises from the spigot toward the nozzle, and is at most 4 kPa for each percent that the spigot is open.
@@ -82,11 +85,12 @@ The proofs stop at the garden's values, and take Stet's experimental model of a 
 - How the hose moves, a split's writhing included, and that the bend which the kink rule is given is the hose's true angle. Also how fast a kink shuts and clears, which is a third of a second.
 - That a drop starts where its jet is, which way it flies, and that it does come down. Also that it marks the spot where it lands, and that the marks dry.
 - That a press, a finger or a key uses the right tool on the right place, and that every hand lets go when the window loses the focus.
+- That Undo's button and keys work, that it's grayed out when it should be, and its ring. Also that it leaves the tool and the things to try alone.
 - The figures, the chart, the captions' words and where they go, the things to try, the pots and the cat.
 
 No rule is left to a check at run time. Indexes and arithmetic that the compiler can't prove safe are guarded, and it isn't proved that those guards never stop the page.
 
-Page tests read some of the canvas's pixels, for the hose, the hands, a foot, a tie, the pinholes, the tape, a blister, a split, a patch, the wheel, the cursor, the spray, the wet marks, the pots and the cat. The rest of the drawing was checked by eye. The sound's button is tested, but not the sound. The pop was checked by hand to start once for each burst, and only with the sound on. Nobody has listened to any of it.
+Page tests read some of the canvas's pixels, for the hose, the hands, a foot, a tie, the pinholes, the tape, a blister, a split, a patch, the wheel, the cursor, Undo's ring, the spray, the wet marks, the pots and the cat. The rest of the drawing was checked by eye. The sound's button is tested, but not the sound. The pop was checked by hand to start once for each burst, and only with the sound on. Nobody has listened to any of it.
 
 ## Where it departs from a real hose
 
@@ -103,6 +107,7 @@ It's all in site/src.
 |-|-|
 | section, flow, shares, plumbing, blister | The rules of the water and the rubber, and their claims |
 | garden | The whole scene. The claims on its tick tie those rules to the hose, the player and the spray |
+| history | Which presses Undo can take back |
 | hose, meddling, tools, spray, wetness, flowers, cat | The rest of the simulation, as plain values |
 | captions, layout, dares, camera, yard, geometry | What's said about it, and where things are |
 | play, pointers, keyboard, hiss | The page's state, input and sound |
