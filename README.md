@@ -58,33 +58,35 @@ Nothing outlasts a reload, not even the list of things to try. Start over gives 
 
 ## The rules
 
-These are **proved** of the garden that the page shows, on every tick, for any spigot setting and any handling of the hose. Between ticks, no tool can move water or change a kink.
+The garden moves in small steps, called ticks, and 60 of them count as a second. These rules are **proved** for every tick, whatever the player does with the spigot and the hose. Between ticks, no tool can move water or change a kink.
 
-- **The water adds up.** What has left by the nozzle, the pinholes and the splits equals the whole milliliters that entered, through every burst. The two totals grow by just what the outlets released.
-- **A kink forms only where the bend beats the pressure inside.** On each tick, a kink deepens just where the bend is over the limit for that place's pressure, until it's shut. The limit is 40°, and one more for each whole 5 kPa that was there as the tick began, so it's 120° at most.
-- **A kink opens again only when the bend is more than 6° under the limit.** Within those 6° it keeps its depth, so a hose bent 115° can stay shut where the pressure holds 119°. Without that margin it would flutter. Below them it eases on each tick, whether the bend fell or the pressure rose. So it always eases at 30° or less.
-- **A full blockage stops the water.** Beyond a shut kink or a planted foot, there's no pressure and nothing is released. A pinhole or a split on the kink itself counts as behind it.
-- **A blister starts, grows and shrinks by the rules above,** given each tick's pressures. None starts or grows beyond a full blockage, or with the spigot under 70%.
+- **The water adds up.** What has left by the nozzle, the pinholes and the splits equals the whole milliliters that entered, through every burst. The Nozzle and Leaks totals grow by just what came out.
+- **A kink forms only where the bend beats the pressure inside.** An empty hose can bend 40°. Each whole 5 kPa at that place, as the tick begins, adds a degree, up to 120°. Wherever the bend is over that limit, a kink forms, and deepens until it's shut.
+- **A kink opens again only when the bend is more than 6° under the limit.** Within those 6° it keeps its depth, so a hose bent 115° can stay shut where the pressure holds 119°. Without that margin it would flutter. Below the margin it eases on each tick, whether the bend fell or the pressure rose. So it always eases at 30° or less.
+- **A full blockage stops the water.** Beyond a shut kink or a planted foot, there's no pressure and nothing is released. A pinhole or a split on the kink itself counts as behind it, and still sprays, but that part isn't proved.
+- **A blister starts, grows and shrinks as "Blisters and splits" says,** given the pressure at each place. None starts or grows beyond a full blockage, or with the spigot under 70%.
 - **The hose splits only where a blister has had 8 seconds' growth, or where the pin bursts a half-grown blister or reopens a patch,** and there it always does.
 - **A split is mended only by tape, below 20 kPa.** There the tape always sticks, so shutting the spigot lets any split be mended.
-- **Undo takes back the latest press that made, taped or reopened a pinhole,** and then the one before. It puts back the rubber, pinhole or tape that the press found, however long the water has run since. No other press counts, and with none left, as on a new hose, it does nothing.
+- **Undo takes back the latest press that made, taped or reopened a pinhole,** and then the one before. It puts back the rubber, pinhole or tape that the press found, however long the water has run since. No other press counts, not even one that made or patched a split. With none left, as on a new hose, Undo does nothing.
 - **Undo changes just that one place.** The totals, the spray, the wet marks, the pots, the cat, the spigot, the hands, feet and ties, and any blister, split or patch stay as they are.
 - **The pinhole that the hose came with is always there,** open or under tape.
 - At a given pressure, a split draws just what the nozzle would, thumbed or not, unless a foot is on it.
 - No water comes through sound rubber, a blister, tape, a patch, a pinhole under a thumb, or a pinhole or a split under a foot, or while the spigot is shut.
 - Pressure never rises from the spigot toward the nozzle, and is at most 4 kPa for each percent that the spigot is open.
-- An open outlet with 0.1 kPa or more behind it draws water. All that the outlets draw enters, a whole milliliter at a time, and each releases its own part to within a milliliter a tick.
+- An outlet is the nozzle, a pinhole or a split. An open one with 0.1 kPa or more behind it draws water. All that they draw enters the hose, in whole milliliters, and each lets out its own share, to within a milliliter a tick.
 - **The spray is the water that was released.** Each outlet squirts one drop for each milliliter, in a jet that has that outlet's position and pressure, and nothing else squirts. A pinhole makes a fountain, a split a gush and the nozzle a stream, and a thumb makes a fan of either of those two. A drop leaves the air only by splashing, once.
-- The hose never comes off the spigot, or moves under a foot. A foot presses harder on each tick until it's planted.
+- The end of the hose that's on the spigot never moves, and nor does a place that a foot has stepped on. A foot presses harder on each tick until it's planted.
 
-The proofs stop at the garden's values, and take Stet's experimental model of a page on trust. These are **only tested**:
+The proofs cover the simulation, and not the page's drawing, controls or clock. They also rely on Stet's model of a page, which is experimental. These are **only tested**:
 
+- That the page runs 60 ticks a second, and so that a blister's 8 seconds are 8 by the clock. Slow motion stretches them, and a hidden tab stops them.
 - How much pressure reaches each place, and so how much water flows. That includes that an open spigot gives any pressure at all, and that a blockage gives enough for a blister.
 - That a leak of under a milliliter a tick gets its turn, and isn't always rounded away.
 - That a kink or a thumb raises the pressure behind it, so that the leaks there leap higher, and that turning up the spigot can blow a kink open.
-- How the hose moves, a split's writhing included, and that the bend which the kink rule is given is the hose's true angle. Also how fast a kink shuts and clears, which is a third of a second.
+- How the hose moves and writhes, that it stays in one piece, and that its bends are measured rightly. Also how fast a kink shuts and clears, which is a third of a second.
 - That a drop starts where its jet is, which way it flies, and that it does come down. Also that it marks the spot where it lands, and that the marks dry.
-- That a press, a finger or a key uses the right tool on the right place, and that every hand lets go when the window loses the focus.
+- That a press, a finger or a key uses the right tool on the right place. REVIEWS.md has a case where the pin doesn't.
+- That Hold, Kink, Step and Thumb really put a hand, a tie, a foot or a thumb on the hose, and that every hand lets go when the window loses the focus.
 - That Undo's button and keys work, that it's grayed out when it should be, and its ring. Also that it leaves the tool and the things to try alone.
 - The figures, the chart, the captions' words and where they go, the things to try, the pots and the cat.
 
