@@ -28,3 +28,41 @@ Places count from 0 at the spigot to 60 at the nozzle. Each case starts from a n
 - **The most pinholes.** With all 58 at full blast, it ran at 60 frames a second and the totals added up. Undoing them all left just the one at 12.
 
 Nobody listened to the sound, and no other browser was tried.
+
+## 2027-01-09, a second look, at bb39481
+
+The code is as it was for the review above, so its two bugs are still open. Each case starts from a new hose, in Chromium at 1280 by 800, and pixels count from the page's top left corner.
+
+### Bugs
+
+1. **After the browser restarts its graphics, the patio is gone and every frame smears over the last.**
+   - Input: set the spigot to 80, and then restart Chromium's GPU process, with the DevTools command `Browser.crashGpuProcess`. The canvas gets `contextlost` and then `contextrestored`. That's the browser's usual way to recover from a graphics crash or a driver's reset, though here it was forced.
+   - Right answer: the page goes on, with the patio, one hose, and marks that dry, as SPEC.md says.
+   - What it did: the stones, bricks and grass became flat green, and nothing was wiped again. Within 8 seconds, old hoses, spray and labels covered most of the canvas, and the wet marks had turned solid. Start over drew its new hose on top of the mess. It took a resize of the window to bring the patio back.
+
+2. **A press on a sandal beside the wheel turns the spigot, and leaves the foot down.**
+   - Input: shut the spigot. Drag place 40 round by pixel (290, 560) to (67, 418), just below the wheel, and let go. Step on it there, and set the spigot to 60. Then, still with Step, click the middle of the heel, at (46, 393).
+   - Right answer: the foot lifts. README.md says that "a press on a sandal still lifts it". That pixel shows the heel, and is outside the wheel's rim.
+   - What it did: the foot stayed, the spigot jumped to 100, and a blister started. So a press that should free the flow can lead to a burst. A second click there shut the spigot. A click on the toes did lift the foot.
+
+3. **A foot that's pressed on a patch can land somewhere else, or lift the other foot.**
+   - Input: step on 4 and set the spigot to 100, so that the hose bursts at 1. Shut the spigot, tape the split, and lift the foot. Then click the middle of the patch with Step.
+   - Right answer: the foot lands on 1. README.md says that "a pin or a foot that's pressed anywhere on a blister, a split or a patch lands on that place". Its only exception is for a foot that's near the other foot.
+   - What it did: the foot landed on 4, and left the patch bare, with pressure in it.
+   - The usual patch shows it too. Step on 40, burst the hose at 37, shut the spigot and patch it. With Step, a click on the middle of the patch put the second foot on 35, which keeping five places apart may excuse. But a click 8 pixels nearer the foot, still on the patch and clear of the sandal, lifted the foot at 40.
+
+### For the owner to decide
+
+- **On a leaky hose, two things to try can't be earned, and nothing says why.** Poke 4, 8, 16, 20, 24, 28, 32 and 36, set the spigot to 100, and hold 58. Neither "Turn it up until it thrashes" nor "Catch it by the neck at full blast" is ticked, though the nozzle was whipping about at 6.5 meters a second. With one pinhole fewer, both are. Both want 340 mL a second from the nozzle, which neither the page nor README.md says. Should they count, or should the page say what's missing?
+
+### What else was tried, with nothing found
+
+- **The proved rules of blisters and splits, outside the browser.** 30 random games of 60 moves each had 213 blisters, 82 bursts by pressure and 26 patches. Each tick and press was checked for where a blister starts and grows, what splits and mends the hose, where water leaves, and that pressure never rises along it.
+- **The hose at rest.** A tie on each even place from 4 to 56, at 15 and 100%, and 120 random mixes of ties, feet and drags. Once the hose was freed, no kink stayed.
+- **Frame rates.** At 10, 24, 30, 75, 144 and 240 frames a second, the nozzle gave 370 mL a second at 60%.
+- **A long run.** After 32 minutes of the garden's time with a split at full blast, the totals added up, and seven digits fitted at 320 wide.
+- **Screens.** Each tool's hint fitted, with no sideways scrolling, at 14 sizes from 320 by 568 to 1366 by 650. Dark mode and forced colors were legible.
+- **Input.** Digits with Shift, as on a French keyboard, on the number pad, and from the Fold slider as it goes away. A second finger on the slider or the wheel while the first holds the hose. Folds from 45 to 110°, each then turned up to 100%. Tape on a split that's under a foot.
+- **The sound, by measuring its level.** It's louder at 100% than at 15, is silent when it's off or the spigot is shut, and follows Start over.
+
+Nobody listened to the sound, and no real phone or other browser was tried.
