@@ -6,6 +6,41 @@ const { setTimeout: sleep } = require("node:timers/promises");
 const { withPage } = require("./chromium.js");
 
 withPage(async page => {
+  await restartWhileThrashing(page);
+  await setSpigot(page, 0);
+  await expectTruePicture(page, "two restarts");
+  for (const [cause, upset] of Object.entries(upsets)) {
+    await upset(page);
+    await expectTruePicture(page, cause);
+  }
+
+  // A browser may also take back just one canvas, and tell only that one.
+  const count = await page.run(() => window.pens.length);
+  assert(count > 0, "the page's canvases weren't found");
+  for (let at = 0; at < count; at++) {
+    await page.run(wipeCanvas, at);
+    await expectTruePicture(page, `canvas ${at + 1} of ${count} was wiped`);
+  }
+});
+
+const upsets = {
+  "a restart with a resize in the middle": page => restartGraphics(page, async () => {
+    await page.resize(1280, 790);
+    await waitForFrames(page);
+    await page.resize(1280, 800);
+  }),
+  "a restart while another tab is in front": async page => {
+    const { targetId } = await page.toBrowser("Target.createTarget", { url: "about:blank" });
+    while (!(await page.run(() => document.hidden))) {}
+    await page.toBrowser("Browser.crashGpuProcess");
+    await sleep(2000);
+    await page.toBrowser("Target.closeTarget", { targetId });
+    await page.send("Page.bringToFront");
+    await sleep(2000);
+  },
+};
+
+async function restartWhileThrashing(page) {
   const atFirst = await look(page);
   await setSpigot(page, 80);
   await sleep(4000);
@@ -21,13 +56,10 @@ withPage(async page => {
     const changed = difference(atFirst, await look(page));
     assert(changed < 0.5, `after the ${restart} restart, ${percent(changed)} of the ground is gone`);
   }
-
-  await setSpigot(page, 0);
-  await expectTruePicture(page, "two restarts");
-});
+}
 
 // Chromium restarts its graphics by itself, and the canvas hears when they're back.
-async function restartGraphics(page) {
+async function restartGraphics(page, meanwhile = () => {}) {
   await page.run(() => {
     window.restored = new Promise(resolve => {
       document.querySelector("canvas").addEventListener("contextrestored", () => resolve());
@@ -35,7 +67,24 @@ async function restartGraphics(page) {
   });
 
   await page.toBrowser("Browser.crashGpuProcess");
+  await meanwhile();
   await page.run(() => window.restored);
+}
+
+// These two run in the page. The first keeps the pens of the picture that's painted next.
+function collectPens() {
+  const getContext = (window.getContext ??= HTMLCanvasElement.prototype.getContext);
+  window.pens = [getContext.call(document.querySelector("canvas"), "2d")];
+  HTMLCanvasElement.prototype.getContext = function (...choices) {
+    window.pens.push(getContext.apply(this, choices));
+    return window.pens.at(-1);
+  };
+}
+
+function wipeCanvas(at) {
+  const pen = window.pens[at];
+  pen.reset();
+  for (const name of ["contextlost", "contextrestored"]) pen.canvas.dispatchEvent(new Event(name));
 }
 
 // A resize paints everything afresh, so it shows what a garden at rest should look like.
@@ -48,6 +97,7 @@ async function expectTruePicture(page, cause) {
 
   await page.resize(1280, 790);
   await waitForFrames(page);
+  await page.run(collectPens);
   await page.resize(1280, 800);
   const wrong = difference(shown, await look(page));
   assert(wrong < 0.001, `after ${cause}, ${percent(wrong)} of the picture is wrong`);
