@@ -30,6 +30,8 @@ A leak's label gives its leap, rounded down. A bend's label gives how far it's s
 
 On a touch screen, each finger is a hand. With the focus on the patio, the arrow keys pick a place, and Space uses the tool there. If that takes hold, the arrows carry the hose, and Space lets go. A ring marks the keyboard's place, and another the mouse's.
 
+If the browser restarts its graphics, the picture comes back by itself, and the game loses nothing.
+
 Nothing outlasts a reload, not even the list of things to try. Start over gives a new hose, and doesn't ask first.
 
 ## Undo
@@ -88,6 +90,7 @@ The proofs cover the simulation, and not the page's drawing, controls or clock. 
 - That a press, a finger or a key uses the right tool on the right place. REVIEWS.md has a case where the pin doesn't.
 - That Hold, Kink, Step and Thumb really put a hand, a tie, a foot or a thumb on the hose, and that every hand lets go when the window loses the focus.
 - That Undo's button and keys work, that it's grayed out when it should be, and its ring. Also that it leaves the tool and the things to try alone.
+- That the picture comes back after the browser's graphics restart. test/graphics.js restarts Chromium's, and needs `node` and `chromium` on the PATH.
 - The figures, the chart, the captions' words and where they go, the things to try, the pots and the cat.
 
 No rule is left to a check at run time. Indexes and arithmetic that the compiler can't prove safe are guarded, and it isn't proved that those guards never stop the page.

@@ -7,18 +7,21 @@ const http = require("node:http");
 const os = require("node:os");
 const path = require("node:path");
 
-const program = process.env.CHROME_PATH ?? process.env.CHROME ?? "chromium";
+// Without the last of these, Chromium quits when its graphics have crashed a few times.
+const flags = [
+  "--headless", "--no-sandbox", "--remote-debugging-pipe", "--disable-gpu-process-crash-limit",
+];
 
 // Calls `use` with the page, and clears everything away afterward.
 exports.withPage = async function (use) {
   const server = http.createServer(serve).listen(0, "127.0.0.1");
   await once(server, "listening");
   const profile = fs.mkdtempSync(path.join(os.tmpdir(), "hose-"));
-  const chromium = spawn(
-    program,
-    ["--headless", "--no-sandbox", "--remote-debugging-pipe", `--user-data-dir=${profile}`],
-    { stdio: ["ignore", "ignore", "ignore", "pipe", "pipe"], timeout: 180_000 },
-  );
+  const chromium = spawn("chromium", [...flags, `--user-data-dir=${profile}`], {
+    stdio: ["ignore", "ignore", "ignore", "pipe", "pipe"],
+    timeout: 300_000,
+  });
+
   const exited = once(chromium, "exit");
   const toBrowser = connect(chromium);
   try {
@@ -74,13 +77,13 @@ function connect(chromium) {
     for (const reply of messages.map(message => JSON.parse(message))) waiting.get(reply.id)?.(reply);
   });
 
-  chromium.on("exit", () => waiting.forEach(settle => settle({ error: { message: "it has gone" } })));
-  return (method, params = {}, sessionId) => new Promise((resolve, reject) => {
-    waiting.set(++lastId, ({ result, error }) => {
-      if (error) reject(new Error(`${method}: ${error.message}`));
-      else resolve(result);
-    });
-
+  const gone = once(chromium, "exit").then(() => ({ error: { message: "Chromium has quit" } }));
+  commands.on("error", () => chromium.kill());
+  return async (method, params = {}, sessionId) => {
+    const reply = new Promise(resolve => waiting.set(++lastId, resolve));
     commands.write(JSON.stringify({ id: lastId, method, params, sessionId }) + "\0");
-  });
+    const { result, error } = await Promise.race([reply, gone]);
+    if (error) throw new Error(`${method}: ${error.message}`);
+    return result;
+  };
 }

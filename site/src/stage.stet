@@ -62,7 +62,10 @@ fn animate(canvas: HTMLCanvasElement) {
   loop {
     camera = camera_for(canvas)
     play.set_framing(camera)
-    if not picture.fits(camera, pixel_ratio()) { picture = Picture(pen, camera, pixel_ratio()) }
+    if not picture.is_usable(camera, pixel_ratio()) {
+      picture = Picture(pen, camera, pixel_ratio())
+    }
+
     picture.paint(play.scene, @ringed, play.undone, @shown_captions)
 
     now = await Window.next_frame()

@@ -10,13 +10,22 @@ pub const shadow_color = "rgb(60 40 30 / 0.24)"
 // Where a shadow falls, for each unit of height.
 pub const shadow_slant: Point = point(0.3, 0.4)
 
+// No drawing has mitered corners, so this setting is free to mark a pen with.
+const marked_miter_limit = 7.0
+
 // A pen for a new canvas that isn't on the page.
 pub fn spare_pen(width: Int, height: Int) -> Pen {
   canvas = document.create_element("canvas")
   canvas.width = width
   canvas.height = height
-  canvas.get_context("2d") else panic("a new canvas has a 2D context")
+  pen = canvas.get_context("2d") else panic("a new canvas has a 2D context")
+  pen.miter_limit = marked_miter_limit
+  pen
 }
+
+// Whether the browser has wiped a spare pen's canvas, as it does when its graphics restart. That
+// resets the pen too, so its mark lasts just as long as the paint.
+pub fn is_wiped(spare: Pen) -> Bool { spare.miter_limit != marked_miter_limit }
 
 // Draws with the origin at `spot`, turned by `angle`.
 pub fn placed(pen: Pen, spot: Point, angle: F64, draw: fn()) {

@@ -7,7 +7,7 @@ import ../geometry { point }
 import ../plumbing { Place }
 import ./fur
 import ./labels
-import ./pen { Pen, spare_pen }
+import ./pen { Pen, is_wiped, spare_pen }
 import ./pots
 import ./props
 import ./rubber
@@ -35,8 +35,9 @@ pub fn Picture.new(pen: Pen, camera: Camera, pixel_ratio: F64) -> Picture {
   picture
 }
 
-pub fn Picture.fits(self, camera: Camera, pixel_ratio: F64) -> Bool {
-  @camera == camera and @pixel_ratio == pixel_ratio
+// The ground is painted only once, so a picture that has lost it is no more use.
+pub fn Picture.is_usable(self, camera: Camera, pixel_ratio: F64) -> Bool {
+  @camera == camera and @pixel_ratio == pixel_ratio and not is_wiped(@ground)
 }
 
 pub fn Picture.paint(self, garden: Garden, ringed: [Place], undone: [Place], captions: [Caption]) {
