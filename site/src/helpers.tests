@@ -4,7 +4,7 @@ import ./camera { Camera }
 import ./garden { Garden }
 import ./geometry { Point, point, toward }
 import ./plumbing { Place, nozzle, ticks_per_second }
-import ./section { Wall }
+import ./section { Percent, Wall }
 import ./tools { Tool }
 import ./yard
 
@@ -128,6 +128,18 @@ pub fn click_at(tab: BrowserTab, spot: Point) {
   tab.pointer_up()
 }
 
+// Whether the chart shows leaks at just these places. It has 5 units to a place.
+pub fn leaks_at(tab: BrowserTab, places: [Int]) -> Bool {
+  tab.count(css(".chart circle")) == places.size
+    and places.all(place => tab.count(css(".chart circle[cx='{5 * place + 2}']")) == 1)
+}
+
+// The same for its splits.
+pub fn splits_at(tab: BrowserTab, places: [Int]) -> Bool {
+  tab.count(css(".chart .split")) == places.size
+    and places.all(place => tab.count(css(".chart .split[d^='M{5 * place + 2} ']")) == 1)
+}
+
 pub fn end_pressures(tab: BrowserTab) -> List<Text> { tab.texts(css(".chart-ends span")) }
 
 // What has entered, left by the nozzle and left by the leaks.
@@ -142,4 +154,38 @@ pub fn flow_in_a_second(tab: BrowserTab) -> List<Int> {
   wait(1s)
   after = ledger(tab)
   List.filled_by(after.size, i => after[i] - before[i])
+}
+
+// A page, and a garden that's played in step with it, to tell where the page's hose lies.
+pub data Twins { tab: BrowserTab, garden: Garden }
+
+pub fn Twins.new() -> Twins {
+  var garden = Garden()
+  run(edit garden, 1)
+  Twins { tab: open_patio(), garden }
+}
+
+// The page has ten frames a second, so the time has to be in tenths.
+pub fn Twins.wait(edit self, time: Duration) {
+  wait(time)
+  run_ticks(edit @garden, time.ms() * ticks_per_second / 1000)
+}
+
+pub fn Twins.turn(edit self, opening: Percent) {
+  @tab.type("Spigot", "{opening}")
+  @garden.spigot = opening
+}
+
+pub fn Twins.press(edit self, tool: Tool, place: Place) {
+  @tab.click(tool.label)
+  click_at(@tab, @garden.hose.joints[place])
+  tool.apply(edit @garden, place, 1)
+}
+
+// Steps on the hose and opens the spigot, so that a blister grows for this long behind the foot.
+pub fn Twins.block(edit self, place: Place, time: Duration) {
+  @press(:step, place)
+  @wait(300ms)
+  @turn(100)
+  @wait(time)
 }

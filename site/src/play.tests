@@ -1,17 +1,11 @@
 import test_tabs { BrowserTab, css, wait }
 import ./geometry { point }
 import ./helpers {
-  canvas, click_at, color_of, is_green, flow_in_a_second, ledger, open_blocked_patio, open_patio,
+  canvas, click_at, color_of, is_green, flow_in_a_second, leaks_at, ledger, open_blocked_patio, open_patio,
   resting,
 }
 
 with test_tabs
-
-// Whether the chart shows leaks at just these places. It has 5 units to a place.
-fn leaks_at(tab: BrowserTab, places: [Int]) -> Bool {
-  tab.count(css(".chart circle")) == places.size
-    and places.all(place => tab.count(css(".chart circle[cx='{5 * place + 2}']")) == 1)
-}
 
 fn use_at(tab: BrowserTab, label: Str, place: Place) {
   tab.click(label)
