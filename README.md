@@ -34,6 +34,13 @@ If the browser restarts its graphics, the picture comes back by itself, and the 
 
 Nothing outlasts a reload, not even the list of things to try. Start over gives a new hose, and doesn't ask first.
 
+## Where a press lands
+
+- A press on a sandal, tie, blister, split, patch or strip of tape, with a tool that acts on it, goes to it. Step acts on a sandal, Kink on a tie, Poke and Step on a blister or a patch, Poke on tape, and Step, Thumb and Tape on a split.
+- Where several such overlap, it goes to the one that's drawn on top at that spot. So Step goes to a blister that shows over a sandal, and lifts the foot anywhere else on that. A blister's yellow glow isn't part of it.
+- A pin that's pressed on a pinhole or a split does nothing, even if there's a patch or a blister beneath. Thumb and Tape go to a pinhole that shows over a split.
+- A press that just misses a sandal, tie, blister, split or patch still goes to it, unless it's on one of the others. Any other press goes to the nearest place where the tool can be used.
+
 ## Undo
 
 - **Undo**, Ctrl+Z or Command+Z takes back the latest poke or piece of tape at once, and then the one before, and so on. A pinhole closes and leaves no mark. Tape comes off its pinhole, or is whole again if the pin went through it.
@@ -53,7 +60,6 @@ Nothing outlasts a reload, not even the list of things to try. Start over gives 
 - A burst leaves a **split**, and there may be several. A split passes as much as the open nozzle would, or under a thumb as much as the thumbed nozzle, and counts under Leaks. Its gush swings from side to side, and shoves the hose the other way.
 - The hose splits only where a blister has grown full under strain, or where the pin bursts a blister or reopens a patch. A split is mended only by tape, below 20 kPa.
 - Beyond a full blockage, no split gushes and no blister starts or grows.
-- A pin or a foot that's pressed anywhere on a blister, a split or a patch lands on that place. A press on a sandal still lifts it.
 - The second foot may stand right beside the first to reach a blister or a split. Otherwise feet keep five places apart.
 - While the nozzle has too little water to thrash, the summary names any part-shut kink and any gushing split. It also says how to relieve a blister.
 - A blister that the pin bursts pops, and counts for "Burst the hose". A reopened patch does neither.
@@ -87,7 +93,7 @@ The proofs cover the simulation, and not the page's drawing, controls or clock. 
 - That a kink or a thumb raises the pressure behind it, so that the leaks there leap higher, and that turning up the spigot can blow a kink open.
 - How the hose moves and writhes, that it stays in one piece, and that its bends are measured rightly. Also how fast a kink shuts and clears, which is a third of a second.
 - That a drop starts where its jet is, which way it flies, and that it does come down. Also that it marks the spot where it lands, and that the marks dry.
-- That a press, a finger or a key uses the right tool on the right place. REVIEWS.md has a case where the pin doesn't.
+- That a press, a finger or a key uses the right tool on the right place. Presses are compared with the canvas's own pixels, in scenes where things overlap.
 - That Hold, Kink, Step and Thumb really put a hand, a tie, a foot or a thumb on the hose, and that every hand lets go when the window loses the focus.
 - That Undo's button and keys work, that it's grayed out when it should be, and its ring. Also that it leaves the tool and the things to try alone.
 - That the picture comes back after the browser's graphics restart. test/graphics.js restarts Chromium's, and needs `node` and `chromium` on the PATH.
@@ -114,6 +120,7 @@ It's all in site/src.
 | garden | The whole scene. The claims on its tick tie those rules to the hose, the player and the spray |
 | history | Which presses Undo can take back |
 | hose, meddling, tools, spray, wetness, flowers, cat | The rest of the simulation, as plain values |
+| things | What's on the hose, in the order that it's drawn and pressed |
 | captions, layout, dares, camera, yard, geometry | What's said about it, and where things are |
 | play, pointers, keyboard, hiss | The page's state, input and sound |
 | app, stage, controls, gauges, paint/ | The views and the drawing |

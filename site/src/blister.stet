@@ -1,4 +1,5 @@
 // Where strained rubber blisters, and how the blister grows and shrinks.
+import ./geometry { Point, point }
 import ./plumbing { Place, is_clear_of_brass, section_count, ticks_per_second }
 import ./section { Pascals, Percent, Section, Wall }
 
@@ -28,6 +29,13 @@ pub fn Blister.percent(self) -> Percent { 100 * @growth / full_growth }
 
 pub fn Blister.radius(self) -> F64 {
   least_radius + (full_radius - least_radius) * F64(@growth) / F64(full_growth)
+}
+
+// How far it reaches along the hose and across it. It shakes harder as it stretches. Its growth
+// changes on each tick, so that times the quiver, which then slows with the rest of the garden.
+pub fn Blister.radii(self) -> Point {
+  quiver = (0.9 * F64(@growth)).sin() * (1.0 + F64(@percent()) / 50.0)
+  point(@radius() - quiver, @radius() + quiver)
 }
 
 pub fn Blister.is_growing(self, sections: [Section], pressures: [Pascals]) -> Bool {

@@ -1,8 +1,8 @@
 import test_tabs { BrowserTab, css, wait }
 import ./geometry { point }
 import ./helpers {
-  canvas, click_at, color_of, is_green, flow_in_a_second, leaks_at, ledger, open_blocked_patio, open_patio,
-  resting,
+  canvas, click_at, color_of, is_green, flow_in_a_second, leaks_at, ledger, open_blocked_patio,
+  open_patio, resting,
 }
 
 with test_tabs

@@ -54,6 +54,8 @@ fn sight_of(color: TestColor) -> Sight? {
     (92, 20, 16) | (255, 217, 196) => :split
     (38, 40, 43) => :patch
     (86, 94, 102) | (195, 202, 209) => :tape
+    // This is tape under a blister's glow.
+    (230..=232, 208..=210, 83..=85) => :tape
     (217, 243, 255) => :pinhole
     else => none
   }
@@ -93,10 +95,10 @@ fn sights_round(edit twins: Twins, middle: Point, reach: F64) -> List<(Point, Si
   var sights = List<(Point, Sight?)>()
   for row in -15..=15 {
     for column in -15..=15 {
-      pixel =
-        camera.to_screen(middle + point(F64(column), F64(row)) * (reach / 15.0)).map(x => x.floor())
+      pixel = camera.to_screen(middle + point(F64(column), F64(row)) * (reach / 15.0))
+        .map(x => x.floor() + 0.5)
       color = twins.tab.color_at(canvas, pixel.x, pixel.y)
-      sights.push((camera.to_yard(pixel + point(0.5, 0.5)), sight_of(color)))
+      sights.push((camera.to_yard(pixel), sight_of(color)))
     }
   }
 

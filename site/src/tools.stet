@@ -7,6 +7,7 @@ import ./meddling { Foot, Hand, Tie }
 import ./plumbing {
   Place, differ_only_in_walls, is_clear_of_brass, is_poked, is_taped, nozzle, section_count,
 }
+import ./things { Thing }
 
 // How near to the hose a press has to be.
 const reach = 55.0
@@ -14,7 +15,7 @@ const reach = 55.0
 // A tie or a foot needs this many sections between it and the next, or an end of the hose.
 const elbow_room = 4
 
-// A sandal and a tie's band, as they're drawn, each lie within this distance of a line.
+// A press that just misses a sandal or a tie's band still counts, within this distance of a line.
 const sandal_radius = 25.0
 const band_radius = 12.0
 
@@ -57,8 +58,11 @@ fn can_toggle(place: Place, taken: [Place]) -> Bool {
 
 // The place that a press at this spot would act on.
 pub fn Tool.place_near(self, garden: Garden, spot: Point) -> Place? {
-  if @prop_under(garden, spot) is some(place) { return place }
-  if self is :poke | :step and @damage_under(garden, spot) is some(place) { return place }
+  on_top = things.at(garden, spot)
+    .last_where(thing => lands_on(self, thing) and @suits(garden, thing.place()))
+  if on_top is some(thing) { return thing.place() }
+  if @prop_near(garden, spot) is some(place) { return place }
+  if self is :poke | :step and @damage_near(garden, spot) is some(place) { return place }
 
   var nearest: Place? = none, shortest = reach
   for place in 0..section_count {
@@ -72,27 +76,40 @@ pub fn Tool.place_near(self, garden: Garden, spot: Point) -> Place? {
   nearest
 }
 
-// The tie or the foot that this tool would undo here. The later of two is drawn on top.
-fn Tool.prop_under(self, garden: Garden, spot: Point) -> Place? {
+// A tool passes through anything else. The pin does nothing to a pinhole or a split, but it stops
+// there, so as not to burst what's beneath.
+table lands_on(tool: Tool, thing: Thing) -> Bool {
+  :step                             | :sandal(_)                        => true
+  :kink                             | :tie(_)                           => true
+  :poke or :step                    | :blister(_) or :wall(_, :patched) => true
+  :poke or :step or :thumb or :tape | :wall(_, :split)                  => true
+  :poke                             | :wall(_, :taped)                  => true
+  :poke or :thumb or :tape          | :wall(_, :holed)                  => true
+  :thumb                            | :wall(_, :nozzle)                 => true
+  _                                 | _                                 => false
+}
+
+// The tie or the foot that a press with this tool has just missed.
+fn Tool.prop_near(self, garden: Garden, spot: Point) -> Place? {
   joints = garden.hose.joints
   match self {
-    :kink => garden.meddling.ties.last_where(tie => is_on_band(spot, joints, tie))?.place
-    :step => garden.meddling.feet.last_where(foot => is_on_sandal(spot, joints, foot))?.place
+    :kink => garden.meddling.ties.last_where(tie => is_near_band(spot, joints, tie))?.place
+    :step => garden.meddling.feet.last_where(foot => is_near_sandal(spot, joints, foot))?.place
     else => none
   }
 }
 
-// The blister, split or patch that's drawn at this spot. Each covers some of the places beside it.
-fn Tool.damage_under(self, garden: Garden, spot: Point) -> Place? {
-  var under = List<Place>()
+// The blister, split or patch that a press has just missed.
+fn Tool.damage_near(self, garden: Garden, spot: Point) -> Place? {
+  var near = List<Place>()
   for place in 0..section_count {
     radius = damage_radius(garden, place) else continue
     if distance(spot, garden.hose.joints[place]) < radius and @suits(garden, place) {
-      under.push(place)
+      near.push(place)
     }
   }
 
-  under.min_by(place => distance(spot, garden.hose.joints[place]))
+  near.min_by(place => distance(spot, garden.hose.joints[place]))
 }
 
 fn damage_radius(garden: Garden, place: Place) -> F64? {
@@ -104,11 +121,11 @@ fn damage_radius(garden: Garden, place: Place) -> F64? {
   if is_torn { split_radius } else { none }
 }
 
-fn is_on_band(spot: Point, joints: [Point], tie: Tie) -> Bool {
+fn is_near_band(spot: Point, joints: [Point], tie: Tie) -> Bool {
   distance_to_line(spot, joints[tie.place - 1], joints[tie.place + 1]) < band_radius
 }
 
-fn is_on_sandal(spot: Point, joints: [Point], foot: Foot) -> Bool {
+fn is_near_sandal(spot: Point, joints: [Point], foot: Foot) -> Bool {
   to_heel = toward(foot.angle).perpendicular() * sandal_reach
   distance_to_line(spot, joints[foot.place] - to_heel, joints[foot.place] + to_heel) < sandal_radius
 }

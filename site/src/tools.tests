@@ -97,7 +97,12 @@ fn spots_on(tool: Tool, garden: Garden, place: Place) -> List<Point> {
   )
 }
 
-test "however the hose lies, a press anywhere on a foot or a tie undoes it" {
+fn is_on_blister(garden: Garden, place: Place, spot: Point) -> Bool {
+  blister = garden.plumbing.blister else return false
+  blister.place == place and distance(spot, garden.hose.joints[place]) < blister.radius() + 2.0
+}
+
+test "however the hose lies, a press anywhere that a foot or a tie shows undoes it" {
   set_time_limit(120s)
   tool = each(Tool.kink, Tool.step)
   var thrashing = Garden()
@@ -108,7 +113,11 @@ test "however the hose lies, a press anywhere on a foot or a tie undoes it" {
       var garden = copy thrashing
       tool.apply(edit garden, place, 1)
       run(edit garden, 1)
-      for spot in spots_on(tool, garden, place) { expect tool.place_near(garden, spot) == place }
+      for spot in spots_on(tool, garden, place) {
+        // The blister behind a foot is drawn over the sandal.
+        is_covered = tool == :step and is_on_blister(garden, place - 3, spot)
+        expect tool.place_near(garden, spot) == if is_covered { place - 3 } else { place }
+      }
     }
   }
 }
@@ -361,16 +370,24 @@ test "a pin or a foot that's pressed anywhere on a blister or a split lands on t
   garden = blistered(seconds: seconds)
   for eighth in 0..8 {
     spot = garden.hose.joints[37] + toward(0.8 * F64(eighth)) * radius
-    expect Tool.poke.place_near(garden, spot) == 37
-
-    // A press on the other foot's sandal still lifts that.
-    is_on_foot = is_on_sandal(spot, garden.hose.joints, garden.meddling.feet[0])
-    expect Tool.step.place_near(garden, spot) == if is_on_foot { 40 } else { 37 }
+    for tool in [Tool.poke, Tool.step] { expect tool.place_near(garden, spot) == 37 }
   }
 
   for tool in [Tool.poke, Tool.step] {
     expect tool.place_near(garden, garden.hose.joints[35]) == 35
   }
+}
+
+test "where two sandals overlap, a press lifts the later, and the other where it shows" {
+  var garden = blistered(seconds: 1)
+  Tool.step.apply(edit garden, 37, 1)
+  joints = copy garden.hose.joints
+
+  // A foot that's still coming down is drawn larger, and covers more of the other.
+  expect Tool.step.place_near(garden, joints[38].mix(joints[39], 0.9)) == 37
+  run_ticks(edit garden, 13)
+  expect Tool.step.place_near(garden, joints[38].mix(joints[39], 0.45)) == 37
+  expect Tool.step.place_near(garden, joints[38].mix(joints[39], 0.9)) == 40
 }
 
 test "a pin that's pressed on the end of a patch reopens it" {

@@ -5,6 +5,7 @@ import ../captions { Caption }
 import ../garden { Garden }
 import ../geometry { point }
 import ../plumbing { Place }
+import ../things
 import ./fur
 import ./labels
 import ./pen { Pen, is_wiped, spare_pen }
@@ -46,10 +47,12 @@ pub fn Picture.paint(self, garden: Garden, ringed: [Place], undone: [Place], cap
   @use_yard_units(@pen)
   @stains.paint(@pen, garden.wetness)
   rubber.paint_hose(@pen, garden.hose, garden.plumbing)
+  props.paint_things(@pen, garden.hose, things.low(garden))
   rubber.paint_spigot(@pen, garden.spigot)
   pots.paint_pots(@pen, garden.flowers)
   fur.paint_cat(@pen, garden.cat)
-  props.paint_props(@pen, garden)
+  props.paint_things(@pen, garden.hose, things.high(garden))
+  props.paint_hands(@pen, garden.hose, garden.meddling.hands)
   for place in ringed { props.paint_marker(@pen, garden.hose.joints[place]) }
   water.paint_spray(@pen, garden.spray.drops, @camera.up())
   for place in undone { props.paint_undo_mark(@pen, garden.hose.joints[place]) }

@@ -1,30 +1,30 @@
 // Draws whatever is on the hose.
 import browser
 import math
-import ../garden { Garden }
 import ../geometry { Point, angle_of, point }
 import ../hose { Hose }
-import ../meddling { Foot }
+import ../meddling { Foot, Hand }
 import ../plumbing { Place }
+import ../things { Thing }
 import ./pen { Pen, disc, line, oval, placed, shadow_color, shadow_slant, slab, stroke }
 import ./rubber
 
 const skin = "#e9ae83"
 const dark_skin = "#a96a45"
 
-pub fn paint_props(pen: Pen, garden: Garden) {
-  hose = garden.hose
-  for tie in garden.meddling.ties { paint_tie(pen, hose, tie.place) }
-  for foot in garden.meddling.feet { paint_foot(pen, hose.joints[foot.place], foot) }
-
-  // A blister forms three places behind a foot, and a writhing hose swings that under the sandal.
-  for foot in garden.meddling.feet {
-    behind = Place.of(foot.place - 3) else continue
-    is_underfoot = garden.meddling.feet.any(other => other.place == behind)
-    if not is_underfoot { rubber.repaint_damage(pen, hose, garden.plumbing, behind) }
+pub fn paint_things(pen: Pen, hose: Hose, pile: [Thing]) {
+  for thing in pile {
+    match thing {
+      :blister(blister) => rubber.paint_blister(pen, hose, blister)
+      :wall(place, wall) => rubber.paint_wall_at(pen, hose, place, wall)
+      :tie(place) => paint_tie(pen, hose, place)
+      :sandal(foot) => paint_foot(pen, hose.joints[foot.place], foot)
+    }
   }
+}
 
-  for hand in garden.meddling.hands {
+pub fn paint_hands(pen: Pen, hose: Hose, hands: [Hand]) {
+  for hand in hands {
     placed(
       pen,
       hose.joints[hand.place],
@@ -50,19 +50,16 @@ pub fn paint_undo_mark(pen: Pen, spot: Point) {
   stroke(pen, 7.0, "#8a1fd6")
 }
 
-// A band round both legs of the fold, with a knot in the middle.
+// A band with a knot in the middle.
 fn paint_tie(pen: Pen, hose: Hose, place: Place) {
-  (behind, ahead) = (hose.joints[place - 1], hose.joints[place + 1])
-  end = point((ahead - behind).length() / 2.0 + 8.0, 0.0)
-  placed(pen, behind.mix(ahead, 0.5), angle_of(ahead - behind), () => {
-    line(pen, end * -1.0, end, 6.5, "#3d2470")
-    line(pen, end * -1.0, end, 4.0, "#a683f0")
-    disc(pen, point(0.0, 0.0), 5.0, "#3d2470")
-    disc(pen, point(0.0, 0.0), 3.6, "#d5c3fa")
-  })
+  (from, to) = things.band_ends(hose, place)
+  line(pen, from, to, 6.5, "#3d2470")
+  line(pen, from, to, 4.0, "#a683f0")
+  disc(pen, from.mix(to, 0.5), 5.0, "#3d2470")
+  disc(pen, from.mix(to, 0.5), 3.6, "#d5c3fa")
 }
 
-// A foot looks larger, and is further from its shadow, while it's still coming down.
+// A foot is further from its shadow while it's still coming down.
 fn paint_foot(pen: Pen, spot: Point, foot: Foot) {
   height = F64(100 - foot.squash)
   placed(
@@ -72,7 +69,7 @@ fn paint_foot(pen: Pen, spot: Point, foot: Foot) {
     () => paint_sole(pen, 5.0, shadow_color),
   )
   placed(pen, spot, foot.angle, () => {
-    pen.scale(1.0 + height / 300.0, 1.0 + height / 300.0)
+    pen.scale(foot.scale(), foot.scale())
     paint_sandaled_foot(pen)
   })
 }

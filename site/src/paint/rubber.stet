@@ -6,6 +6,7 @@ import ../geometry { Point, angle_of, point, toward }
 import ../hose { Hose }
 import ../plumbing { Place, Plumbing, nozzle, section_count }
 import ../section { Pascals, Percent, Wall, mains_pressure }
+import ../things
 import ../yard
 import ./pen { Pen, disc, line, oval, placed, shadow_color, shadow_slant, slab, stroke }
 
@@ -37,32 +38,18 @@ pub fn paint_hose(pen: Pen, hose: Hose, plumbing: Plumbing) {
 
   // Each section is finished before the next, so that a loop crosses over itself.
   for place in 0..section_count { paint_section(pen, hose, plumbing, place) }
-  if plumbing.blister is some(blister) { paint_blister(pen, hose, blister) }
-  for place, section in plumbing.sections { paint_wall_at(pen, hose, place, section.wall) }
 }
 
-// Draws any blister, split or patch at this place again, over whatever has covered it.
-pub fn repaint_damage(pen: Pen, hose: Hose, plumbing: Plumbing, place: Place) {
-  if plumbing.blister is some(blister) and blister.place == place {
-    paint_blister(pen, hose, blister)
-  }
-
-  wall = plumbing.sections[place].wall
-  if wall is :split | :patched { paint_wall_at(pen, hose, place, wall) }
-}
-
-fn paint_wall_at(pen: Pen, hose: Hose, place: Place, wall: Wall) {
+pub fn paint_wall_at(pen: Pen, hose: Hose, place: Place, wall: Wall) {
   placed(pen, hose.joints[place], angle_of(hose.direction(place)), () => paint_wall(pen, wall))
 }
 
-// The rubber pales as it stretches, and shakes harder. Its growth changes on each tick, so that
-// times the quiver, which then slows with the rest of the garden.
-fn paint_blister(pen: Pen, hose: Hose, blister: Blister) {
+// The rubber pales as it stretches.
+pub fn paint_blister(pen: Pen, hose: Hose, blister: Blister) {
   (spot, angle) = (hose.joints[blister.place], angle_of(hose.direction(blister.place)))
   (radius, percent) = (blister.radius(), blister.percent())
-  quiver = (0.9 * F64(blister.growth)).sin() * (1.0 + F64(percent) / 50.0)
-  (long, wide) = (radius - quiver, radius + quiver)
-  disc(pen, spot, radius + 8.0 + quiver, "rgb(255 214 0 / 0.6)")
+  (long, wide) = (blister.radii().x, blister.radii().y)
+  disc(pen, spot, wide + 8.0, "rgb(255 214 0 / 0.6)")
   oval(pen, spot, long + 2.0, wide + 2.0, "#6e1020", angle: angle)
   oval(pen, spot, long, wide, "hsl(340 95% {52 + percent / 5}%)", angle: angle)
   oval(pen, spot - shadow_slant * radius, 0.3 * long, 0.17 * wide, "#fff0f4", angle: -0.65)
@@ -100,14 +87,7 @@ fn paint_patch(pen: Pen) {
 // A dark gash, with pale lips of torn rubber.
 fn paint_split(pen: Pen) {
   pen.begin_path()
-  for (x, y) in [
-    (-15.0, 0.0), (-9.0, -4.0), (-7.0, -10.0), (-2.0, -5.0), (2.0, -11.0), (5.0, -5.0),
-    (10.0, -7.0), (15.0, 1.0), (8.0, 4.0), (6.0, 10.0), (1.0, 5.0), (-4.0, 11.0), (-6.0, 5.0),
-    (-11.0, 6.0),
-  ] {
-    pen.line_to(x, y)
-  }
-
+  for corner in things.gash { pen.line_to(corner.x, corner.y) }
   pen.close_path()
   stroke(pen, 6.0, "#5c1410")
   stroke(pen, 3.5, "#ffd9c4")
