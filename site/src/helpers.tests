@@ -10,6 +10,9 @@ import ./yard
 
 pub const canvas: Text = css("canvas")
 
+// The canvas in a window of 1280 by 800.
+pub const laptop: Camera = Camera { width: 960.0, height: 720.0 }
+
 pub fn run(edit garden: Garden, seconds: Int) { run_ticks(edit garden, seconds * ticks_per_second) }
 
 pub fn run_ticks(edit garden: Garden, ticks: Int) {
@@ -188,4 +191,20 @@ pub fn Twins.block(edit self, place: Place, time: Duration) {
   @wait(300ms)
   @turn(100)
   @wait(time)
+}
+
+// Drags a place to each of these pixels for this long, in a window of 1280 by 800, and lets go.
+pub fn Twins.drag(edit self, place: Place, stops: [(Point, Duration)]) {
+  @tab.click("Hold")
+  point_at(@tab, @garden.hose.joints[place])
+  @tab.pointer_down()
+  Tool.hold.apply(edit @garden, place, 1)
+  for (pixel, time) in stops {
+    @tab.point_at(canvas, pixel.x, pixel.y)
+    @garden.meddling.move_hand(1, laptop.to_yard(pixel))
+    @wait(time)
+  }
+
+  @tab.pointer_up()
+  @garden.meddling.let_go(1)
 }

@@ -1,11 +1,14 @@
 // Where a press lands among the things on the hose, as the page draws them.
-import test_tabs { TestColor }
+import test_tabs { TestColor, css }
 import ./camera { Camera }
 import ./garden { Garden }
 import ./geometry { Point, distance, point }
-import ./helpers { Twins, canvas, click_at, leaks_at, splits_at, wall_at }
+import ./helpers {
+  Twins, canvas, click_at, color_of, is_skin, laptop, leaks_at, splits_at, wall_at,
+}
 import ./plumbing { Place, section_count }
 import ./tools { Tool }
+import ./yard
 
 with test_tabs
 
@@ -40,6 +43,32 @@ test "a pin on a strip of tape goes through that, and not through the patch bene
   expect leaks_at(tab, [12])
   click_at(tab, joints[36].mix(joints[35], 0.5))
   expect leaks_at(tab, [12]) and splits_at(tab, [36])
+}
+
+// The spigot is shut, and there's a foot on 40, with its toes over the wheel.
+fn sandal_by_wheel() -> Twins {
+  var twins = Twins()
+  twins.turn(0)
+  twins.wait(1s)
+  twins.drag(40, [(point(290.0, 560.0), 1s), (point(67.0, 418.0), 2s)])
+  twins.press(:step, 40)
+  twins.wait(500ms)
+  twins
+}
+
+test "Step lifts a foot that's by the wheel and leaves the spigot alone, and then works the wheel" {
+  set_time_limit(120s)
+  var twins = sandal_by_wheel()
+  twins.turn(60)
+  twins.wait(500ms)
+  (tab, skin) = (twins.tab, laptop.to_yard(point(84.0, 388.0)))
+  expect is_skin(color_of(tab, skin)) and tab.has_text(css(".summary"), "A foot blocks the hose")
+  click_at(tab, skin)
+  twins.wait(200ms)
+  expect tab.value("Spigot") == "60" and tab.count(css(".chart .blister")) == 0
+  expect not tab.has_text(css(".summary"), "A foot blocks the hose")
+  click_at(tab, yard.spigot)
+  expect tab.value("Spigot") == "100"
 }
 
 type Sight = sandal | tie | blister | split | patch | tape | pinhole
