@@ -1,11 +1,9 @@
 // Turns what a mouse or some fingers do on the canvas into play.
 import math { tau }
 import ./camera { Camera }
-import ./geometry { Circle, Point, distance, point, turn_between }
+import ./geometry { Point, distance, point, turn_between }
 import ./play
 import ./yard
-
-const wheel: Circle = Circle { center: yard.spigot, radius: 46.0 }
 
 // A press on the wheel that strays less than this is a click. It's in CSS pixels, since a finger
 // is no steadier on a small screen.
@@ -19,13 +17,13 @@ var wheel_grips = Map<Int, WheelGrip>()
 // Where the mouse is, while it's over the canvas with no button down.
 pub var hover: Point? = none
 
-pub live is_over_wheel = @hover is some(spot) and wheel.contains(spot)
+pub live is_over_wheel = @hover is some(spot) and play.tool.works_wheel(play.scene, spot)
 
 pub fn press(event: PointerEvent) {
   if event.button != 0 { return }
   spot = spot_of(event)
   @hover = none
-  if wheel.contains(spot) {
+  if play.tool.works_wheel(play.scene, spot) {
     @wheel_grips[event.id] = :pressed(spot)
   } else {
     play.reach(event.id, spot)
@@ -66,7 +64,7 @@ task let_go_on_blur {
 
 // It opens counterclockwise, as a real spigot does.
 fn turn_wheel(id: Int, from: Point, to: Point, opening: F64) {
-  turn = turn_between(from - wheel.center, to - wheel.center)
+  turn = turn_between(from - yard.spigot, to - yard.spigot)
   turned = (opening - 100.0 * turn / tau).clamp(0.0, 100.0)
   @wheel_grips[id] = :turning(to, turned)
   play.set_spigot(turned.round().to_int_clamped(0, 100))

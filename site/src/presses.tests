@@ -71,23 +71,29 @@ test "Step lifts a foot that's by the wheel and leaves the spigot alone, and the
   expect tab.value("Spigot") == "100"
 }
 
-type Sight = sandal | tie | blister | split | patch | tape | pinhole
+type Sight = sandal | tie | blister | split | patch | tape | pinhole | spigot
 
-// What a pixel shows, by the colors that only one thing is drawn in.
+// The colors that only one thing is drawn in.
+const colors: List<(Sight, Int)> = [
+  (:sandal, 0x17628a), (:sandal, 0x37b0d8), (:sandal, 0xe9ae83), (:tie, 0x3d2470), (:tie, 0xa683f0),
+  (:tie, 0xd5c3fa), (:blister, 0x6e1020), (:split, 0x5c1410), (:split, 0xffd9c4),
+  (:patch, 0x26282b), (:tape, 0x565e66), (:tape, 0xc3cad1), (:pinhole, 0xd9f3ff),
+  (:spigot, 0x8c1d18), (:spigot, 0xe5452f), (:spigot, 0x96701f), (:spigot, 0xdcae45),
+  (:spigot, 0xfbe7a6),
+]
+
+// A thing may be in the open, in a shadow, or under a blister's glow. These are in percent.
+const tints: List<(Int, Int)> = [(0, 0), (0x3c281e, 24), (0xffd600, 60)]
+
 fn sight_of(color: TestColor) -> Sight? {
-  match (color.r, color.g, color.b) {
-    (23, 98, 138) | (55, 176, 216) | (233, 174, 131) => :sandal
-    (61, 36, 112) | (166, 131, 240) | (213, 195, 250) => :tie
-    (110, 16, 32) => :blister
-    (r, g, b) if r > 240 and b > g + 40 => :blister
-    (92, 20, 16) | (255, 217, 196) => :split
-    (38, 40, 43) => :patch
-    (86, 94, 102) | (195, 202, 209) => :tape
-    // This is tape under a blister's glow.
-    (230..=232, 208..=210, 83..=85) => :tape
-    (217, 243, 255) => :pinhole
-    else => none
-  }
+  // A blister's pink changes as it grows.
+  if color.r > 240 and color.b > color.g + 40 { return :blister }
+  colors.first_where(((_, paint)) => tints.any(((tint, percent)) => {
+    [(color.r, 16), (color.g, 8), (color.b, 0)].all(((seen, shift)) => {
+      mixed = ((paint >> shift) & 255) * (100 - percent) + ((tint >> shift) & 255) * percent
+      (100 * Int(seen) - mixed).abs() < 200
+    })
+  }))?.0
 }
 
 fn is_at(sight: Sight, garden: Garden, place: Place) -> Bool {
@@ -99,6 +105,7 @@ fn is_at(sight: Sight, garden: Garden, place: Place) -> Bool {
     :patch => wall_at(garden, place) == :patched
     :tape => wall_at(garden, place) == :taped
     :pinhole => wall_at(garden, place) == :holed
+    :spigot => false
   }
 }
 
@@ -107,10 +114,11 @@ fn tools_for(sight: Sight) -> List<Tool> {
   match sight {
     :sandal => [:step]
     :tie => [:kink]
-    :blister => [:poke, :step]
-    :split => [:poke, :step, :thumb, :tape]
+    :blister => [:step, :poke]
+    :split => [:step, :poke, :thumb, :tape]
     :patch | :tape => [:poke]
     :pinhole => [:poke, :thumb, :tape]
+    :spigot => []
   }
 }
 
@@ -205,4 +213,60 @@ test "a press goes to what shows, where tape lies over the blister behind a tie"
   twins.turn(100)
   twins.wait(4s)
   expect_true_presses(twins, 31, 36.0, [:blister, :tape, :tie])
+}
+
+// Of those, the tools that a press near the wheel uses. The pin does nothing to a split.
+fn tools_by_wheel(sight: Sight) -> List<Tool> {
+  match sight {
+    :split => [:step, :thumb, :tape]
+    :pinhole => []
+    else => tools_for(sight)
+  }
+}
+
+// Checks a press with each tool on each pixel that's within the wheel's reach.
+fn expect_true_wheel(take twins: Twins, in_sight: [Sight]) {
+  sights = sights_round(edit twins, yard.spigot, 45.0)
+    .filter(((spot, _)) => distance(spot, yard.spigot) < 46.0)
+  for sight in in_sight + [Sight.spigot] {
+    expect sights.count(((_, shown)) => shown == sight) >= 3
+  }
+
+  for (spot, shown) in sights {
+    sight = shown else continue
+    used = Tool.all.filter(tool => not tool.works_wheel(twins.garden, spot))
+    expect (sight, used) == (sight, tools_by_wheel(sight))
+  }
+}
+
+test "by the wheel, a sandal and a blister take just the tools that act on them" {
+  set_time_limit(120s)
+  var twins = sandal_by_wheel()
+  twins.turn(100)
+  twins.wait(4s)
+  expect_true_wheel(twins, [:sandal, :blister])
+}
+
+test "by the wheel, a tie takes just Kink" {
+  set_time_limit(120s)
+  var twins = Twins()
+  twins.turn(0)
+  twins.press(:kink, 40)
+  twins.drag(40, [(point(290.0, 560.0), 1s), (point(80.0, 385.0), 2s)])
+  twins.wait(500ms)
+  expect_true_wheel(twins, [:tie])
+}
+
+test "under the wheel, a patch, tape or a split takes its tools just where it shows" {
+  set_time_limit(120s)
+  var twins = tape_over_patch()
+  twins.press(:step, 40)
+  is_poked = each(false, true)
+  if is_poked {
+    for place in [37, 36] { twins.press(:poke, place) }
+  }
+
+  twins.drag(36, [(point(290.0, 560.0), 1s), (point(68.0, 386.0), 2s)])
+  twins.wait(500ms)
+  expect_true_wheel(twins, if is_poked { [:split] } else { [:patch, :tape] })
 }

@@ -1,6 +1,6 @@
 // The things that a player can do to the hose, and where on it each one lands.
 import ./garden { Garden }
-import ./geometry { Point, angle_of, distance, distance_to_line, toward }
+import ./geometry { Circle, Point, angle_of, distance, distance_to_line, toward }
 import ./history { is_noted }
 import ./hose { split_radius }
 import ./meddling { Foot, Hand, Tie }
@@ -8,9 +8,13 @@ import ./plumbing {
   Place, differ_only_in_walls, is_clear_of_brass, is_poked, is_taped, nozzle, section_count,
 }
 import ./things { Thing }
+import ./yard
 
 // How near to the hose a press has to be.
 const reach = 55.0
+
+// A press reaches the wheel from a little outside its rim.
+const wheel: Circle = Circle { center: yard.spigot, radius: 46.0 }
 
 // A tie or a foot needs this many sections between it and the next, or an end of the hose.
 const elbow_room = 4
@@ -55,6 +59,9 @@ fn can_toggle(place: Place, taken: [Place]) -> Bool {
     and taken.all(other => (other - place).abs() > elbow_room)
   has_room or taken.has(place)
 }
+
+// Whether a press at this spot works the spigot's wheel, in place of using the tool.
+pub fn Tool.works_wheel(self, garden: Garden, spot: Point) -> Bool { wheel.contains(spot) }
 
 // The place that a press at this spot would act on.
 pub fn Tool.place_near(self, garden: Garden, spot: Point) -> Place? {
