@@ -39,7 +39,8 @@ Nothing outlasts a reload, not even the list of things to try. Start over gives 
 - A press on a sandal, tie, blister, split, patch or strip of tape, with a tool that acts on it, goes to it. Step acts on a sandal, Kink on a tie, Poke and Step on a blister or a patch, Poke on tape, and Step, Thumb and Tape on a split.
 - Where several such overlap, it goes to the one that's drawn on top at that spot. So Step goes to a blister that shows over a sandal, and lifts the foot anywhere else on that. A blister's yellow glow isn't part of it.
 - A pin that's pressed on a pinhole or a split does nothing, even if there's a patch or a blister beneath. Thumb and Tape go to a pinhole that shows over a split.
-- A press that just misses a sandal, tie, blister, split or patch still goes to it, unless it's on one of the others. Any other press goes to the nearest place where the tool can be used.
+- On or just beside the wheel, a press uses the tool only where one of those six things shows, and the tool acts on it. Hold, and any other press there, works the wheel. That includes a press on a pinhole, and the pin on a split.
+- Elsewhere, a press that just misses a sandal, tie, blister, split or patch still goes to it, unless it's on one of the others. Any other press goes to the nearest place where the tool can be used.
 
 ## Undo
 

@@ -4,7 +4,8 @@ import ./camera { Camera }
 import ./garden { Garden }
 import ./geometry { Point, distance, point }
 import ./helpers {
-  Twins, canvas, click_at, color_of, is_skin, laptop, leaks_at, splits_at, wall_at,
+  Twins, canvas, click_at, color_of, is_ringed, is_skin, laptop, leaks_at, point_at, splits_at,
+  wall_at,
 }
 import ./plumbing { Place, section_count }
 import ./tools { Tool }
@@ -63,6 +64,11 @@ test "Step lifts a foot that's by the wheel and leaves the spigot alone, and the
   twins.wait(500ms)
   (tab, skin) = (twins.tab, laptop.to_yard(point(84.0, 388.0)))
   expect is_skin(color_of(tab, skin)) and tab.has_text(css(".summary"), "A foot blocks the hose")
+
+  // The mouse's ring shows that a press there is for the foot.
+  point_at(tab, skin)
+  twins.wait(100ms)
+  expect is_ringed(tab, twins.garden.hose.joints[40])
   click_at(tab, skin)
   twins.wait(200ms)
   expect tab.value("Spigot") == "60" and tab.count(css(".chart .blister")) == 0
@@ -219,6 +225,7 @@ test "a press goes to what shows, where tape lies over the blister behind a tie"
 fn tools_by_wheel(sight: Sight) -> List<Tool> {
   match sight {
     :split => [:step, :thumb, :tape]
+    :patch => [:step, :poke]
     :pinhole => []
     else => tools_for(sight)
   }

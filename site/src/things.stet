@@ -1,14 +1,16 @@
 // The things on the hose, in the order that they're drawn, and the ground that each one covers. The
 // picture and the presses both go by this order, so that a press lands on what the player sees.
+import math { tau }
 import ./blister { Blister }
 import ./garden { Garden }
 import ./geometry { Point, angle_of, distance, distance_to_line, point, toward }
 import ./hose { Hose }
 import ./meddling { Foot }
 import ./plumbing { Place }
-import ./section { Wall }
+import ./section { Percent, Wall }
+import ./yard
 
-pub type Thing = blister(Blister) | wall(Place, Wall) | tie(Place) | sandal(Foot)
+pub type Thing = blister(Blister) | wall(Place, Wall) | spigot(Percent) | tie(Place) | sandal(Foot)
 
 // The corners of a split's gash, clockwise round its place.
 pub const gash: List<Point> = [
@@ -24,6 +26,7 @@ pub fn low(garden: Garden) -> List<Thing> {
     if section.wall != :sound { all.push(:wall(place, section.wall)) }
   }
 
+  all.push(:spigot(garden.spigot))
   all
 }
 
@@ -53,6 +56,7 @@ pub fn Thing.place(self) -> Place {
   match self {
     :blister(blister) => blister.place
     :wall(place, _) | :tie(place) => place
+    :spigot(_) => 0
     :sandal(foot) => foot.place
   }
 }
@@ -66,6 +70,9 @@ pub fn band_ends(hose: Hose, place: Place) -> (Point, Point) {
   (behind - overhang, ahead + overhang)
 }
 
+// The wheel opens counterclockwise, through one whole turn.
+pub fn wheel_angle(opening: Percent) -> F64 { -tau * F64(opening) / 100.0 }
+
 // These are the outlines that paint/ draws, without their shadows or a blister's glow.
 fn Thing.covers(self, hose: Hose, spot: Point) -> Bool {
   offset = spot - hose.joints[@place()]
@@ -73,6 +80,7 @@ fn Thing.covers(self, hose: Hose, spot: Point) -> Bool {
   match self {
     :blister(blister) => is_in_oval(along_hose, blister.radii() + point(2.0, 2.0))
     :wall(_, wall) => is_on_wall(along_hose, wall)
+    :spigot(opening) => is_on_spigot(spot, opening)
     :tie(place) => {
       (from, to) = band_ends(hose, place)
       distance_to_line(spot, from, to) < 3.25 or distance(spot, from.mix(to, 0.5)) < 5.0
@@ -103,6 +111,19 @@ fn is_on_split(spot: Point) -> Bool {
   }
 
   false
+}
+
+// The hose shows between the wheel's spokes, but not through them, the rim or the pipe.
+fn is_on_spigot(spot: Point, opening: Percent) -> Bool {
+  for spoke in 0..5 {
+    tip = yard.spigot + toward(wheel_angle(opening) + tau * F64(spoke) / 5.0) * 29.0
+    if distance_to_line(spot, yard.spigot, tip) < 4.5 { return true }
+  }
+
+  (distance(spot, yard.spigot) - 29.0).abs() < 4.5
+    or distance(spot, yard.pipe_start) < 17.0
+    or distance_to_line(spot, yard.pipe_start, yard.pipe_end) < 9.5
+    or is_on_wall(yard.pipe_end - spot, :nozzle)
 }
 
 fn is_on_sole(spot: Point) -> Bool {

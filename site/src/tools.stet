@@ -60,8 +60,17 @@ fn can_toggle(place: Place, taken: [Place]) -> Bool {
   has_room or taken.has(place)
 }
 
-// Whether a press at this spot works the spigot's wheel, in place of using the tool.
-pub fn Tool.works_wheel(self, garden: Garden, spot: Point) -> Bool { wheel.contains(spot) }
+// Whether a press at this spot works the spigot's wheel, in place of using the tool. The wheel
+// gives way only to a sandal, tie, blister, split, patch or tape that shows, and that the tool acts
+// on.
+pub fn Tool.works_wheel(self, garden: Garden, spot: Point) -> Bool {
+  if not wheel.contains(spot) { return false }
+  match things.at(garden, spot).last() {
+    none | some(:wall(_, :holed | :nozzle)) => true
+    some(:wall(_, :split)) if self == :poke => true
+    some(on_top) => not lands_on(self, on_top)
+  }
+}
 
 // The place that a press at this spot would act on.
 pub fn Tool.place_near(self, garden: Garden, spot: Point) -> Place? {

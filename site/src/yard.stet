@@ -11,6 +11,8 @@ pub const margin = 34.0
 pub const spigot: Point = point(70.0, 350.0)
 pub const wheel_radius = 34.0
 pub const hose_start: Point = point(122.0, 350.0)
+pub const pipe_start: Point = point(margin - 8.0, spigot.y)
+pub const pipe_end: Point = hose_start - point(8.0, 0.0)
 
 // The pots stand right on the corners, so that the hose can't get wedged behind one.
 pub const pots: List<Circle> = [

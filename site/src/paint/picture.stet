@@ -48,7 +48,6 @@ pub fn Picture.paint(self, garden: Garden, ringed: [Place], undone: [Place], cap
   @stains.paint(@pen, garden.wetness)
   rubber.paint_hose(@pen, garden.hose, garden.plumbing)
   props.paint_things(@pen, garden.hose, things.low(garden))
-  rubber.paint_spigot(@pen, garden.spigot)
   pots.paint_pots(@pen, garden.flowers)
   fur.paint_cat(@pen, garden.cat)
   props.paint_things(@pen, garden.hose, things.high(garden))

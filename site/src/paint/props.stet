@@ -17,6 +17,7 @@ pub fn paint_things(pen: Pen, hose: Hose, pile: [Thing]) {
     match thing {
       :blister(blister) => rubber.paint_blister(pen, hose, blister)
       :wall(place, wall) => rubber.paint_wall_at(pen, hose, place, wall)
+      :spigot(opening) => rubber.paint_spigot(pen, opening)
       :tie(place) => paint_tie(pen, hose, place)
       :sandal(foot) => paint_foot(pen, hose.joints[foot.place], foot)
     }

@@ -7,7 +7,7 @@ import ../hose { Hose }
 import ../plumbing { Place, Plumbing, nozzle, section_count }
 import ../section { Pascals, Percent, Wall, mains_pressure }
 import ../things
-import ../yard
+import ../yard { pipe_end, pipe_start }
 import ./pen { Pen, disc, line, oval, placed, shadow_color, shadow_slant, slab, stroke }
 
 const brass = "#dcae45"
@@ -128,7 +128,6 @@ fn paint_nozzle(pen: Pen) {
 }
 
 pub fn paint_spigot(pen: Pen, opening: Percent) {
-  pipe_start = point(yard.margin - 8.0, yard.spigot.y)
   line(
     pen,
     pipe_start + shadow_slant * 12.0,
@@ -137,11 +136,11 @@ pub fn paint_spigot(pen: Pen, opening: Percent) {
     shadow_color,
   )
   disc(pen, pipe_start, 17.0, "#6f7778")
-  line(pen, pipe_start, yard.hose_start - point(8.0, 0.0), 19.0, dark_brass)
-  line(pen, pipe_start, yard.hose_start - point(8.0, 0.0), 15.0, brass)
-  placed(pen, yard.hose_start - point(8.0, 0.0), tau / 2.0, () => paint_nozzle(pen))
+  line(pen, pipe_start, pipe_end, 19.0, dark_brass)
+  line(pen, pipe_start, pipe_end, 15.0, brass)
+  placed(pen, pipe_end, tau / 2.0, () => paint_nozzle(pen))
 
-  angle = -tau * F64(opening) / 100.0
+  angle = things.wheel_angle(opening)
   placed(pen, yard.spigot + shadow_slant * 22.0, angle, () => paint_wheel(pen, 8.0, shadow_color))
   placed(pen, yard.spigot, angle, () => paint_wheel(pen, 9.0, "#8c1d18"))
   placed(pen, yard.spigot, angle, () => paint_wheel(pen, 5.5, "#e5452f"))
