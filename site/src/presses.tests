@@ -2,7 +2,7 @@
 import test_tabs { TestColor, css }
 import ./camera { Camera }
 import ./garden { Garden }
-import ./geometry { Point, distance, point }
+import ./geometry { Point, distance, point, toward }
 import ./helpers {
   Twins, canvas, click_at, color_of, is_ringed, is_skin, laptop, leaks_at, point_at, splits_at,
   wall_at,
@@ -75,6 +75,50 @@ test "Step lifts a foot that's by the wheel and leaves the spigot alone, and the
   expect not tab.has_text(css(".summary"), "A foot blocks the hose")
   click_at(tab, yard.spigot)
   expect tab.value("Spigot") == "100"
+}
+
+// The spigot is shut, and there's a foot on this place, with a patch three places behind it.
+fn patch_behind_foot(place: Place) -> Twins {
+  var twins = Twins()
+  twins.block(place, 8200ms)
+  twins.turn(0)
+  twins.wait(2s)
+  twins.press(:tape, place - 3)
+  twins
+}
+
+// Runs a little water, and returns what the summary says of it.
+fn summary_of_flow(edit twins: Twins) -> Text {
+  twins.turn(15)
+  twins.wait(300ms)
+  twins.tab.texts(css(".summary")).join(" ")
+}
+
+test "a foot that's pressed on a patch beside the spigot lands on it, and can be lifted again" {
+  set_time_limit(120s)
+  var twins = patch_behind_foot(4)
+  heel = point(0.0, 40.0).rotate(toward(twins.garden.meddling.feet[0].angle))
+  twins.tab.click("Step")
+  click_at(twins.tab, twins.garden.hose.joints[4] + heel)
+  twins.press(:step, 1)
+  expect summary_of_flow(edit twins) == "A foot blocks the hose 0.1 m along. Nothing gets past it."
+
+  // This edge of the sandal is within the wheel's reach.
+  click_at(twins.tab, point(114.0, 335.0))
+  expect twins.tab.value("Spigot") == "15"
+  expect summary_of_flow(edit twins) == "The nozzle is only dribbling."
+}
+
+test "a foot that's pressed on a patch beside the other foot lands on it, and leaves the other down" {
+  set_time_limit(120s)
+  var twins = patch_behind_foot(40)
+  joints = copy twins.garden.hose.joints
+  twins.tab.click("Step")
+  to_foot = (joints[40] - joints[37]).normalize_or_zero()
+  click_at(twins.tab, joints[37] + to_foot * (each(0.0, 8.0) / laptop.scale()))
+  expect summary_of_flow(edit twins).starts_with("A foot blocks the hose 3.5 m along.")
+  click_at(twins.tab, joints[37])
+  expect summary_of_flow(edit twins).starts_with("A foot blocks the hose 3.7 m along.")
 }
 
 type Sight = sandal | tie | blister | split | patch | tape | pinhole | spigot
