@@ -164,9 +164,9 @@ fn tools_for(sight: Sight) -> List<Tool> {
   match sight {
     :sandal => [:step]
     :tie => [:kink]
-    :blister => [:step, :poke]
+    :blister | :patch => [:step, :poke]
     :split => [:step, :poke, :thumb, :tape]
-    :patch | :tape => [:poke]
+    :tape => [:poke]
     :pinhole => [:poke, :thumb, :tape]
     :spigot => []
   }
@@ -269,7 +269,6 @@ test "a press goes to what shows, where tape lies over the blister behind a tie"
 fn tools_by_wheel(sight: Sight) -> List<Tool> {
   match sight {
     :split => [:step, :thumb, :tape]
-    :patch => [:step, :poke]
     :pinhole => []
     else => tools_for(sight)
   }

@@ -168,6 +168,13 @@ pub fn Tool.apply(self, edit garden: Garden, place: Place, hand_id: Int) {
     garden.plumbing.sections[place].wall,
   )
 
+  // No blister, split or patch is out of a foot's reach, and a foot can always be lifted.
+  spec stood = (old garden.meddling.feet).any(foot => foot.place == place)
+  spec is_damaged = was.sections[place].wall is :split | :patched or was.blister?.place == place
+  claim if self == :step and (is_damaged or stood) {
+    garden.meddling.feet.any(foot => foot.place == place) != stood
+  }
+
   if not @suits(garden, place) { return }
   match self {
     :hold | :thumb => {
