@@ -61,7 +61,7 @@ Nothing outlasts a reload, not even the list of things to try. Start over gives 
 - A burst leaves a **split**, and there may be several. A split passes as much as the open nozzle would, or under a thumb as much as the thumbed nozzle, and counts under Leaks. Its gush swings from side to side, and shoves the hose the other way.
 - The hose splits only where a blister has grown full under strain, or where the pin bursts a blister or reopens a patch. A split is mended only by tape, below 20 kPa.
 - Beyond a full blockage, no split gushes and no blister starts or grows.
-- The second foot may stand right beside the first to reach a blister or a split. Otherwise feet keep five places apart.
+- To reach a blister, a split or a patch, a foot may stand right beside the other foot or an end of the hose. Otherwise feet keep five places apart, and four from the ends.
 - While the nozzle has too little water to thrash, the summary names any part-shut kink and any gushing split. It also says how to relieve a blister.
 - A blister that the pin bursts pops, and counts for "Burst the hose". A reopened patch does neither.
 
@@ -84,6 +84,7 @@ The garden moves in small steps, called ticks, and 60 of them count as a second.
 - Pressure never rises from the spigot toward the nozzle, and is at most 4 kPa for each percent that the spigot is open.
 - An outlet is the nozzle, a pinhole or a split. An open one with 0.1 kPa or more behind it draws water. All that they draw enters the hose, in whole milliliters, and each lets out its own share, to within a milliliter a tick.
 - **The spray is the water that was released.** Each outlet squirts one drop for each milliliter, in a jet that has that outlet's position and pressure, and nothing else squirts. A pinhole makes a fountain, a split a gush and the nozzle a stream, and a thumb makes a fan of either of those two. A drop leaves the air only by splashing, once.
+- A step on a blister, a split or a patch puts a foot on that place, wherever it is, and a step on a foot's place lifts it.
 - The end of the hose that's on the spigot never moves, and nor does a place that a foot has stepped on. A foot presses harder on each tick until it's planted.
 
 The proofs cover the simulation, and not the page's drawing, controls or clock. They also rely on Stet's model of a page, which is experimental. These are **only tested**:

@@ -44,8 +44,8 @@ pub fn Tool.suits(self, garden: Garden, place: Place) -> Bool {
   match self {
     :hold => true
     :kink => can_toggle(place, garden.meddling.ties.map(tie => tie.place))
-    // A blister forms only three places from a foot, and the other foot has to be able to reach it.
-    :step => wall == :split
+    // Damage can be near a foot or the spigot, and a foot has to be able to reach it.
+    :step => wall is :split | :patched
       or garden.plumbing.blister?.place == place
       or can_toggle(place, garden.meddling.feet.map(foot => foot.place))
     :poke => is_clear_of_brass(place)
