@@ -1,8 +1,8 @@
 import test_tabs { BrowserTab, css, wait }
-import ./geometry { point }
+import ./geometry { point, toward }
 import ./helpers {
-  canvas, click_at, color_of, is_green, flow_in_a_second, leaks_at, ledger, open_blocked_patio,
-  open_patio, resting,
+  Twins, canvas, click_at, color_of, is_green, flow_in_a_second, leaks_at, ledger,
+  open_blocked_patio, open_patio, resting,
 }
 
 with test_tabs
@@ -158,6 +158,33 @@ test "Start over clears Undo's marks, and the next one has its whole second" {
   tab.click("Undo")
   wait(800ms)
   expect is_marked(tab, 25)
+}
+
+// Whether all of Undo's ring shows round this spot, with green rubber in the middle.
+fn is_wholly_marked(tab: BrowserTab, spot: Point) -> Bool {
+  ring = List.filled_by(16, i => color_of(tab, spot + toward(0.4 * F64(i)) * 30.0))
+  ring.all(color => color.b > 190 and color.g < 70) and is_green(color_of(tab, spot))
+}
+
+test "on a phone, a kink's label makes way for Undo's ring, and then comes back" {
+  set_time_limit(120s)
+  var twins = Twins()
+  (width, height) = each((390, 800), (320, 640))
+  twins.tab.resize(width, height, pixel_ratio: 2.0)
+  twins.wait(100ms)
+  twins.press(:poke, 21)
+  twins.press(:kink, 33)
+  twins.wait(2s)
+  twins.tab.click("Undo")
+  for _ in 0..3 {
+    twins.wait(300ms)
+    expect is_wholly_marked(twins.tab, twins.garden.hose.joints[21])
+  }
+
+  // The label is over that place again, in red with white letters.
+  twins.wait(300ms)
+  color = color_of(twins.tab, twins.garden.hose.joints[21])
+  expect color.r >= 181 and color.r >= color.g
 }
 
 test "on a phone, the whole patio and Undo can be on the screen at once" {
