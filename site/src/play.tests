@@ -160,10 +160,10 @@ test "Start over clears Undo's marks, and the next one has its whole second" {
   expect is_marked(tab, 25)
 }
 
-// Whether all of Undo's ring shows round this spot, with green rubber in the middle.
+// Whether all of Undo's ring shows round this spot.
 fn is_wholly_marked(tab: BrowserTab, spot: Point) -> Bool {
   ring = List.filled_by(16, i => color_of(tab, spot + toward(0.4 * F64(i)) * 30.0))
-  ring.all(color => color.b > 190 and color.g < 70) and is_green(color_of(tab, spot))
+  ring.all(color => color.b > 190 and color.g < 70)
 }
 
 test "on a phone, a kink's label makes way for Undo's ring, and then comes back" {
@@ -178,13 +178,54 @@ test "on a phone, a kink's label makes way for Undo's ring, and then comes back"
   twins.tab.click("Undo")
   for _ in 0..3 {
     twins.wait(300ms)
-    expect is_wholly_marked(twins.tab, twins.garden.hose.joints[21])
+    spot = twins.garden.hose.joints[21]
+    expect is_wholly_marked(twins.tab, spot) and is_green(color_of(twins.tab, spot))
   }
 
   // The label is over that place again, in red with white letters.
   twins.wait(300ms)
   color = color_of(twins.tab, twins.garden.hose.joints[21])
   expect color.r >= 181 and color.r >= color.g
+}
+
+// On a small phone, with two kinks' labels, a leak's and the invitation all over the hose.
+fn crowded_patio() -> Twins {
+  var twins = Twins()
+  twins.tab.resize(320, 640, pixel_ratio: 2.0)
+  twins.wait(100ms)
+  for place in [33, 48] { twins.press(:kink, place) }
+
+  twins.wait(2s)
+  twins
+}
+
+test "wherever Undo acts, no label hides any of its ring" {
+  set_time_limit(120s)
+  var twins = crowded_patio()
+  for place in 1..=58 by 3 {
+    twins.press(:poke, place)
+    twins.tab.press("ctrl+z")
+    _ = twins.garden.undo()
+    twins.wait(100ms)
+    expect (place, is_wholly_marked(twins.tab, twins.garden.hose.joints[place])) == (place, true)
+  }
+}
+
+test "wherever the keyboard's cursor is, no label hides any of its ring" {
+  set_time_limit(120s)
+  var twins = crowded_patio()
+
+  // The spray is drawn over this ring.
+  twins.turn(0)
+  twins.wait(1s)
+  twins.tab.press("1")
+  for place in reverse 0..30 {
+    twins.tab.press_in(canvas, "left")
+    twins.wait(100ms)
+    spot = twins.garden.hose.joints[place]
+    ring = List.filled_by(16, i => color_of(twins.tab, spot + toward(0.4 * F64(i)) * 19.0))
+    expect (place, ring.all(color => color.r > 200 and color.b > 200)) == (place, true)
+  }
 }
 
 test "on a phone, the whole patio and Undo can be on the screen at once" {
