@@ -26,7 +26,7 @@ Open the spigot with the slider, or click its red wheel, or turn that counterclo
 
 A kink counts as blown open if it clears with the spigot further open than when it last stayed at its deepest, and its fold hasn't changed.
 
-A leak's label gives its leap, rounded down. A bend's label gives how far it's shut, and the angle that the pressure holds, or for a kink that's already within that, the angle below which it eases. A blister's gives how near bursting it is, and a split's gives its pressure. A label moves aside so as not to cover the wheel, its own place, or a bend, blister or split, and is left out if there's no room.
+A leak's label gives its leap, rounded down. A bend's label gives how far it's shut, and the angle that the pressure holds, or for a kink that's already within that, the angle below which it eases. A blister's gives how near bursting it is, and a split's gives its pressure. A label moves aside so as not to cover the wheel, its own place, a bend, blister or split, or the ring of Undo or the keyboard, and is left out if there's no room.
 
 On a touch screen, each finger is a hand. With the focus on the patio, the arrow keys pick a place, and Space uses the tool there. If that takes hold, the arrows carry the hose, and Space lets go. A ring marks the keyboard's place, and another the mouse's.
 

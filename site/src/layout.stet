@@ -1,7 +1,7 @@
 // Finds room on the screen for the captions. Everything here is in CSS pixels.
 import ./camera { Camera, lift }
 import ./captions { Caption }
-import ./geometry { Point, point }
+import ./geometry { Circle, Point, point }
 import ./yard
 
 // The room that a label leaves between itself and what it steps aside for.
@@ -20,10 +20,16 @@ pub data Area { center: Point, half_size: Point }
 
 pub data Label { caption: Caption, area: Area }
 
-// No label covers the wheel, its own place, another label, or any captioned place but a leak's.
-// One that finds no room is left out. `size_of` measures the label for a text.
-pub fn labels_for(captions: [Caption], camera: Camera, size_of: fn(Str) -> Point) -> List<Label> {
+// No label covers the wheel, a ring, its own place, another label, or any captioned place but a
+// leak's. One that finds no room is left out. `size_of` measures the label for a text.
+pub fn labels_for(
+  captions: [Caption],
+  camera: Camera,
+  size_of: fn(Str) -> Point,
+  rings: [Circle] = [],
+) -> List<Label> {
   var taken: List<Area> = [area_round(yard.spigot, yard.wheel_radius, camera)]
+  for ring in rings { taken.push(area_round(ring.center, ring.radius, camera)) }
   for caption in captions {
     if caption.tone != :water { taken.push(area_round(caption.spot, caption.radius, camera)) }
   }

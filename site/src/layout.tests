@@ -46,6 +46,22 @@ test "anywhere on any screen, a kink's label is shown, and leaves the wheel and 
   }
 }
 
+test "wherever Undo's ring is beside a kink, the kink's label is still shown, and clear of it" {
+  camera = screens[each(0..4)]
+  text = "Kinked: 100% shut, bent 150°\npressure holds 119°"
+  for x in 83..=917 by 49 {
+    for y in 83..=617 by 41 {
+      for eighth in 0..8 {
+        spot = point(F64(x), F64(y))
+        ring = Circle { center: spot + toward(0.8 * F64(eighth)) * 90.0, radius: 35.5 }
+        caption = Caption { text, tone: :alarm, spot, radius: 18.0, height: 30.0 }
+        labels = labels_for([caption], camera, roomy_size, rings: [ring])
+        expect labels.size == 1 and not is_hidden(ring.center, 35.0, labels, camera)
+      }
+    }
+  }
+}
+
 test "a leak's label stays over its crest, where there's room" {
   spot = point(500.0, 350.0)
   caption = Caption { text: "1.0 m", tone: :water, spot, radius: 5.0, height: 150.0 }

@@ -3,7 +3,7 @@ import browser
 import ./camera { Camera }
 import ./captions { Caption }
 import ./keyboard
-import ./paint/picture { Picture }
+import ./paint/picture { Picture, Rings }
 import ./play
 import ./pointers
 import ./yard
@@ -31,8 +31,7 @@ live marked = if pointers.hover is some(spot) and not pointers.is_over_wheel {
   none
 }
 
-// The mouse and the keyboard each have a ring, since either may be the next to act.
-live ringed = [@marked, keyboard.cursor].filter_map(place => place)
+live rings = Rings { mouse: @marked, keyboard: keyboard.cursor, undone: play.undone }
 
 pub view Stage() {
   <canvas
@@ -66,7 +65,7 @@ fn animate(canvas: HTMLCanvasElement) {
       picture = Picture(pen, camera, pixel_ratio())
     }
 
-    picture.paint(play.scene, @ringed, play.undone, @shown_captions)
+    picture.paint(play.scene, @rings, @shown_captions)
 
     now = await Window.next_frame()
     play.advance((now - last_frame) / 1000.0)

@@ -2,7 +2,7 @@
 import browser
 import ../camera { Camera }
 import ../captions { Caption, Tone }
-import ../geometry { Point, point }
+import ../geometry { Circle, Point, point }
 import ../layout { Label }
 import ./pen { Pen, slab }
 
@@ -14,15 +14,15 @@ table color_of(tone: Tone) -> Str {
   :calm  => "#17573a"
 }
 
-pub fn paint_captions(pen: Pen, camera: Camera, captions: [Caption]) {
+pub fn paint_captions(pen: Pen, camera: Camera, captions: [Caption], rings: [Circle]) {
   // On a phone, the larger type would cover most of the hose.
   (font_size, line_height) = if camera.scale() < 0.5 { (11, 13.0) } else { (13, 16.0) }
   pen.font = "600 {font_size}px system-ui, sans-serif"
   pen.text_align = :center
   pen.text_baseline = :middle
-  for label in layout.labels_for(captions, camera, text => size_of(pen, text, line_height)) {
-    paint_label(pen, label, line_height)
-  }
+  labels =
+    layout.labels_for(captions, camera, text => size_of(pen, text, line_height), rings: rings)
+  for label in labels { paint_label(pen, label, line_height) }
 }
 
 fn size_of(pen: Pen, text: Str, line_height: F64) -> Point {

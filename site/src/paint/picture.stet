@@ -3,7 +3,7 @@ import browser
 import ../camera { Camera }
 import ../captions { Caption }
 import ../garden { Garden }
-import ../geometry { point }
+import ../geometry { Circle, Point, point }
 import ../plumbing { Place }
 import ../things
 import ./fur
@@ -41,7 +41,12 @@ pub fn Picture.is_usable(self, camera: Camera, pixel_ratio: F64) -> Bool {
   @camera == camera and @pixel_ratio == pixel_ratio and not is_wiped(@ground)
 }
 
-pub fn Picture.paint(self, garden: Garden, ringed: [Place], undone: [Place], captions: [Caption]) {
+// The places that are ringed. The mouse and the keyboard each have one, since either may be the
+// next to act.
+pub data Rings { mouse: Place?, keyboard: Place?, undone: List<Place> }
+
+pub fn Picture.paint(self, garden: Garden, rings: Rings, captions: [Caption]) {
+  joints = garden.hose.joints
   @pen.reset_transform()
   @pen.draw_image(@ground.canvas, 0, 0)
   @use_yard_units(@pen)
@@ -52,11 +57,25 @@ pub fn Picture.paint(self, garden: Garden, ringed: [Place], undone: [Place], cap
   fur.paint_cat(@pen, garden.cat)
   props.paint_things(@pen, garden.hose, things.high(garden))
   props.paint_hands(@pen, garden.hose, garden.meddling.hands)
-  for place in ringed { props.paint_marker(@pen, garden.hose.joints[place]) }
+  for marked in [rings.mouse, rings.keyboard] {
+    if marked is some(place) { props.paint_marker(@pen, joints[place]) }
+  }
+
   water.paint_spray(@pen, garden.spray.drops, @camera.up())
-  for place in undone { props.paint_undo_mark(@pen, garden.hose.joints[place]) }
+  for place in rings.undone { props.paint_undo_mark(@pen, joints[place]) }
   @pen.set_transform(@pixel_ratio, 0, 0, @pixel_ratio, 0, 0)
-  labels.paint_captions(@pen, @camera, captions)
+  labels.paint_captions(@pen, @camera, captions, rings.to_keep_in_sight(joints))
+}
+
+// The pointer shows where the mouse is, so labels needn't run away from its ring.
+fn Rings.to_keep_in_sight(self, joints: [Point]) -> List<Circle> {
+  var circles =
+    @undone.map(place => Circle { center: joints[place], radius: props.undo_mark_reach })
+  if @keyboard is some(place) {
+    circles.push(Circle { center: joints[place], radius: props.marker_reach })
+  }
+
+  circles
 }
 
 fn Picture.use_yard_units(self, pen: Pen) {
