@@ -237,6 +237,27 @@ test "on a phone, the whole patio and Undo can be on the screen at once" {
   }
 }
 
+// Whether the whole of this is in a window of this size, as the page is now scrolled.
+fn is_in_window(tab: BrowserTab, target: Str, width: Int, height: Int) -> Bool {
+  box = tab.bounding_box(target)
+  0.0 <= box.x <= F64(width) - box.width and 0.0 <= box.y <= F64(height) - box.height
+}
+
+test "on a phone that's held sideways, the patio and the tools stay in sight as Undo is pressed" {
+  tab = open_patio()
+  tab.resize(844, 390, pixel_ratio: 2.0)
+  wait(100ms)
+  use_at(tab, "Poke", 21)
+  tab.click("Undo")
+  wait(100ms)
+  expect is_wholly_marked(tab, resting(21))
+  for target in [canvas, "Hold", "Kink", "Step", "Poke", "Thumb", "Tape", "Undo"] {
+    expect is_in_window(tab, target, 844, 390)
+  }
+
+  expect not tab.overflows_horizontally(css("html, button"))
+}
+
 test "the four buttons' labels fit, on a laptop and on a phone" {
   tab = open_patio()
   for (width, height) in [(1280, 800), (390, 800), (320, 640)] {
