@@ -1,4 +1,4 @@
-import test_tabs { BrowserTab, css, wait }
+import test_tabs { BrowserTab, css, open_blank_tab, wait }
 import ./geometry { point, toward }
 import ./helpers {
   Twins, canvas, click_at, color_of, is_green, flow_in_a_second, leaks_at, ledger,
@@ -256,6 +256,35 @@ test "on a phone that's held sideways, the patio and the tools stay in sight as 
   }
 
   expect not tab.overflows_horizontally(css("html, button"))
+}
+
+test "on any screen and with any tool, the patio and all the buttons fit together, with their labels" {
+  set_time_limit(120s)
+  tab = open_blank_tab()
+
+  // A touch screen has larger type.
+  if each(false, true) { tab.add_touch_screen() }
+  tab.visit("/")
+  tab.set_frame_rate(10)
+  var misfits = List<Text>()
+  for (width, height) in [
+    (568, 320), (640, 320), (667, 375), (740, 360), (844, 340), (844, 390), (932, 430), (960, 500),
+    (960, 540), (992, 600), (1024, 400), (1280, 800), (320, 568), (320, 640), (390, 800),
+    (768, 1024),
+  ] {
+    tab.resize(width, height)
+    for tool in Tool.all {
+      tab.press(tool.shortcut())
+      boxes = tab.bounding_boxes(css("canvas, button"))
+      top = boxes.map(box => box.y).min() else panic("there's a canvas")
+      is_too_tall = boxes.any(box => box.y + box.height - top > F64(height))
+      if is_too_tall or tab.overflows_horizontally(css("html, button")) {
+        misfits.push("{tool.label} at {width} by {height}")
+      }
+    }
+  }
+
+  expect misfits == []
 }
 
 test "the four buttons' labels fit, on a laptop and on a phone" {
