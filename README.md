@@ -50,7 +50,8 @@ Nothing outlasts a reload, not even the list of things to try. Start over gives 
 - It changes one place on the hose, and doesn't turn back time. The totals, the spray, the wet marks, the pots, the cat and the things to try stay as they are. A pinhole that was made in a small blister closes to plain rubber.
 - It never closes the pinhole that the hose came with.
 - With nothing to take back, as on a new hose or after Start over, the button is grayed out and the keys do nothing.
-- Each place that it changes has a purple ring for a second, in slow motion too. On a phone the buttons are just under the tools, so that the patio is in sight.
+- Each place that it changes has a purple ring for a second, in slow motion too. No label hides the ring or its place.
+- On a phone the buttons are just under the tools, so that the patio is in sight. If it's held sideways, they're all beside the patio.
 
 ## Blisters and splits
 

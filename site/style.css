@@ -98,7 +98,7 @@ h2 small { float: right; font-family: var(--font-sans); font-weight: 400; color:
 
 @media (max-width: 72rem) {
   .toolbar { column-gap: 0.75rem }
-  .tools button { width: 3.125rem }
+  .tools button { width: 3.125rem; min-width: max-content }
   .hint { gap: 0.5rem; font-size: 0.8rem }
   .fold { width: 6rem }
 }
@@ -119,4 +119,16 @@ h2 small { float: right; font-family: var(--font-sans); font-weight: 400; color:
   .hint { min-height: 3.5rem }
   .options { padding: 0 1rem 0.75rem }
   aside { display: grid; grid-template-columns: repeat(auto-fit, minmax(17rem, 1fr)); column-gap: 2rem }
+}
+
+/* A phone that's held sideways has no room under the patio, so the controls go beside it. */
+@media (max-width: 62rem) and (max-height: 32rem) and (orientation: landscape) {
+  main { grid-template: "stage header" auto "stage tools" 1fr "stage options" auto "gauges gauges" auto / minmax(0, 1fr) 18rem }
+  canvas { height: 100svh }
+  main > header, .toolbar, .options { padding: 0.25rem 0.625rem }
+  h1 { margin: 0.25rem 0 0; font-size: 1.1rem }
+  .tools, .options { gap: 0.25rem }
+  .tools { display: grid; grid-template-columns: repeat(3, 1fr) }
+  .tools button { flex-direction: row; gap: 0.25rem; height: 2.75rem; font-size: 0.875rem }
+  .options button { height: 3.25rem; font-size: 0.8rem }
 }

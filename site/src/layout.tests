@@ -3,8 +3,9 @@ import ./geometry { toward }
 import ./helpers { run }
 import ./tools { Tool }
 
-// The canvas in windows of 844 by 390, 320 by 640, 320 by 568 and 1280 by 800.
+// The canvas in windows of 844 by 390, 844 by 520, 320 by 640, 320 by 568 and 1280 by 800.
 const screens: List<Camera> = [
+  Camera { width: 556.0, height: 390.0 },
   Camera { width: 844.0, height: 288.0 },
   Camera { width: 320.0, height: 408.0 },
   Camera { width: 320.0, height: 336.0 },
@@ -32,7 +33,7 @@ fn is_on_screen(area: Area, camera: Camera) -> Bool {
 }
 
 test "anywhere on any screen, a kink's label is shown, and leaves the wheel and the kink in view" {
-  camera = screens[each(0..4)]
+  camera = screens[each(0..screens.size)]
   text = "Kinked: 100% shut, bent 150°\npressure holds 119°"
   for x in 41..=959 by 17 {
     for y in 41..=659 by 17 {
@@ -47,7 +48,7 @@ test "anywhere on any screen, a kink's label is shown, and leaves the wheel and 
 }
 
 test "wherever Undo's ring is beside a kink, the kink's label is still shown, and clear of it" {
-  camera = screens[each(0..4)]
+  camera = screens[each(0..screens.size)]
   text = "Kinked: 100% shut, bent 150°\npressure holds 119°"
   for x in 83..=917 by 49 {
     for y in 83..=617 by 41 {
@@ -95,7 +96,7 @@ test "on a thrashing hose full of ties and leaks, no label hides the wheel, a ti
 }
 
 test "wherever a kink and its blister lie, both are labeled, and they and the wheel stay in view" {
-  camera = screens[each(0..4)]
+  camera = screens[each(0..screens.size)]
   var garden = Garden()
   garden.spigot = 100
   Tool.kink.apply(edit garden, 33, 1)

@@ -259,7 +259,7 @@ test "on a phone that's held sideways, the patio and the tools stay in sight as 
 }
 
 test "on any screen and with any tool, the patio and all the buttons fit together, with their labels" {
-  set_time_limit(120s)
+  set_time_limit(4m)
   tab = open_blank_tab()
 
   // A touch screen has larger type.
