@@ -7,10 +7,6 @@ It's a web page that draws on a 2D canvas, written in Stet. Stet's pages are exp
     stet run --watch    # serves the page, and prints its address
     stet prove --thorough && stet test --thorough --scripts
 
-## Questions for the owner
-
-1. **Should Undo take back a burst, a reopened patch or a patch?** It doesn't. The Undo ticket asks for "the latest poke or piece of tape", but it doesn't lift the rule that only a blister or the pin splits the hose, and only tape below 20 kPa mends it. Taking back a burst or a reopened patch would mend a split without that, and taking a patch off would split the hose. So Undo passes over those three presses, and takes back the one before. If Undo should be an exception to the rule, say so.
-
 ## How to play
 
 Open the spigot with the slider, or click its red wheel, or turn that counterclockwise. Then pick a tool and press the hose.
@@ -23,6 +19,8 @@ Open the spigot with the slider, or click its red wheel, or turn that counterclo
 | 4 | Poke | Makes a pinhole, even through tape, but not in the brass at either end. Bursts a blister that's at least half grown, and turns a smaller one into a pinhole. Reopens a patch as a split, blistered or not, and does nothing to a split. |
 | 5 | Thumb | Stops a leak, or narrows the nozzle or a split to a fan, for as long as you press. |
 | 6 | Tape | Plugs a pinhole. Turns a split into a patch, but only below 20 kPa there, and otherwise says why it won't stick. |
+
+"Turn it up until it thrashes" and "Catch it by the neck at full blast" both need 340 mL a second from the nozzle, so a very leaky hose earns neither until some leaks are plugged.
 
 A kink counts as blown open if it clears with the spigot further open than when it last stayed at its deepest, and its fold hasn't changed.
 
@@ -46,7 +44,7 @@ Nothing outlasts a reload, not even the list of things to try. Start over gives 
 
 - **Undo**, Ctrl+Z or Command+Z takes back the latest poke or piece of tape at once, and then the one before, and so on. A pinhole closes and leaves no mark. Tape comes off its pinhole, or is whole again if the pin went through it.
 - A press that changed nothing doesn't count, and nor do the other tools or the sliders.
-- Undo never mends a split or takes off a patch. A poke that made a split, and tape that patched one, don't count either (question 1).
+- Undo never takes back a burst, a reopened patch or a patch. It passes over them, to the press before.
 - It changes one place on the hose, and doesn't turn back time. The totals, the spray, the wet marks, the pots, the cat and the things to try stay as they are. A pinhole that was made in a small blister closes to plain rubber.
 - It never closes the pinhole that the hose came with.
 - With nothing to take back, as on a new hose or after Start over, the button is grayed out and the keys do nothing.
@@ -97,8 +95,9 @@ The proofs cover the simulation, and not the page's drawing, controls or clock. 
 - How the hose moves and writhes, that it stays in one piece, and that its bends are measured rightly. Also how fast a kink shuts and clears, which is a third of a second.
 - That a drop starts where its jet is, which way it flies, and that it does come down. Also that it marks the spot where it lands, and that the marks dry.
 - That a press, a finger or a key uses the right tool on the right place. Presses are compared with the canvas's own pixels, in scenes where things overlap.
-- That Hold, Kink, Step and Thumb really put a hand, a tie, a foot or a thumb on the hose, and that every hand lets go when the window loses the focus.
+- That Hold, Kink and Thumb really put a hand, a tie or a thumb on the hose, and Step a foot anywhere but on a blister, a split or a patch. Also that every hand lets go when the window loses the focus.
 - That Undo's button and keys work, that it's grayed out when it should be, and its ring. Also that it leaves the tool and the things to try alone.
+- That labels keep off the rings, and that the patio and all the buttons fit on the screen together, at sizes from 320 by 568 and 568 by 320 up.
 - That the picture comes back after the browser's graphics restart. test/graphics.js restarts Chromium's, and needs `node` and `chromium` on the PATH.
 - The figures, the chart, the captions' words and where they go, the things to try, the pots and the cat.
 

@@ -44,6 +44,21 @@ test "a near miss earns no dare" {
   expect dares.done.has(:leap)
 }
 
+test "a very leaky hose earns neither its thrashing nor its catching until a leak is plugged" {
+  var garden = Garden(), dares = Dares()
+  for place in [4, 8, 16, 20, 24, 28, 32, 36] { Tool.poke.apply(edit garden, place, 1) }
+
+  for is_plugged in [false, true] {
+    if is_plugged { Tool.tape.apply(edit garden, 36, 1) }
+    play(edit garden, edit dares, 100, 5)
+    Tool.hold.apply(edit garden, 58, 1)
+    play(edit garden, edit dares, 100, 1)
+    expect (garden.plumbing.outflow(nozzle) >= 340) == is_plugged
+    expect dares.done.has(:thrash) == is_plugged and dares.done.has(:tame) == is_plugged
+    garden.meddling.let_go(1)
+  }
+}
+
 test "a leak that falls just short of 2 meters is labeled 1.9 m" {
   var garden = Garden(), dares = Dares()
   Tool.step.apply(edit garden, 30, 1)

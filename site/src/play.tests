@@ -2,7 +2,7 @@ import test_tabs { BrowserTab, css, open_blank_tab, wait }
 import ./geometry { point, toward }
 import ./helpers {
   Twins, canvas, click_at, color_of, is_green, flow_in_a_second, leaks_at, ledger,
-  open_blocked_patio, open_patio, resting,
+  open_blocked_patio, open_patio, resting, splits_at,
 }
 
 with test_tabs
@@ -118,6 +118,23 @@ test "Undo stays grayed out after a burst, and after its patch" {
     tab.press("ctrl+z")
     expect tab.count(css(".chart .split")) == splits
   }
+}
+
+test "Undo passes over a burst, its patch and the pin through that, and closes the pinhole before" {
+  set_time_limit(120s)
+  var twins = Twins()
+  twins.press(:poke, 20)
+  twins.block(40, 8200ms)
+  twins.turn(0)
+  twins.wait(1s)
+  for tool in [Tool.tape, Tool.poke] {
+    twins.press(tool, 37)
+    expect splits_at(twins.tab, if tool == :poke { [37] } else { [] })
+  }
+
+  expect leaks_at(twins.tab, [12, 20])
+  twins.tab.click("Undo")
+  expect splits_at(twins.tab, [37]) and leaks_at(twins.tab, [12]) and twins.tab.is_disabled("Undo")
 }
 
 // Whether Undo's purple ring is drawn round this place.
