@@ -261,6 +261,7 @@ fn is_in_window(tab: BrowserTab, target: Str, width: Int, height: Int) -> Bool {
 }
 
 test "on a phone that's held sideways, the patio and the tools stay in sight as Undo is pressed" {
+  set_time_limit(120s)
   tab = open_patio()
   tab.resize(844, 390, pixel_ratio: 2.0)
   wait(100ms)

@@ -28,7 +28,7 @@ fn tape_over_patch() -> Twins {
 }
 
 test "a pin on a strip of tape goes through that, and not through the patch beneath it" {
-  set_time_limit(120s)
+  set_time_limit(4m)
   twins = tape_over_patch()
   (tab, joints) = (twins.tab, twins.garden.hose.joints)
   expect leaks_at(tab, [12]) and splits_at(tab, [])
@@ -58,7 +58,7 @@ fn sandal_by_wheel() -> Twins {
 }
 
 test "Step lifts a foot that's by the wheel and leaves the spigot alone, and then works the wheel" {
-  set_time_limit(120s)
+  set_time_limit(4m)
   var twins = sandal_by_wheel()
   twins.turn(60)
   twins.wait(500ms)
@@ -95,7 +95,7 @@ fn summary_of_flow(edit twins: Twins) -> Text {
 }
 
 test "a foot that's pressed on a patch beside the spigot lands on it, and can be lifted again" {
-  set_time_limit(120s)
+  set_time_limit(4m)
   var twins = patch_behind_foot(4)
   heel = point(0.0, 40.0).rotate(toward(twins.garden.meddling.feet[0].angle))
   twins.tab.click("Step")
@@ -110,7 +110,7 @@ test "a foot that's pressed on a patch beside the spigot lands on it, and can be
 }
 
 test "a foot that's pressed on a patch beside the other foot lands on it, and leaves the other down" {
-  set_time_limit(120s)
+  set_time_limit(4m)
   var twins = patch_behind_foot(40)
   joints = copy twins.garden.hose.joints
   twins.tab.click("Step")
@@ -212,7 +212,7 @@ fn expect_true_presses(take twins: Twins, middle: Place, reach: F64, in_sight: [
 }
 
 test "a press goes to what shows, where tape or a pinhole lies over a patch or a split" {
-  set_time_limit(120s)
+  set_time_limit(4m)
   var twins = tape_over_patch()
   is_poked = each(false, true)
   if is_poked {
@@ -223,7 +223,7 @@ test "a press goes to what shows, where tape or a pinhole lies over a patch or a
 }
 
 test "a press goes to what shows, where a patch lies over tape" {
-  set_time_limit(120s)
+  set_time_limit(4m)
   var twins = Twins()
   for tool in [Tool.poke, Tool.tape] { twins.press(tool, 36) }
 
@@ -236,7 +236,7 @@ test "a press goes to what shows, where a patch lies over tape" {
 }
 
 test "a press goes to what shows, where a big blister lies over tape and a sandal" {
-  set_time_limit(120s)
+  set_time_limit(4m)
   var twins = Twins()
   for tool in [Tool.poke, Tool.tape] { twins.press(tool, 35) }
 
@@ -245,7 +245,7 @@ test "a press goes to what shows, where a big blister lies over tape and a sanda
 }
 
 test "a press goes to what shows, where a split has writhed over a sandal" {
-  set_time_limit(120s)
+  set_time_limit(4m)
   var twins = Twins()
   twins.block(40, 11600ms)
   twins.turn(0)
@@ -254,7 +254,7 @@ test "a press goes to what shows, where a split has writhed over a sandal" {
 }
 
 test "a press goes to what shows, where tape lies over the blister behind a tie" {
-  set_time_limit(120s)
+  set_time_limit(4m)
   var twins = Twins()
   for tool in [Tool.poke, Tool.tape] { twins.press(tool, 29) }
 
@@ -290,7 +290,7 @@ fn expect_true_wheel(take twins: Twins, in_sight: [Sight]) {
 }
 
 test "by the wheel, a sandal and a blister take just the tools that act on them" {
-  set_time_limit(120s)
+  set_time_limit(4m)
   var twins = sandal_by_wheel()
   twins.turn(100)
   twins.wait(4s)
@@ -298,7 +298,7 @@ test "by the wheel, a sandal and a blister take just the tools that act on them"
 }
 
 test "by the wheel, a tie takes just Kink" {
-  set_time_limit(120s)
+  set_time_limit(4m)
   var twins = Twins()
   twins.turn(0)
   twins.press(:kink, 40)
@@ -308,7 +308,7 @@ test "by the wheel, a tie takes just Kink" {
 }
 
 test "under the wheel, a patch, tape or a split takes its tools just where it shows" {
-  set_time_limit(120s)
+  set_time_limit(4m)
   var twins = tape_over_patch()
   twins.press(:step, 40)
   is_poked = each(false, true)

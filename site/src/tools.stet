@@ -60,9 +60,8 @@ fn can_toggle(place: Place, taken: [Place]) -> Bool {
   has_room or taken.has(place)
 }
 
-// Whether a press at this spot works the spigot's wheel, in place of using the tool. The wheel
-// gives way only to a sandal, tie, blister, split, patch or tape that shows, and that the tool acts
-// on.
+// Whether a press at this spot works the spigot's wheel, in place of using the tool. It gives way
+// only to a sandal, tie, blister, split, patch or tape that shows, and that the tool acts on.
 pub fn Tool.works_wheel(self, garden: Garden, spot: Point) -> Bool {
   if not wheel.contains(spot) { return false }
   match things.at(garden, spot).last() {
