@@ -2,8 +2,8 @@ import test_tabs { css, wait }
 import ./garden { Garden, first_pinhole }
 import ./geometry { point }
 import ./helpers {
-  click_at, color_of, flow_in_a_second, is_green, is_red, is_skin, ledger, open_blocked_patio,
-  open_patio, resting, run,
+  canvas, click_at, color_of, end_pressures, flow_in_a_second, is_green, is_red, is_skin, ledger,
+  open_blocked_patio, open_patio, resting, run, summary_of,
 }
 import ./tools { Tool }
 import ./yard
@@ -15,6 +15,22 @@ fn has_blue_across(tab: test_tabs.BrowserTab, spot: geometry.Point) -> Bool {
   start = helpers.pixel_of(tab, spot)
   colors = List.filled_by(20, i => tab.color_at(helpers.canvas, start.x + 3.0 * F64(i), start.y))
   colors.any(color => color.b > color.r + 60)
+}
+
+test "a foot in the middle of the patio blocks the hose, which blisters and bursts at full blast" {
+  set_time_limit(120s)
+  tab = open_patio()
+  tab.click("Step")
+  tab.click(canvas)
+  wait(1s)
+  tab.type("Spigot", "100")
+  wait(1s)
+  blocked = "A foot blocks the hose 3.3 m along. Nothing gets past it."
+  expect end_pressures(tab) == ["Spigot 397 kPa", "Nozzle 0 kPa"]
+  expect summary_of(tab)
+    == "{blocked} Turn the spigot down or free the flow to relieve the blister."
+  wait(8s)
+  expect summary_of(tab) == "{blocked} A split 3.0 m along is stealing the water."
 }
 
 test "the hose is drawn where it lies, on a laptop and on a phone" {
@@ -67,6 +83,16 @@ test "starting over clears the hose, the ledger and the list" {
   expect ledger(tab) == [0, 0, 0] and tab.count(css(".done")) == 0
   expect tab.attribute("Hold", "aria-pressed") == "true"
   expect tab.value("Spigot") == "15" and flow_in_a_second(tab)[0] == 204
+}
+
+test "starting over puts the Fold back, and leaves slow motion and the sound on" {
+  tab = open_patio()
+  tab.click("Kink")
+  tab.type("Fold", "65")
+  for label in ["Slow motion", "Sound", "Start over", "Kink"] { tab.click(label) }
+
+  expect tab.value("Fold") == "150" and flow_in_a_second(tab)[0] is 81 | 82
+  for label in ["Slow motion", "Sound"] { expect tab.attribute(label, "aria-pressed") == "true" }
 }
 
 test "no water runs while the tab is hidden" {

@@ -98,6 +98,34 @@ test "the summary names the blockage that's nearest to the spigot" {
   expect summary(garden) == "A foot blocks the hose 1.4 m along. Nothing gets past it."
 }
 
+test "two folds shut the hose at the first, and both open when the Fold is eased" {
+  var garden = Garden()
+  run(edit garden, 1)
+  for place in [20, 40] { Tool.kink.apply(edit garden, place, 1) }
+
+  run(edit garden, 2)
+  expect words(garden).count(text => text.starts_with("Kinked: 100% shut")) == 2
+  expect summary(garden) == "A kink blocks the hose 1.9 m along. Nothing gets past it."
+  garden.meddling.fold = 30
+  run(edit garden, 2)
+  expect words(garden).count(text => text.starts_with("Open: bent 30°")) == 2
+  expect summary(garden) == "The nozzle is only dribbling."
+}
+
+test "a pinhole on a shut kink still sprays and is labeled, and the next one is dry" {
+  var garden = Garden()
+  run(edit garden, 1)
+  Tool.tape.apply(edit garden, first_pinhole, 1)
+  for place in [30, 31] { Tool.poke.apply(edit garden, place, 1) }
+
+  Tool.kink.apply(edit garden, 30, 1)
+  garden.spigot = 60
+  run(edit garden, 2)
+  water = garden.plumbing
+  expect (water.outflow(30), water.outflow(31), water.outflow(nozzle)) == (54, 0, 0)
+  expect words(garden)[1..] == ["1.4 m"]
+}
+
 test "the summary follows the spigot" {
   (spigot, word) = each((0, "shut"), (15, "dribbling"), (35, "starting"), (60, "thrash"))
   var garden = Garden()

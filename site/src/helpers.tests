@@ -145,6 +145,8 @@ pub fn splits_at(tab: BrowserTab, places: [Int]) -> Bool {
 
 pub fn end_pressures(tab: BrowserTab) -> List<Text> { tab.texts(css(".chart-ends span")) }
 
+pub fn summary_of(tab: BrowserTab) -> Text { tab.texts(css(".summary")).join(" ") }
+
 // What has entered, left by the nozzle and left by the leaks.
 pub fn ledger(tab: BrowserTab) -> List<Int> {
   tab.texts(css(".ledger dd"))

@@ -1,7 +1,7 @@
 import test_tabs { css, wait }
 import ./helpers {
   canvas, click_at, color_of, flow_in_a_second, is_ringed, is_skin, open_blocked_patio, open_patio,
-  point_at, press_keys, resting,
+  point_at, press_keys, resting, summary_of,
 }
 
 with test_tabs
@@ -17,6 +17,20 @@ test "a digit picks a tool, the arrows pick a place, and Space steps on and off"
   tab.press("space")
   wait(500ms)
   expect tab.is_visible("The nozzle is only dribbling.")
+}
+
+test "with Step, the cursor keeps five places from the other foot, and four from the spigot" {
+  set_time_limit(120s)
+  tab = open_patio()
+  for (keys, meters) in [
+    ("3 space right space", "2.8"),
+    ("left space", "3.3"),
+    ("left ".repeat(40) + "space", "0.4"),
+  ] {
+    press_keys(tab, keys)
+    wait(500ms)
+    expect summary_of(tab) == "A foot blocks the hose {meters} m along. Nothing gets past it."
+  }
 }
 
 test "with the tape, the cursor goes straight to the leak" {

@@ -1,8 +1,8 @@
 import test_tabs { BrowserTab, css, wait }
 import ./geometry { toward }
 import ./helpers {
-  canvas, click_at, color_of, is_green, is_red, is_ringed, is_skin, open_blocked_patio, open_patio,
-  pixel_of, point_at, resting,
+  canvas, click_at, color_of, is_green, is_red, is_ringed, is_skin, leaks_at, open_blocked_patio,
+  open_patio, pixel_of, point_at, resting,
 }
 
 with test_tabs
@@ -102,6 +102,16 @@ test "clicks on the wheel open it by stages, and then shut it" {
   }
 }
 
+test "with the pin, a click on the hub takes the wheel to its next stage, and pokes nothing" {
+  tab = open_patio()
+  tab.click("Poke")
+  for (opening, expected) in [("59", "60"), ("99", "100"), ("100", "0")] {
+    tab.type("Spigot", opening)
+    click_at(tab, yard.spigot)
+    expect tab.value("Spigot") == expected and leaks_at(tab, [12])
+  }
+}
+
 test "a shaky click on the wheel still counts, and an interrupted touch doesn't" {
   tab = open_patio()
   pixel = pixel_of(tab, yard.spigot)
@@ -186,6 +196,18 @@ test "the wheel turns with a drag, stops at shut, and doesn't count that as a cl
 
   tab.pointer_up()
   expect tab.value("Spigot") == "0"
+}
+
+test "the wheel stops at fully open, and turns back from there in the same drag" {
+  tab = open_patio()
+  tab.click("Poke")
+  tab.type("Spigot", "90")
+  point_at(tab, yard.spigot + point(30.0, 0.0))
+  tab.pointer_down()
+  for (x, y, expected) in [(0.0, -30.0, "100"), (30.0, 0.0, "75")] {
+    point_at(tab, yard.spigot + point(x, y))
+    expect tab.value("Spigot") == expected
+  }
 }
 
 test "a slow turn of the wheel adds up, though each move is under half a percent" {

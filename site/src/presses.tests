@@ -5,7 +5,7 @@ import ./garden { Garden }
 import ./geometry { Point, distance, point, toward }
 import ./helpers {
   Twins, canvas, click_at, color_of, is_ringed, is_skin, laptop, leaks_at, point_at, splits_at,
-  wall_at,
+  summary_of, wall_at,
 }
 import ./plumbing { Place, section_count }
 import ./tools { Tool }
@@ -91,7 +91,7 @@ fn patch_behind_foot(place: Place) -> Twins {
 fn summary_of_flow(edit twins: Twins) -> Text {
   twins.turn(15)
   twins.wait(300ms)
-  twins.tab.texts(css(".summary")).join(" ")
+  summary_of(twins.tab)
 }
 
 test "a foot that's pressed on a patch beside the spigot lands on it, and can be lifted again" {
@@ -119,6 +119,23 @@ test "a foot that's pressed on a patch beside the other foot lands on it, and le
   expect summary_of_flow(edit twins).starts_with("A foot blocks the hose 3.5 m along.")
   click_at(twins.tab, joints[37])
   expect summary_of_flow(edit twins).starts_with("A foot blocks the hose 3.7 m along.")
+}
+
+test "Step lifts a foot from just off its heel, and does nothing from a little further" {
+  set_time_limit(120s)
+  var twins = Twins()
+  twins.press(:step, 30)
+  twins.wait(1s)
+  to_heel = toward(twins.garden.meddling.feet[0].angle).perpendicular()
+  for (units, expected) in [
+    (61.0, "A foot blocks the hose 2.8 m along. Nothing gets past it."),
+    (57.0, "The nozzle is only dribbling."),
+  ] {
+    spot = twins.garden.hose.joints[30] + to_heel * units
+    expect sight_of(color_of(twins.tab, spot)) is none
+    click_at(twins.tab, spot)
+    expect summary_of_flow(edit twins) == expected
+  }
 }
 
 type Sight = sandal | tie | blister | split | patch | tape | pinhole | spigot

@@ -395,6 +395,26 @@ test "a pin that's pressed on the end of a patch reopens it" {
   expect Tool.poke.place_near(garden, garden.hose.joints[each(36, 38)]) == 37
 }
 
+test "a pin or a foot that just misses a patch still goes to it, but not from 19 units away" {
+  var garden = Garden()
+  run(edit garden, 1)
+  Tool.step.apply(edit garden, 40, 1)
+  for (opening, seconds) in [(15, 1), (100, 9), (0, 2)] {
+    garden.spigot = section.Percent(opening)
+    run(edit garden, seconds)
+  }
+
+  Tool.tape.apply(edit garden, 37, 1)
+  Tool.step.apply(edit garden, 40, 1)
+  run(edit garden, 2)
+  joints = garden.hose.joints
+  for (units, expected) in [(17.0, 37), (19.0, 36)] {
+    spot = joints[37] + (joints[36] - joints[37]).normalize_or_zero() * units
+    expect things.at(garden, spot).is_empty()
+    for tool in [Tool.poke, Tool.step] { expect tool.place_near(garden, spot) == expected }
+  }
+}
+
 test "the second foot can stand on a blister beside the first, but not on the bare hose there" {
   var garden = blistered(seconds: 2)
   for place in [36, 38, 37] { Tool.step.apply(edit garden, place, 1) }
