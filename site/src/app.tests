@@ -1,9 +1,9 @@
 import test_tabs { css, wait }
-import ./garden { Garden, first_pinhole }
+import ./garden { first_pinhole }
 import ./geometry { point }
 import ./helpers {
-  canvas, click_at, color_of, end_pressures, flow_in_a_second, is_green, is_red, is_skin, ledger,
-  open_blocked_patio, open_patio, resting, run, summary_of,
+  Twins, canvas, click_at, color_of, end_pressures, flow_in_a_second, is_blister, is_green, is_red,
+  is_skin, ledger, open_blocked_patio, open_patio, resting, summary_of, use_at,
 }
 import ./tools { Tool }
 import ./yard
@@ -74,8 +74,7 @@ test "slow motion runs the water at two fifths of its pace" {
 
 test "starting over clears the hose, the ledger and the list" {
   tab = open_patio()
-  tab.click("Step")
-  click_at(tab, resting(30))
+  use_at(tab, :step, 30)
   tab.type("Spigot", "100")
   wait(500ms)
   expect tab.count(css(".done")) > 0
@@ -124,8 +123,7 @@ test "the sound is off until it's asked for, and can be turned off again" {
 
 test "behind a foot the hose is red and its leak is labeled high up, and beyond it's gray" {
   tab = open_patio()
-  tab.click("Step")
-  click_at(tab, resting(25))
+  use_at(tab, :step, 25)
   tab.type("Spigot", "100")
   wait(1s)
   (behind, beyond) = (color_of(tab, resting(6)), color_of(tab, resting(30)))
@@ -140,10 +138,8 @@ test "behind a foot the hose is red and its leak is labeled high up, and beyond 
 
 test "spray is drawn at a new leak, until a foot comes between it and the spigot" {
   tab = open_patio()
-  tab.click("Poke")
-  click_at(tab, resting(38))
-  tab.click("Step")
-  click_at(tab, resting(48))
+  use_at(tab, :poke, 38)
+  use_at(tab, :step, 48)
   tab.type("Spigot", "100")
   wait(1s)
 
@@ -159,10 +155,8 @@ test "a foot and a strip of tape are drawn where they're put, and the hose swell
   tab = open_patio()
   flank = resting(21) + point(0.0, 7.5)
   expect not is_red(color_of(tab, flank))
-  tab.click("Tape")
-  click_at(tab, resting(first_pinhole))
-  tab.click("Step")
-  click_at(tab, resting(30))
+  use_at(tab, :tape, first_pinhole)
+  use_at(tab, :step, 30)
   tab.type("Spigot", "100")
   wait(1s)
   expect is_skin(color_of(tab, resting(30))) and is_red(color_of(tab, flank))
@@ -170,36 +164,29 @@ test "a foot and a strip of tape are drawn where they're put, and the hose swell
 }
 
 test "a tie's knot is drawn between the two legs of its fold" {
-  tab = open_patio()
-  tab.click("Kink")
-  click_at(tab, resting(30))
-  wait(2s)
-  var model = Garden()
-  run(edit model, 1)
-  Tool.kink.apply(edit model, 30, 1)
-  run(edit model, 2)
-  knot = color_of(tab, model.hose.joints[29].mix(model.hose.joints[31], 0.5))
+  var twins = Twins()
+  twins.press(:kink, 30)
+  twins.wait(2s)
+  joints = twins.garden.hose.joints
+  knot = color_of(twins.tab, joints[29].mix(joints[31], 0.5))
   expect (knot.r, knot.g, knot.b) == (213, 195, 250)
 }
 
 test "wherever the pin is pressed, the hole that it makes can be seen" {
   set_time_limit(120s)
-  tab = open_patio()
-  tab.type("Spigot", "0")
+  var twins = Twins()
+  twins.turn(0)
+  twins.wait(1s)
+  (tab, joints) = (twins.tab, twins.garden.hose.joints)
   tab.click("Poke")
-  wait(1s)
-  var model = Garden()
-  run(edit model, 1)
-  model.spigot = 0
-  run(edit model, 1)
-  for joint in model.hose.joints { click_at(tab, joint) }
+  for joint in joints { click_at(tab, joint) }
 
   tab.hover("Start over")
   wait(200ms)
 
   // The chart has a dot for each hole, 5 units to a place. A hole is bluer than brass or rubber.
   var hidden = List<Int>()
-  for place, joint in model.hose.joints {
+  for place, joint in joints {
     if tab.count(css(".chart circle[cx='{5 * place + 2}']")) == 0 { continue }
     color = color_of(tab, joint)
     if color.b < color.r + 30 { hidden.push(place) }
@@ -232,9 +219,6 @@ test "on a phone, the invitation is beside the wheel and not on it" {
   expect is_red(tab.color_at(helpers.canvas, hub.x - 30.0, hub.y + 19.0))
 }
 
-// Rubber under pressure is red, and a blister is pink.
-fn is_blister(color: test_tabs.TestColor) -> Bool { color.r > 240 and color.b > color.g + 40 }
-
 test "a blister is drawn swelling and quivering" {
   set_time_limit(120s)
   tab = open_blocked_patio()
@@ -261,19 +245,15 @@ test "a blister is drawn swelling and quivering" {
 
 test "on a phone, the wheel, a kink and its blister can all be seen" {
   set_time_limit(120s)
-  tab = open_patio()
+  var twins = Twins()
   (width, height) = each((844, 390), (320, 640))
-  tab.resize(width, height)
-  tab.type("Spigot", "100")
-  helpers.press_keys(tab, "2 right right right space tab")
-  var model = Garden()
-  run(edit model, 1)
-  model.spigot = 100
-  Tool.kink.apply(edit model, 33, 1)
+  twins.tab.resize(width, height)
+  twins.turn(100)
+  helpers.press_keys(twins.tab, "2 right right right space tab")
+  Tool.kink.apply(edit twins.garden, 33, 1)
   for _ in 0..2 {
-    wait(2s)
-    run(edit model, 2)
-    joints = model.hose.joints
+    twins.wait(2s)
+    (tab, joints) = (twins.tab, twins.garden.hose.joints)
     knot = color_of(tab, joints[32].mix(joints[34], 0.5))
     expect helpers.is_wheel_in_view(tab) and knot.b > knot.g + 30 and knot.b > knot.r
     expect is_blister(color_of(tab, joints[30]))
@@ -289,10 +269,11 @@ test "a split is drawn as a dark gash, its patch is yellow, and starting over cl
   wait(100ms)
   spot = resting(37)
   for (tool, expected) in [
-    ("Poke", (16, 48, 60)), ("Tape", (255, 210, 62)), ("Poke", (16, 48, 60)),
+    (Tool.poke, (16, 48, 60)),
+    (Tool.tape, (255, 210, 62)),
+    (Tool.poke, (16, 48, 60)),
   ] {
-    tab.click(tool)
-    click_at(tab, spot)
+    use_at(tab, tool, 37)
     wait(100ms)
     color = color_of(tab, spot)
     expect (Int(color.r), Int(color.g), Int(color.b)) == expected
@@ -305,21 +286,14 @@ test "a split is drawn as a dark gash, its patch is yellow, and starting over cl
 
 test "a split that has writhed under the edge of the sandal can still be seen" {
   set_time_limit(120s)
-  tab = open_blocked_patio()
-  var model = Garden()
-  run(edit model, 1)
-  Tool.step.apply(edit model, 40, 1)
-  helpers.run_ticks(edit model, 18)
-  model.spigot = 100
+  var twins = Twins()
+  twins.block(40, 11600ms)
 
   // The gush would hide it too, so the spigot is shut first.
-  wait(11600ms)
-  helpers.run_ticks(edit model, 696)
-  tab.type("Spigot", "0")
-  model.spigot = 0
-  wait(2s)
-  run(edit model, 2)
-  (split, foot) = (model.hose.joints[37], model.meddling.feet[0])
-  expect (split - model.hose.joints[40]).dot(geometry.toward(foot.angle)).abs() < 20.0
-  expect color_of(tab, split).r < 30 and color_of(tab, split).g < 60
+  twins.turn(0)
+  twins.wait(2s)
+  (joints, foot) = (twins.garden.hose.joints, twins.garden.meddling.feet[0])
+  expect (joints[37] - joints[40]).dot(geometry.toward(foot.angle)).abs() < 20.0
+  split = color_of(twins.tab, joints[37])
+  expect split.r < 30 and split.g < 60
 }

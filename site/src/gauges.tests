@@ -1,10 +1,10 @@
 import test_tabs { css, wait }
-import ./garden { Garden, first_pinhole }
+import ./garden { first_pinhole }
 import ./helpers {
-  click_at, end_pressures, flow_in_a_second, open_blocked_patio, open_patio, point_at, resting, run,
+  Twins, click_at, end_pressures, flow_in_a_second, open_blocked_patio, open_patio, point_at,
+  resting, use_at,
 }
 import ./tools { Tool }
-import ./geometry
 
 with test_tabs
 
@@ -12,8 +12,7 @@ with test_tabs
 test "with its leak taped, the hose at full blast shows the figures for a sound one" {
   tab = open_patio()
   expect tab.attribute(css(".chart circle"), "cx") == "62"
-  tab.click("Tape")
-  click_at(tab, resting(first_pinhole))
+  use_at(tab, :tape, first_pinhole)
   tab.type("Spigot", "100")
   expect flow_in_a_second(tab) == [500, 500, 0]
   expect end_pressures(tab) == ["Spigot 240 kPa", "Nozzle 150 kPa"]
@@ -24,8 +23,7 @@ test "with its leak taped, the hose at full blast shows the figures for a sound 
 
 test "poking the same spot twice makes one leak, and the ledger adds up" {
   tab = open_patio()
-  tab.click("Poke")
-  for place in [25, 25, 30] { click_at(tab, resting(place)) }
+  for place in [25, 25, 30] { use_at(tab, :poke, place) }
 
   // Each of the three pinholes has about 26 kPa behind it, and √(26,000 / 80) is 18.
   [entered, by_nozzle, by_leaks] = flow_in_a_second(tab) else panic("there are three figures")
@@ -36,8 +34,7 @@ test "poking the same spot twice makes one leak, and the ledger adds up" {
 // The resistances become 0.64 + 0.36 + 3, which share 60 kPa.
 test "a thumb on the nozzle raises the pressure until it's lifted" {
   tab = open_patio()
-  tab.click("Tape")
-  click_at(tab, resting(first_pinhole))
+  use_at(tab, :tape, first_pinhole)
   tab.click("Thumb")
   point_at(tab, resting(nozzle))
   tab.pointer_down()
@@ -57,29 +54,19 @@ test "a thumbed leak drops off the chart and the ledger, until the thumb is lift
   expect flow_in_a_second(tab)[2] > 0 and tab.count(css(".chart circle")) == 1
 }
 
-// Folding the hose moves it, so this finds where the place ends up.
-fn spot_after(tool: Tool, place: plumbing.Place) -> geometry.Point {
-  var garden = Garden()
-  run(edit garden, 1)
-  tool.apply(edit garden, place, 1)
-  run(edit garden, 2)
-  garden.hose.joints[place]
-}
-
 // With only the pinhole open, the flow is √(60,000 / (0.64 + 12 × 0.006 + 80)), which is 27.
 test "a kink or a foot stops the nozzle, until it's pressed again" {
   set_time_limit(120s)
-  tab = open_patio()
+  var twins = Twins()
   tool = each(Tool.kink, Tool.step)
-  tab.click(tool.label)
-  click_at(tab, resting(30))
-  wait(1s)
-  expect flow_in_a_second(tab) == [27, 0, 27]
-  expect end_pressures(tab) == ["Spigot 60 kPa", "Nozzle 0 kPa"]
-  expect tab.has_text(css(".summary"), "blocks the hose 2.8 m along")
-  click_at(tab, spot_after(tool, 30))
-  wait(1s)
-  expect flow_in_a_second(tab)[0] == 204
+  twins.press(tool, 30)
+  twins.wait(1s)
+  expect twins.flow_in_a_second() == [27, 0, 27]
+  expect end_pressures(twins.tab) == ["Spigot 60 kPa", "Nozzle 0 kPa"]
+  expect twins.tab.has_text(css(".summary"), "blocks the hose 2.8 m along")
+  twins.press(tool, 30)
+  twins.wait(1s)
+  expect twins.flow_in_a_second()[0] == 204
 }
 
 test "a gentle fold kinks a dribble, but full blast blows it open" {
@@ -96,8 +83,7 @@ test "a gentle fold kinks a dribble, but full blast blows it open" {
 
 test "a dare is ticked off when it's done, and stays ticked" {
   tab = open_patio()
-  tab.click("Step")
-  click_at(tab, resting(30))
+  use_at(tab, :step, 30)
   wait(500ms)
   expect tab.is_visible("0 of 8")
   for spigot in ["100", "0"] {

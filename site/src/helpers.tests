@@ -74,8 +74,7 @@ pub fn open_patio() -> BrowserTab {
 // Opens the page, steps on 40, and turns the spigot to 100, so that a blister is starting at 37.
 pub fn open_blocked_patio() -> BrowserTab {
   tab = open_patio()
-  tab.click("Step")
-  click_at(tab, resting(40))
+  use_at(tab, :step, 40)
   wait(300ms)
   tab.type("Spigot", "100")
   tab
@@ -103,11 +102,22 @@ pub fn color_of(tab: BrowserTab, spot: Point) -> TestColor {
   tab.color_at(canvas, pixel.x, pixel.y)
 }
 
+// The colors at 16 points of a circle in the yard.
+pub fn colors_round(tab: BrowserTab, center: Point, radius: F64) -> List<TestColor> {
+  List.filled_by(16, i => color_of(tab, center + toward(0.4 * F64(i)) * radius))
+}
+
 pub fn is_green(color: TestColor) -> Bool { color.g > color.r + 50 }
 
 pub fn is_red(color: TestColor) -> Bool { color.r > color.g + 100 }
 
 pub fn is_skin(color: TestColor) -> Bool { color.r > color.g + 45 and color.g > color.b + 25 }
+
+// Rubber under pressure is red, and a blister is pink.
+pub fn is_blister(color: TestColor) -> Bool { color.r > 240 and color.b > color.g + 40 }
+
+// The color of Undo's ring.
+pub fn is_purple(color: TestColor) -> Bool { color.b > 190 and color.g < 70 }
 
 // Whether the white ring that marks a place is drawn round this spot.
 pub fn is_ringed(tab: BrowserTab, spot: Point) -> Bool {
@@ -129,6 +139,12 @@ pub fn click_at(tab: BrowserTab, spot: Point) {
   point_at(tab, spot)
   tab.pointer_down()
   tab.pointer_up()
+}
+
+// Picks a tool, and clicks a place on a hose that's still at rest.
+pub fn use_at(tab: BrowserTab, tool: Tool, place: Place) {
+  tab.click(tool.label)
+  click_at(tab, resting(place))
 }
 
 // Whether the chart shows leaks at just these places. It has 5 units to a place.
@@ -174,6 +190,11 @@ pub fn Twins.new() -> Twins {
 pub fn Twins.wait(edit self, time: Duration) {
   wait(time)
   run_ticks(edit @garden, time.ms() * ticks_per_second / 1000)
+}
+
+pub fn Twins.flow_in_a_second(edit self) -> List<Int> {
+  run(edit @garden, 1)
+  flow_in_a_second(@tab)
 }
 
 pub fn Twins.turn(edit self, opening: Percent) {

@@ -1,16 +1,11 @@
 import test_tabs { BrowserTab, css, open_blank_tab, wait }
-import ./geometry { point, toward }
+import ./geometry { point }
 import ./helpers {
-  Twins, canvas, click_at, color_of, is_green, flow_in_a_second, leaks_at, ledger,
-  open_blocked_patio, open_patio, resting, splits_at,
+  Twins, canvas, click_at, color_of, colors_round, flow_in_a_second, is_green, is_purple, leaks_at,
+  ledger, open_blocked_patio, open_patio, resting, splits_at, use_at,
 }
 
 with test_tabs
-
-fn use_at(tab: BrowserTab, label: Str, place: Place) {
-  tab.click(label)
-  click_at(tab, resting(place))
-}
 
 test "on a new hose, Undo is grayed out and its keys do nothing" {
   tab = open_patio()
@@ -23,7 +18,7 @@ test "on a new hose, Undo is grayed out and its keys do nothing" {
 test "Undo closes a pinhole while the water runs, and leaves the totals and the list" {
   set_time_limit(120s)
   tab = open_patio()
-  use_at(tab, "Poke", 30)
+  use_at(tab, :poke, 30)
   tab.type("Spigot", "100")
   wait(500ms)
   tab.type("Spigot", "60")
@@ -37,7 +32,7 @@ test "Undo closes a pinhole while the water runs, and leaves the totals and the 
 
 test "Ctrl+Z takes the tape off the first pinhole, and a second one does nothing" {
   tab = open_patio()
-  use_at(tab, "Tape", 12)
+  use_at(tab, :tape, 12)
   tab.type("Spigot", "60")
   expect flow_in_a_second(tab) == [387, 387, 0]
   for _ in 0..2 {
@@ -48,9 +43,9 @@ test "Ctrl+Z takes the tape off the first pinhole, and a second one does nothing
 
 test "each press of Undo takes back one more, and the keys still work once it's grayed out" {
   tab = open_patio()
-  for label in ["Poke", "Tape", "Poke"] { use_at(tab, label, 20) }
+  for tool in [Tool.poke, Tool.tape, Tool.poke] { use_at(tab, tool, 20) }
 
-  use_at(tab, "Poke", 25)
+  use_at(tab, :poke, 25)
   after_each: List<List<Int>> = [[12, 20], [12], [12, 20], [12]]
   for expected in after_each {
     tab.click("Undo")
@@ -64,7 +59,7 @@ test "each press of Undo takes back one more, and the keys still work once it's 
 
 test "a second poke in one place, and tape on the lawn, leave just one thing to take back" {
   tab = open_patio()
-  for _ in 0..2 { use_at(tab, "Poke", 20) }
+  for _ in 0..2 { use_at(tab, :poke, 20) }
 
   tab.click("Tape")
   click_at(tab, point(300.0, 690.0))
@@ -75,8 +70,8 @@ test "a second poke in one place, and tape on the lawn, leave just one thing to 
 
 test "Undo leaves the foot, the spigot and the tool as they are" {
   tab = open_patio()
-  use_at(tab, "Poke", 37)
-  use_at(tab, "Step", 40)
+  use_at(tab, :poke, 37)
+  use_at(tab, :step, 40)
   wait(300ms)
   tab.type("Spigot", "80")
   expect leaks_at(tab, [12, 37])
@@ -91,13 +86,13 @@ test "Undo leaves the foot, the spigot and the tool as they are" {
 
 test "Start over leaves nothing to take back, and Command+Z works on the patio or the slider" {
   tab = open_patio()
-  use_at(tab, "Poke", 20)
+  use_at(tab, :poke, 20)
   expect tab.is_enabled("Undo")
   tab.click("Start over")
   expect tab.is_disabled("Undo")
   wait(1s)
   for focused in [canvas, "Spigot"] {
-    use_at(tab, "Poke", 25)
+    use_at(tab, :poke, 25)
     for key in ["z", "ctrl+shift+z"] { tab.press_in(focused, key) }
 
     expect leaks_at(tab, [12, 25])
@@ -112,8 +107,8 @@ test "Undo stays grayed out after a burst, and after its patch" {
   wait(5s)
   tab.type("Spigot", "0")
   wait(100ms)
-  for (label, splits) in [("Poke", 1), ("Tape", 0), ("Poke", 1)] {
-    use_at(tab, label, 37)
+  for (tool, splits) in [(Tool.poke, 1), (Tool.tape, 0), (Tool.poke, 1)] {
+    use_at(tab, tool, 37)
     expect tab.is_disabled("Undo")
     tab.press("ctrl+z")
     expect tab.count(css(".chart .split")) == splits
@@ -139,14 +134,13 @@ test "Undo passes over a burst, its patch and the pin through that, and closes t
 
 // Whether Undo's purple ring is drawn round this place.
 fn is_marked(tab: BrowserTab, place: Place) -> Bool {
-  color = color_of(tab, resting(place) + point(30.0, 0.0))
-  color.b > 190 and color.g < 70
+  is_purple(color_of(tab, resting(place) + point(30.0, 0.0)))
 }
 
 test "each place that Undo changes is marked for a second, in slow motion too" {
   set_time_limit(120s)
   tab = open_patio()
-  for place in [30, 20] { use_at(tab, "Poke", place) }
+  for place in [30, 20] { use_at(tab, :poke, place) }
 
   tab.type("Spigot", "0")
   tab.click("Slow motion")
@@ -164,14 +158,14 @@ test "each place that Undo changes is marked for a second, in slow motion too" {
 
 test "Start over clears Undo's marks, and the next one has its whole second" {
   tab = open_patio()
-  for place in [30, 20] { use_at(tab, "Poke", place) }
+  for place in [30, 20] { use_at(tab, :poke, place) }
 
   for _ in 0..2 { tab.click("Undo") }
 
   tab.click("Start over")
   wait(700ms)
   expect not is_marked(tab, 20) and not is_marked(tab, 30)
-  use_at(tab, "Poke", 25)
+  use_at(tab, :poke, 25)
   tab.click("Undo")
   wait(800ms)
   expect is_marked(tab, 25)
@@ -179,8 +173,7 @@ test "Start over clears Undo's marks, and the next one has its whole second" {
 
 // Whether all of Undo's ring shows round this spot.
 fn is_wholly_marked(tab: BrowserTab, spot: Point) -> Bool {
-  ring = List.filled_by(16, i => color_of(tab, spot + toward(0.4 * F64(i)) * 30.0))
-  ring.all(color => color.b > 190 and color.g < 70)
+  colors_round(tab, spot, 30.0).all(is_purple)
 }
 
 test "on a phone, a kink's label makes way for Undo's ring, and then comes back" {
@@ -239,8 +232,7 @@ test "wherever the keyboard's cursor is, no label hides any of its ring" {
   for place in reverse 0..30 {
     twins.tab.press_in(canvas, "left")
     twins.wait(100ms)
-    spot = twins.garden.hose.joints[place]
-    ring = List.filled_by(16, i => color_of(twins.tab, spot + toward(0.4 * F64(i)) * 19.0))
+    ring = colors_round(twins.tab, twins.garden.hose.joints[place], 19.0)
     expect (place, ring.all(color => color.r > 200 and color.b > 200)) == (place, true)
   }
 }
@@ -265,7 +257,7 @@ test "on a phone that's held sideways, the patio and the tools stay in sight as 
   tab = open_patio()
   tab.resize(844, 390, pixel_ratio: 2.0)
   wait(100ms)
-  use_at(tab, "Poke", 21)
+  use_at(tab, :poke, 21)
   tab.click("Undo")
   wait(100ms)
   expect is_wholly_marked(tab, resting(21))

@@ -4,8 +4,8 @@ import ./camera { Camera }
 import ./garden { Garden }
 import ./geometry { Point, distance, point, toward }
 import ./helpers {
-  Twins, canvas, click_at, color_of, is_ringed, is_skin, laptop, leaks_at, point_at, splits_at,
-  summary_of, wall_at,
+  Twins, canvas, click_at, color_of, is_blister, is_ringed, is_skin, laptop, leaks_at, patched,
+  point_at, splits_at, summary_of, wall_at,
 }
 import ./plumbing { Place, section_count }
 import ./tools { Tool }
@@ -154,7 +154,7 @@ const tints: List<(Int, Int)> = [(0, 0), (0x3c281e, 24), (0xffd600, 60)]
 
 fn sight_of(color: TestColor) -> Sight? {
   // A blister's pink changes as it grows.
-  if color.r > 240 and color.b > color.g + 40 { return :blister }
+  if is_blister(color) { return :blister }
   colors.first_where(((_, paint)) => tints.any(((tint, percent)) => {
     [(color.r, 16), (color.g, 8), (color.b, 0)].all(((seen, shift)) => {
       mixed = ((paint >> shift) & 255) * (100 - percent) + ((tint >> shift) & 255) * percent
