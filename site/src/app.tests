@@ -3,7 +3,7 @@ import ./garden { first_pinhole }
 import ./geometry { point }
 import ./helpers {
   Twins, canvas, click_at, color_of, end_pressures, flow_in_a_second, is_blister, is_green, is_red,
-  is_skin, ledger, open_blocked_patio, open_patio, resting, summary_of, use_at,
+  is_skin, leaks_at, ledger, open_blocked_patio, open_patio, resting, summary_of, use_at,
 }
 import ./tools { Tool }
 import ./yard
@@ -172,28 +172,31 @@ test "a tie's knot is drawn between the two legs of its fold" {
   expect (knot.r, knot.g, knot.b) == (213, 195, 250)
 }
 
+// Clicks are slow, so each quarter of the hose has a run to itself. They share their end places.
 test "wherever the pin is pressed, the hole that it makes can be seen" {
   set_time_limit(120s)
+  first = each(0, 15, 30, 45)
   var twins = Twins()
   twins.turn(0)
   twins.wait(1s)
   (tab, joints) = (twins.tab, twins.garden.hose.joints)
   tab.click("Poke")
-  for joint in joints { click_at(tab, joint) }
+  for place in first..=first + 15 { click_at(tab, joints[place]) }
 
   tab.hover("Start over")
   wait(200ms)
 
-  // The chart has a dot for each hole, 5 units to a place. A hole is bluer than brass or rubber.
-  var hidden = List<Int>()
-  for place, joint in joints {
-    if tab.count(css(".chart circle[cx='{5 * place + 2}']")) == 0 { continue }
-    color = color_of(tab, joint)
-    if color.b < color.r + 30 { hidden.push(place) }
-  }
+  // The brass takes no hole. A hole is bluer than brass or rubber.
+  holes = List
+    .filled_by(58, i => i + 1)
+    .filter(place => first <= place <= first + 15 or place == first_pinhole)
+  expect leaks_at(tab, holes)
+  hidden = holes.filter(place => {
+    color = color_of(tab, joints[place])
+    color.b < color.r + 30
+  })
 
   expect hidden == []
-  expect tab.count(css(".chart circle")) == 58
 }
 
 test "the spigot invites a turn until it has had one, and again after starting over" {

@@ -36,6 +36,16 @@ test "a pin that's pressed on the brass at either end goes into the bare rubber 
   expect Tool.poke.place_near(garden, garden.hose.joints[pressed]) == poked
 }
 
+test "a pin that's pressed on each place in turn makes all 58 pinholes" {
+  var garden = Garden()
+  for joint in copy garden.hose.joints {
+    place = Tool.poke.place_near(garden, joint) else panic("the press is on the hose")
+    Tool.poke.apply(edit garden, place, 1)
+  }
+
+  expect garden.plumbing.sections.count(section => section.is_leaking()) == 58
+}
+
 test "a hand holds one place, and a place takes one hand" {
   var garden = Garden()
   for (place, id) in [(20, 1), (30, 1), (30, 2), (40, 3)] {
