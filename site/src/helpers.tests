@@ -116,12 +116,17 @@ pub fn is_skin(color: TestColor) -> Bool { color.r > color.g + 45 and color.g > 
 // Rubber under pressure is red, and a blister is pink.
 pub fn is_blister(color: TestColor) -> Bool { color.r > 240 and color.b > color.g + 40 }
 
+// Whether the white ring of the mouse or the keyboard is drawn round this spot.
+pub fn is_ringed(tab: BrowserTab, spot: Point) -> Bool {
+  color_of(tab, spot + point(0.0, 19.0)).b > 240
+}
+
 // The color of Undo's ring.
 pub fn is_purple(color: TestColor) -> Bool { color.b > 190 and color.g < 70 }
 
-// Whether the white ring that marks a place is drawn round this spot.
-pub fn is_ringed(tab: BrowserTab, spot: Point) -> Bool {
-  color_of(tab, spot + point(0.0, 19.0)).b > 240
+// Whether all of Undo's ring shows round this spot.
+pub fn has_whole_undo_ring(tab: BrowserTab, spot: Point) -> Bool {
+  colors_round(tab, spot, 30.0).all(is_purple)
 }
 
 // Whether the wheel's hub and the whole of its rim show. A label's red is darker than the rim's.

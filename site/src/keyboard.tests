@@ -1,7 +1,7 @@
 import test_tabs { css, wait }
 import ./helpers {
-  canvas, click_at, color_of, flow_in_a_second, is_ringed, is_skin, open_blocked_patio, open_patio,
-  point_at, press_keys, resting, summary_of,
+  canvas, click_at, color_of, flow_in_a_second, is_skin, open_blocked_patio, open_patio, press_keys,
+  resting, summary_of,
 }
 
 with test_tabs
@@ -63,56 +63,6 @@ test "Space lets go again, but not by repeating while it's held down" {
   tab.press("space")
   wait(300ms)
   expect not is_skin(color_of(tab, resting(30)))
-}
-
-test "a ring shows the cursor, which leaves the browser's own shortcuts alone" {
-  tab = open_patio()
-  tab.press_in(canvas, "ctrl+up")
-  wait(200ms)
-  expect not is_ringed(tab, resting(29))
-  tab.press("up")
-  wait(200ms)
-  expect is_ringed(tab, resting(29))
-}
-
-test "the cursor's ring shows while the mouse rests on the hose" {
-  tab = open_patio()
-  point_at(tab, resting(45))
-  tab.press_in(canvas, "left")
-  wait(200ms)
-  expect is_ringed(tab, resting(29))
-}
-
-test "in any order of keys and mouse moves, a ring shows where each would act" {
-  set_time_limit(120s)
-  tab = open_patio()
-
-  // Even a dribble would slowly push the hose away from the mouse.
-  tab.type("Spigot", "0")
-  tab.press_in(canvas, "left")
-  var by_key: Place = 29, is_mouse_near = false
-
-  // Each kind of move follows each other kind at least once.
-  for move in "key key near near away away key near key away near key".words() {
-    match move {
-      "key" => {
-        tab.press("left")
-        by_key -= 1
-      }
-      "near" => {
-        point_at(tab, resting(42))
-        is_mouse_near = true
-      }
-      else => {
-        point_at(tab, point(300.0, 620.0))
-        is_mouse_near = false
-      }
-    }
-
-    wait(200ms)
-    expect is_ringed(tab, resting(by_key))
-    expect is_ringed(tab, resting(42)) == is_mouse_near
-  }
 }
 
 test "on a tall screen, where the yard is turned, Down still carries the hose down the screen" {

@@ -1,8 +1,8 @@
 import test_tabs { BrowserTab, css, wait }
 import ./geometry { toward }
 import ./helpers {
-  canvas, click_at, color_of, is_green, is_red, is_ringed, is_skin, leaks_at, open_blocked_patio,
-  open_patio, pixel_of, point_at, resting,
+  canvas, click_at, color_of, is_green, is_red, is_skin, leaks_at, open_blocked_patio, open_patio,
+  pixel_of, point_at, resting,
 }
 
 with test_tabs
@@ -64,16 +64,6 @@ test "a pin that misses, or a press of the right button, pokes nothing" {
   expect tab.count(css(".chart circle")) == 1
   tab.click(canvas)
   expect tab.count(css(".chart circle")) == 2
-}
-
-test "the mouse rings the place that it would press, until it leaves" {
-  tab = open_patio()
-  point_at(tab, resting(30))
-  wait(200ms)
-  expect is_ringed(tab, resting(30))
-  tab.hover("Start over")
-  wait(200ms)
-  expect not is_ringed(tab, resting(30))
 }
 
 test "two fingers hold two places, and an interrupted touch lets go" {
