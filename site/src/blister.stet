@@ -1,5 +1,4 @@
 // Where strained rubber blisters, and how the blister grows and shrinks.
-import ./geometry { Point, point }
 import ./plumbing { Place, is_clear_of_brass, section_count, ticks_per_second }
 import ./section { Pascals, Percent, Section, Wall }
 
@@ -9,11 +8,7 @@ const patch_strain: Pascals = 280_000
 pub const full_growth: Int = 8 * ticks_per_second
 
 // A blister starts at least this many places from every foot, tie and kink.
-const clearance = 3
-
-// How far a blister reaches from its place, as it's drawn, when it's new and when it's full.
-const least_radius = 13.0
-pub const full_radius = 25.0
+pub const clearance = 3
 
 // The ticks that it has grown for, less those that it has shrunk for.
 pub type Growth = Int where 1 <= it <= full_growth
@@ -26,17 +21,6 @@ pub fn Blister.is_half_grown(self) -> Bool { 2 * @growth >= full_growth }
 
 // It's rounded down, so 50 means that a pin would burst it.
 pub fn Blister.percent(self) -> Percent { 100 * @growth / full_growth }
-
-pub fn Blister.radius(self) -> F64 {
-  least_radius + (full_radius - least_radius) * F64(@growth) / F64(full_growth)
-}
-
-// How far it reaches along the hose and across it. It shakes harder as it stretches. Its growth
-// changes on each tick, so that times the quiver, which then slows with the rest of the garden.
-pub fn Blister.radii(self) -> Point {
-  quiver = (0.9 * F64(@growth)).sin() * (1.0 + F64(@percent()) / 50.0)
-  point(@radius() - quiver, @radius() + quiver)
-}
 
 pub fn Blister.is_growing(self, sections: [Section], pressures: [Pascals]) -> Bool {
   is_strained(@place, sections, pressures) and sections[@place].handling.squash == 0

@@ -1,8 +1,9 @@
 // Puts into words what the water is doing.
-import ./blister { Blister, full_radius }
+import ./blister { Blister }
 import ./garden { Garden }
 import ./geometry { Point }
 import ./hose { link_length }
+import ./outlines { full_blister_radius, split_radius }
 import ./plumbing { Place, nozzle, section_count, tape_limit }
 import ./section { Pascals, bend_limit, easing_limit }
 import ./spray { leap_decimeters, leap_meters }
@@ -127,7 +128,13 @@ fn about_blister(garden: Garden, blister: Blister) -> Caption {
   }
 
   text = "Blister {trend}\n{blister.percent()}% to bursting"
-  Caption { text, tone, spot: garden.hose.joints[blister.place], radius: full_radius, height: 60.0 }
+  Caption {
+    text,
+    tone,
+    spot: garden.hose.joints[blister.place],
+    radius: full_blister_radius,
+    height: 60.0,
+  }
 }
 
 fn about_bend(garden: Garden, place: Place) -> Caption {
@@ -157,7 +164,7 @@ fn about_split(garden: Garden, place: Place) -> Caption {
 }
 
 fn at_split(garden: Garden, place: Place, text: Str, tone: Tone) -> Caption {
-  Caption { text, tone, spot: garden.hose.joints[place], radius: hose.split_radius, height: 40.0 }
+  Caption { text, tone, spot: garden.hose.joints[place], radius: split_radius, height: 40.0 }
 }
 
 fn about_leak(garden: Garden, place: Place) -> Caption {
@@ -167,7 +174,7 @@ fn about_leak(garden: Garden, place: Place) -> Caption {
     text: "{decimeters / 10}.{decimeters % 10} m",
     tone: :water,
     spot: garden.hose.joints[place],
-    radius: 5.0,
+    radius: outlines.pinhole.radius,
     height: leap_meters(pressure) * units_per_meter,
   }
 }

@@ -9,9 +9,6 @@ import ./yard
 pub const link_length = 14.0
 pub const radius = 7.0
 
-// A split or its patch is drawn within this distance of its place.
-pub const split_radius = 18.0
-
 // Springs this stiff stay stable only if the steps are short.
 const steps_per_tick = 20
 const step_seconds: F64 = 1.0 / F64(ticks_per_second * steps_per_tick)

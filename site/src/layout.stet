@@ -2,6 +2,7 @@
 import ./camera { Camera, lift }
 import ./captions { Caption }
 import ./geometry { Circle, Point, point }
+import ./outlines
 import ./yard
 
 // The room that a label leaves between itself and what it steps aside for.
@@ -28,7 +29,7 @@ pub fn labels_for(
   size_of: fn(Str) -> Point,
   rings: [Circle] = [],
 ) -> List<Label> {
-  var taken: List<Area> = [area_round(yard.spigot, yard.wheel_radius, camera)]
+  var taken: List<Area> = [area_round(yard.spigot, outlines.wheel_radius, camera)]
   for ring in rings { taken.push(area_round(ring.center, ring.radius, camera)) }
   for caption in captions {
     if caption.tone != :water { taken.push(area_round(caption.spot, caption.radius, camera)) }

@@ -21,9 +21,6 @@ pub data Tie { place: Place, is_clockwise: Bool, degrees: Int = 0 }
 
 pub data Foot { place: Place, angle: F64, squash: Percent = 0 }
 
-// A foot looks larger while it's still coming down.
-pub fn Foot.scale(self) -> F64 { 1.0 + F64(100 - @squash) / 300.0 }
-
 pub type Meddling {
   pub readonly hands: List<Hand> = [],
   pub readonly ties: List<Tie> = [],

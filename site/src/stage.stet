@@ -3,6 +3,7 @@ import browser
 import ./camera { Camera }
 import ./captions { Caption }
 import ./keyboard
+import ./outlines
 import ./paint/picture { Picture, Rings }
 import ./play
 import ./pointers
@@ -15,7 +16,7 @@ const invitation: Caption = Caption {
   text: "Turn me up!",
   tone: :alarm,
   spot: yard.spigot,
-  radius: yard.wheel_radius,
+  radius: outlines.wheel_radius,
   height: 70.0,
 }
 

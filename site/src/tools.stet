@@ -2,8 +2,8 @@
 import ./garden { Garden }
 import ./geometry { Circle, Point, angle_of, distance, distance_to_line, toward }
 import ./history { is_noted }
-import ./hose { split_radius }
 import ./meddling { Foot, Hand, Tie }
+import ./outlines { blister_radius, split_radius }
 import ./plumbing {
   Place, differ_only_in_walls, is_clear_of_brass, is_poked, is_taped, nozzle, section_count,
 }
@@ -130,7 +130,7 @@ fn Tool.damage_near(self, garden: Garden, spot: Point) -> Place? {
 fn damage_radius(garden: Garden, place: Place) -> F64? {
   is_torn = garden.plumbing.sections[place].wall is :split | :patched
   if garden.plumbing.blister is some(blister) and blister.place == place {
-    return max(blister.radius(), split_radius)
+    return max(blister_radius(blister), split_radius)
   }
 
   if is_torn { split_radius } else { none }

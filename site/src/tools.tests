@@ -109,7 +109,8 @@ fn spots_on(tool: Tool, garden: Garden, place: Place) -> List<Point> {
 
 fn is_on_blister(garden: Garden, place: Place, spot: Point) -> Bool {
   blister = garden.plumbing.blister else return false
-  blister.place == place and distance(spot, garden.hose.joints[place]) < blister.radius() + 2.0
+  blister.place == place
+    and distance(spot, garden.hose.joints[place]) < blister_radius(blister) + 2.0
 }
 
 test "however the hose lies, a press anywhere that a foot or a tie shows undoes it" {

@@ -9,7 +9,6 @@ pub const units_per_meter = 150.0
 pub const margin = 34.0
 
 pub const spigot: Point = point(70.0, 350.0)
-pub const wheel_radius = 34.0
 pub const hose_start: Point = point(122.0, 350.0)
 pub const pipe_start: Point = point(margin - 8.0, spigot.y)
 pub const pipe_end: Point = hose_start - point(8.0, 0.0)

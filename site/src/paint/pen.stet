@@ -1,7 +1,7 @@
 // Shapes and tools that all the drawings share.
 import browser
 import math { tau }
-import ../geometry { Point, point }
+import ../geometry { Circle, Line, Oval, Point, Slab, point }
 
 pub type Pen = CanvasRenderingContext2D
 
@@ -58,6 +58,23 @@ pub fn line(pen: Pen, from: Point, to: Point, width: F64, color: Str) {
   pen.begin_path()
   trace_line(pen, from, to)
   stroke(pen, width, color)
+}
+
+// These four draw the shapes that outlines.stet gives.
+pub fn fill_circle(pen: Pen, shape: Circle, color: Str) {
+  disc(pen, shape.center, shape.radius, color)
+}
+
+pub fn fill_oval(pen: Pen, shape: Oval, color: Str, angle: F64 = 0.0) {
+  oval(pen, shape.center, shape.radii.x, shape.radii.y, color, angle: angle)
+}
+
+pub fn fill_slab(pen: Pen, shape: Slab, color: Str) {
+  slab(pen, shape.center - shape.size / 2.0, shape.size, shape.rounding, color)
+}
+
+pub fn fill_line(pen: Pen, shape: Line, color: Str) {
+  line(pen, shape.from, shape.to, shape.width, color)
 }
 
 pub fn trace_line(pen: Pen, from: Point, to: Point) {

@@ -4,9 +4,12 @@ import math
 import ../geometry { Point, angle_of, point }
 import ../hose { Hose }
 import ../meddling { Foot, Hand }
+import ../outlines { ball, heel, sandal_rim, toe_cap }
 import ../plumbing { Place }
 import ../things { Thing }
-import ./pen { Pen, disc, line, oval, placed, shadow_color, shadow_slant, slab, stroke }
+import ./pen {
+  Pen, fill_circle, fill_line, fill_oval, line, placed, shadow_color, shadow_slant, slab, stroke,
+}
 import ./rubber
 
 const skin = "#e9ae83"
@@ -57,11 +60,12 @@ pub fn paint_undo_mark(pen: Pen, spot: Point) {
 
 // A band with a knot in the middle.
 fn paint_tie(pen: Pen, hose: Hose, place: Place) {
-  (from, to) = things.band_ends(hose, place)
-  line(pen, from, to, 6.5, "#3d2470")
-  line(pen, from, to, 4.0, "#a683f0")
-  disc(pen, from.mix(to, 0.5), 5.0, "#3d2470")
-  disc(pen, from.mix(to, 0.5), 3.6, "#d5c3fa")
+  band = outlines.band(hose, place)
+  knot = outlines.knot_of(band)
+  fill_line(pen, band, "#3d2470")
+  fill_line(pen, band.grown(-1.25), "#a683f0")
+  fill_circle(pen, knot, "#3d2470")
+  fill_circle(pen, knot.grown(-1.4), "#d5c3fa")
 }
 
 // A foot is further from its shadow while it's still coming down.
@@ -71,19 +75,20 @@ fn paint_foot(pen: Pen, spot: Point, foot: Foot) {
     pen,
     spot + shadow_slant * (14.0 + height),
     foot.angle,
-    () => paint_sole(pen, 5.0, shadow_color),
+    () => paint_sole(pen, sandal_rim - 1.5, shadow_color),
   )
   placed(pen, spot, foot.angle, () => {
-    pen.scale(foot.scale(), foot.scale())
+    scale = outlines.foot_scale(foot)
+    pen.scale(scale, scale)
     paint_sandaled_foot(pen)
   })
 }
 
 fn paint_sandaled_foot(pen: Pen) {
-  paint_sole(pen, 6.5, "#17628a")
-  oval(pen, point(-1.0, -30.0), 24.0, 26.0, "#17628a")
-  paint_sole(pen, 4.5, "#37b0d8")
-  oval(pen, point(-1.0, -30.0), 22.0, 24.0, "#37b0d8")
+  paint_sole(pen, sandal_rim, "#17628a")
+  fill_oval(pen, toe_cap, "#17628a")
+  paint_sole(pen, sandal_rim - 2.0, "#37b0d8")
+  fill_oval(pen, toe_cap.grown(-2.0), "#37b0d8")
   for (x, y, width) in [
     (-10.0, -43.0, 10.0), (-0.5, -45.0, 6.5), (6.0, -42.0, 6.0), (11.5, -38.0, 5.5),
     (16.0, -32.0, 5.0),
@@ -100,8 +105,8 @@ fn paint_sandaled_foot(pen: Pen) {
 }
 
 fn paint_sole(pen: Pen, rim: F64, color: Str) {
-  oval(pen, point(0.0, -15.0), 18.0 + rim, 22.0 + rim, color)
-  line(pen, point(1.0, 0.0), point(0.0, 34.0), 27.0 + 2.0 * rim, color)
+  fill_oval(pen, ball.grown(rim), color)
+  fill_line(pen, heel.grown(rim), color)
 }
 
 fn paint_fist(pen: Pen) {

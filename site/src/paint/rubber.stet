@@ -2,13 +2,16 @@
 import browser
 import math { tau }
 import ../blister { Blister }
-import ../geometry { Point, angle_of, point, toward }
+import ../geometry { Oval, Point, Slab, angle_of, point }
 import ../hose { Hose }
+import ../outlines { flange, nozzle_collar, nozzle_tip, patch, pinhole, pipe, spoke_width, tape }
 import ../plumbing { Place, Plumbing, nozzle, section_count }
 import ../section { Pascals, Percent, Wall, mains_pressure }
-import ../things
 import ../yard { pipe_end, pipe_start }
-import ./pen { Pen, disc, line, oval, placed, shadow_color, shadow_slant, slab, stroke }
+import ./pen {
+  Pen, disc, fill_circle, fill_line, fill_oval, fill_slab, line, oval, placed, shadow_color,
+  shadow_slant, stroke,
+}
 
 const brass = "#dcae45"
 const dark_brass = "#96701f"
@@ -47,24 +50,25 @@ pub fn paint_wall_at(pen: Pen, hose: Hose, place: Place, wall: Wall) {
 // The rubber pales as it stretches.
 pub fn paint_blister(pen: Pen, hose: Hose, blister: Blister) {
   (spot, angle) = (hose.joints[blister.place], angle_of(hose.direction(blister.place)))
-  (radius, percent) = (blister.radius(), blister.percent())
-  (long, wide) = (blister.radii().x, blister.radii().y)
+  bulge = Oval { ..outlines.bulge(blister), center: spot }
+  (long, wide) = (bulge.radii.x, bulge.radii.y)
   disc(pen, spot, wide + 8.0, "rgb(255 214 0 / 0.6)")
-  oval(pen, spot, long + 2.0, wide + 2.0, "#6e1020", angle: angle)
-  oval(pen, spot, long, wide, "hsl(340 95% {52 + percent / 5}%)", angle: angle)
-  oval(pen, spot - shadow_slant * radius, 0.3 * long, 0.17 * wide, "#fff0f4", angle: -0.65)
+  fill_oval(pen, bulge.grown(outlines.blister_rim), "#6e1020", angle: angle)
+  fill_oval(pen, bulge, "hsl(340 95% {52 + blister.percent() / 5}%)", angle: angle)
+  shine = spot - shadow_slant * outlines.blister_radius(blister)
+  oval(pen, shine, 0.3 * long, 0.17 * wide, "#fff0f4", angle: -0.65)
 }
 
 fn paint_wall(pen: Pen, wall: Wall) {
   match wall {
     :sound => {}
     :holed => {
-      disc(pen, point(0.0, 0.0), 5.0, "#d9f3ff")
-      disc(pen, point(0.0, 0.0), 3.0, "#10303c")
+      fill_circle(pen, pinhole, "#d9f3ff")
+      fill_circle(pen, pinhole.grown(-2.0), "#10303c")
     }
     :taped => {
-      slab(pen, point(-8.0, -10.0), point(16.0, 20.0), 2.5, "#565e66")
-      slab(pen, point(-7.0, -9.0), point(14.0, 18.0), 2.0, "#c3cad1")
+      fill_slab(pen, tape, "#565e66")
+      fill_slab(pen, tape.inside(1.0, rounding: 2.0), "#c3cad1")
       for x in [-4.0, 1.0] {
         line(pen, point(x, -8.0), point(x + 3.0, 8.0), 1.0, "#89929b")
       }
@@ -77,8 +81,8 @@ fn paint_wall(pen: Pen, wall: Wall) {
 
 // It's longer than a pinhole's strip of gray tape, and striped like a warning.
 fn paint_patch(pen: Pen) {
-  slab(pen, point(-15.0, -12.0), point(30.0, 24.0), 4.0, "#26282b")
-  slab(pen, point(-13.5, -10.5), point(27.0, 21.0), 3.0, "#ffd23e")
+  fill_slab(pen, patch, "#26282b")
+  fill_slab(pen, patch.inside(1.5, rounding: 3.0), "#ffd23e")
   for x in [-6.5, 6.5] {
     line(pen, point(x - 3.0, -9.5), point(x + 3.0, 9.5), 4.0, "#26282b")
   }
@@ -87,10 +91,10 @@ fn paint_patch(pen: Pen) {
 // A dark gash, with pale lips of torn rubber.
 fn paint_split(pen: Pen) {
   pen.begin_path()
-  for corner in things.gash { pen.line_to(corner.x, corner.y) }
+  for corner in outlines.gash { pen.line_to(corner.x, corner.y) }
   pen.close_path()
-  stroke(pen, 6.0, "#5c1410")
-  stroke(pen, 3.5, "#ffd9c4")
+  stroke(pen, outlines.lip_width, "#5c1410")
+  stroke(pen, outlines.lip_width - 2.5, "#ffd9c4")
   pen.fill_style = "#10303c"
   pen.fill()
 }
@@ -120,10 +124,16 @@ fn trace_section(pen: Pen, hose: Hose, place: Place, offset: Point) {
 }
 
 fn paint_nozzle(pen: Pen) {
-  slab(pen, point(-6.0, -6.0), point(18.0, 12.0), 3.0, dark_brass)
-  slab(pen, point(-6.0, -4.5), point(16.0, 9.0), 2.0, brass)
-  slab(pen, point(-16.0, -10.5), point(19.0, 21.0), 4.0, dark_brass)
-  slab(pen, point(-14.5, -9.0), point(16.0, 18.0), 3.0, brass)
+  fill_slab(pen, nozzle_tip, dark_brass)
+  face = Slab {
+    center: nozzle_tip.center - point(1.0, 0.0),
+    size: nozzle_tip.size - point(2.0, 3.0),
+    rounding: 2.0,
+  }
+
+  fill_slab(pen, face, brass)
+  fill_slab(pen, nozzle_collar, dark_brass)
+  fill_slab(pen, nozzle_collar.inside(1.5, rounding: 3.0), brass)
   for x in [-11.0, -6.5, -2.0] { line(pen, point(x, -6.5), point(x, 6.5), 1.5, bright_brass) }
 }
 
@@ -132,27 +142,32 @@ pub fn paint_spigot(pen: Pen, opening: Percent) {
     pen,
     pipe_start + shadow_slant * 12.0,
     yard.hose_start + shadow_slant * 12.0,
-    18.0,
+    pipe.width - 1.0,
     shadow_color,
   )
-  disc(pen, pipe_start, 17.0, "#6f7778")
-  line(pen, pipe_start, pipe_end, 19.0, dark_brass)
-  line(pen, pipe_start, pipe_end, 15.0, brass)
+  fill_circle(pen, flange, "#6f7778")
+  fill_line(pen, pipe, dark_brass)
+  fill_line(pen, pipe.grown(-2.0), brass)
   placed(pen, pipe_end, tau / 2.0, () => paint_nozzle(pen))
 
-  angle = things.wheel_angle(opening)
-  placed(pen, yard.spigot + shadow_slant * 22.0, angle, () => paint_wheel(pen, 8.0, shadow_color))
-  placed(pen, yard.spigot, angle, () => paint_wheel(pen, 9.0, "#8c1d18"))
-  placed(pen, yard.spigot, angle, () => paint_wheel(pen, 5.5, "#e5452f"))
+  angle = outlines.wheel_angle(opening)
+  placed(
+    pen,
+    yard.spigot + shadow_slant * 22.0,
+    angle,
+    () => paint_wheel(pen, spoke_width - 1.0, shadow_color),
+  )
+  placed(pen, yard.spigot, angle, () => paint_wheel(pen, spoke_width, "#8c1d18"))
+  placed(pen, yard.spigot, angle, () => paint_wheel(pen, spoke_width - 3.5, "#e5452f"))
   disc(pen, yard.spigot, 9.0, dark_brass)
   disc(pen, yard.spigot, 6.5, bright_brass)
 }
 
 fn paint_wheel(pen: Pen, thickness: F64, color: Str) {
   pen.begin_path()
-  pen.arc(0, 0, 29, 0, tau)
-  for spoke in 0..5 {
-    tip = toward(tau * F64(spoke) / 5.0) * 29.0
+  pen.arc(0, 0, outlines.spoke_length, 0, tau)
+  for spoke in 0..outlines.spoke_count {
+    tip = outlines.spoke_tip(spoke, 0.0)
     pen.move_to(0, 0)
     pen.line_to(tip.x, tip.y)
   }
