@@ -3,6 +3,7 @@ import widgets/shortcuts { Command }
 import ./geometry { Point, point }
 import ./play
 import ./plumbing { Place, nozzle, section_count }
+import ./presses
 import ./tools { Tool }
 
 // Browsers never give a pointer this id.
@@ -63,7 +64,7 @@ fn next_place(direction: Point) -> Place? {
   here = place_in_use()
   var places = List<Place>()
   for place in 0..section_count {
-    if play.tool.suits(play.scene, place) { places.push(place) }
+    if presses.suits(play.tool, play.scene, place) { places.push(place) }
   }
 
   if direction.x + direction.y > 0.0 {

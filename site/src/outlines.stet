@@ -100,6 +100,11 @@ pub fn is_on_tie(spot: Point, band: Line) -> Bool {
   band.contains(spot) or knot_of(band).contains(spot)
 }
 
+// A press in here has just missed the tie.
+pub fn near_tie(hose: Hose, place: Place) -> Line {
+  Line { from: hose.joints[place - 1], to: hose.joints[place + 1], width: 24.0 }
+}
+
 // A bare foot is a ball and a heel. Its sandal has a rim round those, and a cap under the toes.
 pub const ball: Oval = Oval { center: point(0.0, -15.0), radii: point(18.0, 22.0) }
 pub const heel: Line = Line { from: point(1.0, 0.0), to: point(0.0, 34.0), width: 27.0 }
@@ -114,6 +119,12 @@ pub fn is_on_sandal(spot: Point, foot: Foot) -> Bool {
   toe_cap.contains(planted)
     or ball.grown(sandal_rim).contains(planted)
     or heel.grown(sandal_rim).contains(planted)
+}
+
+// A press in here has just missed the sandal that stands on this spot of the yard.
+pub fn near_sandal(spot: Point, foot: Foot) -> Line {
+  to_heel = toward(foot.angle).perpendicular() * heel.to.y
+  Line { from: spot - to_heel, to: spot + to_heel, width: heel.grown(sandal_rim + 5.0).width }
 }
 
 pub const flange: Circle = Circle { center: yard.pipe_start, radius: 17.0 }

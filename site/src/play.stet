@@ -4,6 +4,7 @@ import ./dares { Dares }
 import ./garden { Garden }
 import ./geometry { Point }
 import ./plumbing { Place, ticks_per_second }
+import ./presses
 import ./section { Degrees, Percent }
 import ./tools { Tool }
 import ./yard
@@ -106,7 +107,7 @@ pub fn use_tool(id: Int, place: Place) {
 
 // Uses the tool on whatever part of the hose is near this spot.
 pub fn reach(id: Int, spot: Point) {
-  if @tool.place_near(@scene, spot) is some(place) {
+  if presses.place_near(@tool, @scene, spot) is some(place) {
     _ = @open_hands.swap_remove(id)
     use_tool(id, place)
     @scene.meddling.move_hand(id, spot)

@@ -3,6 +3,7 @@ import math { tau }
 import ./camera { Camera }
 import ./geometry { Point, distance, point, turn_between }
 import ./play
+import ./presses
 import ./yard
 
 // A press on the wheel that strays less than this is a click. It's in CSS pixels, since a finger
@@ -17,13 +18,13 @@ var wheel_grips = Map<Int, WheelGrip>()
 // Where the mouse is, while it's over the canvas with no button down.
 pub var hover: Point? = none
 
-pub live is_over_wheel = @hover is some(spot) and play.tool.works_wheel(play.scene, spot)
+pub live is_over_wheel = @hover is some(spot) and presses.works_wheel(play.tool, play.scene, spot)
 
 pub fn press(event: PointerEvent) {
   if event.button != 0 { return }
   spot = spot_of(event)
   @hover = none
-  if play.tool.works_wheel(play.scene, spot) {
+  if presses.works_wheel(play.tool, play.scene, spot) {
     @wheel_grips[event.id] = :pressed(spot)
   } else {
     play.reach(event.id, spot)

@@ -1,17 +1,167 @@
-// Where a press lands among the things on the hose, as the page draws them.
 import test_tabs { TestColor, css }
 import ./camera { Camera }
-import ./garden { Garden }
-import ./geometry { Point, distance, point, toward }
+import ./garden { first_pinhole }
+import ./geometry { point, toward }
 import ./helpers {
-  Twins, canvas, click_at, color_of, is_blister, is_ringed, is_skin, laptop, leaks_at, patched,
-  point_at, splits_at, summary_of, wall_at,
+  Twins, blistered, canvas, click_at, color_of, is_blister, is_ringed, is_skin, laptop, leaks_at,
+  patched, point_at, run, run_ticks, splits_at, summary_of, wall_at,
 }
-import ./plumbing { Place, section_count }
-import ./tools { Tool }
-import ./yard
+import ./outlines { blister_radius }
+import ./section { Percent }
 
-with test_tabs
+test "a press finds the nearest place that suits the tool" {
+  garden = Garden()
+  beside_hole = garden.hose.joints[first_pinhole + 2]
+  expect place_near(:poke, garden, beside_hole) == first_pinhole + 2
+  expect place_near(:tape, garden, beside_hole) == first_pinhole
+  expect place_near(:thumb, garden, garden.hose.joints[nozzle - 2]) == nozzle
+  expect place_near(:tape, garden, garden.hose.joints[30]) is none
+  expect place_near(:hold, garden, point(300.0, 650.0)) is none
+}
+
+test "a press reaches 55 units from the hose" {
+  garden = Garden()
+  tip = garden.hose.joints[nozzle]
+  expect place_near(:hold, garden, tip + garden.hose.direction(nozzle) * 54.0) == nozzle
+  expect place_near(:hold, garden, tip + garden.hose.direction(nozzle) * 56.0) is none
+}
+
+test "a pin that's pressed on the brass at either end goes into the bare rubber beside it" {
+  garden = Garden()
+  (pressed, poked) = each((0, 1), (nozzle, nozzle - 2))
+  expect place_near(:poke, garden, garden.hose.joints[pressed]) == poked
+}
+
+test "a pin that's pressed on each place in turn makes all 58 pinholes" {
+  var garden = Garden()
+  for joint in copy garden.hose.joints {
+    place = place_near(:poke, garden, joint) else panic("the press is on the hose")
+    Tool.poke.apply(edit garden, place, 1)
+  }
+
+  expect garden.plumbing.sections.count(section => section.is_leaking()) == 58
+}
+
+// A foot lies across the hose, so one end of this one is close to the far leg of the fold.
+test "a press on a foot's heel or toes lifts it, even where another part of the hose is nearer" {
+  var garden = Garden()
+  Tool.kink.apply(edit garden, 30, 1)
+  run(edit garden, 2)
+  Tool.step.apply(edit garden, 25, 1)
+  run(edit garden, 1)
+  to_end = point(0.0, each(-40.0, 40.0)).rotate(toward(garden.meddling.feet[0].angle))
+  expect place_near(:step, garden, garden.hose.joints[25] + to_end) == 25
+}
+
+// Spots on a sandal as it's drawn, from the toes to the heel, and on the band of a tie.
+fn spots_on(tool: Tool, garden: Garden, place: Place) -> List<Point> {
+  joints = garden.hose.joints
+  if tool == :kink {
+    return [-0.2, 0.5, 1.2].map(t => joints[place - 1].mix(joints[place + 1], t))
+  }
+
+  turn = toward(garden.meddling.feet[0].angle)
+  [(0.0, -54.0), (-22.0, -30.0), (20.0, -30.0), (0.0, 0.0), (18.0, 34.0), (0.0, 52.0)].map(
+    ((x, y)) => joints[place] + point(x, y).rotate(turn)
+  )
+}
+
+fn is_on_blister(garden: Garden, place: Place, spot: Point) -> Bool {
+  blister = garden.plumbing.blister else return false
+  blister.place == place
+    and distance(spot, garden.hose.joints[place]) < blister_radius(blister) + 2.0
+}
+
+test "however the hose lies, a press anywhere that a foot or a tie shows undoes it" {
+  set_time_limit(120s)
+  tool = each(Tool.kink, Tool.step)
+  var thrashing = Garden()
+  thrashing.spigot = 100
+  for _ in 0..12 {
+    run(edit thrashing, 1)
+    for place in 4..=56 by 4 {
+      var garden = copy thrashing
+      tool.apply(edit garden, place, 1)
+      run(edit garden, 1)
+      for spot in spots_on(tool, garden, place) {
+        // The blister behind a foot is drawn over the sandal.
+        is_covered = tool == :step and is_on_blister(garden, place - 3, spot)
+        expect place_near(tool, garden, spot) == if is_covered { place - 3 } else { place }
+      }
+    }
+  }
+}
+
+test "a press on the bare hose beside a foot or a tie makes another" {
+  var garden = Garden()
+  tool = each(Tool.kink, Tool.step)
+  tool.apply(edit garden, 30, 1)
+  run(edit garden, 1)
+  for place in [25, 35] {
+    expect place_near(tool, garden, garden.hose.joints[place]) == place
+  }
+}
+
+test "a pin or a foot that's pressed anywhere on a blister or a split lands on that" {
+  (seconds, radius) = each((0, 13.0), (7, 23.0), (9, 15.0))
+  garden = blistered(seconds: seconds)
+  for eighth in 0..8 {
+    spot = garden.hose.joints[37] + toward(0.8 * F64(eighth)) * radius
+    for tool in [Tool.poke, Tool.step] { expect place_near(tool, garden, spot) == 37 }
+  }
+
+  for tool in [Tool.poke, Tool.step] {
+    expect place_near(tool, garden, garden.hose.joints[35]) == 35
+  }
+}
+
+test "where two sandals overlap, a press lifts the later, and the other where it shows" {
+  var garden = blistered(seconds: 1)
+  Tool.step.apply(edit garden, 37, 1)
+  joints = copy garden.hose.joints
+
+  // A foot that's still coming down is drawn larger, and covers more of the other.
+  expect place_near(:step, garden, joints[38].mix(joints[39], 0.9)) == 37
+  run_ticks(edit garden, 13)
+  expect place_near(:step, garden, joints[38].mix(joints[39], 0.45)) == 37
+  expect place_near(:step, garden, joints[38].mix(joints[39], 0.9)) == 40
+}
+
+test "a pin that's pressed on the end of a patch reopens it" {
+  garden = patched()
+  expect place_near(:poke, garden, garden.hose.joints[each(36, 38)]) == 37
+}
+
+test "a pin or a foot that just misses a patch still goes to it, but not from 19 units away" {
+  var garden = Garden()
+  run(edit garden, 1)
+  Tool.step.apply(edit garden, 40, 1)
+  for (opening, seconds) in [(15, 1), (100, 9), (0, 2)] {
+    garden.spigot = Percent(opening)
+    run(edit garden, seconds)
+  }
+
+  Tool.tape.apply(edit garden, 37, 1)
+  Tool.step.apply(edit garden, 40, 1)
+  run(edit garden, 2)
+  joints = garden.hose.joints
+  for (units, expected) in [(17.0, 37), (19.0, 36)] {
+    spot = joints[37] + (joints[36] - joints[37]).normalize_or_zero() * units
+    expect not things.all(garden).any(thing => thing.covers(garden.hose, spot))
+    for tool in [Tool.poke, Tool.step] { expect place_near(tool, garden, spot) == expected }
+  }
+}
+
+test "just off a split, the pin and a foot go to it, but a thumb and tape go to a nearer pinhole" {
+  var garden = blistered(seconds: 5)
+  for place in [37, 36] { Tool.poke.apply(edit garden, place, 1) }
+
+  spot = garden.hose.joints[36] + garden.hose.direction(37).perpendicular() * -8.0
+  expect [Tool.poke, :step, :thumb, :tape].map(tool => place_near(tool, garden, spot))
+    == [some(37), some(37), some(36), some(36)]
+}
+
+// The rest play the page, and compare presses with what it draws.
 
 // There's a foot on 40, and the tape on 37 lies over one end of a patch at 36.
 fn tape_over_patch() -> Twins {
@@ -27,7 +177,8 @@ fn tape_over_patch() -> Twins {
   twins
 }
 
-test "a pin on a strip of tape goes through that, and not through the patch beneath it" {
+test "a pin on a strip of tape goes through that, and not through the patch beneath it"
+    with test_tabs {
   set_time_limit(4m)
   twins = tape_over_patch()
   (tab, joints) = (twins.tab, twins.garden.hose.joints)
@@ -57,7 +208,8 @@ fn sandal_by_wheel() -> Twins {
   twins
 }
 
-test "Step lifts a foot that's by the wheel and leaves the spigot alone, and then works the wheel" {
+test "Step lifts a foot that's by the wheel and leaves the spigot alone, and then works the wheel"
+    with test_tabs {
   set_time_limit(4m)
   var twins = sandal_by_wheel()
   twins.turn(60)
@@ -94,7 +246,8 @@ fn summary_of_flow(edit twins: Twins) -> Text {
   summary_of(twins.tab)
 }
 
-test "a foot that's pressed on a patch beside the spigot lands on it, and can be lifted again" {
+test "a foot that's pressed on a patch beside the spigot lands on it, and can be lifted again"
+    with test_tabs {
   set_time_limit(4m)
   var twins = patch_behind_foot(4)
   heel = point(0.0, 40.0).rotate(toward(twins.garden.meddling.feet[0].angle))
@@ -109,7 +262,8 @@ test "a foot that's pressed on a patch beside the spigot lands on it, and can be
   expect summary_of_flow(edit twins) == "The nozzle is only dribbling."
 }
 
-test "a foot that's pressed on a patch beside the other foot lands on it, and leaves the other down" {
+test "a foot that's pressed on a patch beside the other foot lands on it, and leaves the other down"
+    with test_tabs {
   set_time_limit(4m)
   var twins = patch_behind_foot(40)
   joints = copy twins.garden.hose.joints
@@ -121,7 +275,8 @@ test "a foot that's pressed on a patch beside the other foot lands on it, and le
   expect summary_of_flow(edit twins).starts_with("A foot blocks the hose 3.7 m along.")
 }
 
-test "Step lifts a foot from just off its heel, and does nothing from a little further" {
+test "Step lifts a foot from just off its heel, and does nothing from a little further"
+    with test_tabs {
   set_time_limit(120s)
   var twins = Twins()
   twins.press(:step, 30)
@@ -222,13 +377,14 @@ fn expect_true_presses(take twins: Twins, middle: Place, reach: F64, in_sight: [
       .min_by(at => (at - middle).abs())
     for tool in tools_for(sight) {
       for spot in spots {
-        expect (tool, sight, tool.place_near(garden, spot)) == (tool, sight, place)
+        expect (tool, sight, place_near(tool, garden, spot)) == (tool, sight, place)
       }
     }
   }
 }
 
-test "a press goes to what shows, where tape or a pinhole lies over a patch or a split" {
+test "a press goes to what shows, where tape or a pinhole lies over a patch or a split"
+    with test_tabs {
   set_time_limit(4m)
   var twins = tape_over_patch()
   is_poked = each(false, true)
@@ -239,7 +395,7 @@ test "a press goes to what shows, where tape or a pinhole lies over a patch or a
   expect_true_presses(twins, 36, 26.0, if is_poked { [:split, :pinhole] } else { [:patch, :tape] })
 }
 
-test "a press goes to what shows, where a patch lies over tape" {
+test "a press goes to what shows, where a patch lies over tape" with test_tabs {
   set_time_limit(4m)
   var twins = Twins()
   for tool in [Tool.poke, Tool.tape] { twins.press(tool, 36) }
@@ -252,7 +408,7 @@ test "a press goes to what shows, where a patch lies over tape" {
   expect_true_presses(twins, 37, 26.0, [:patch, :tape])
 }
 
-test "a press goes to what shows, where a big blister lies over tape and a sandal" {
+test "a press goes to what shows, where a big blister lies over tape and a sandal" with test_tabs {
   set_time_limit(4m)
   var twins = Twins()
   for tool in [Tool.poke, Tool.tape] { twins.press(tool, 35) }
@@ -261,7 +417,7 @@ test "a press goes to what shows, where a big blister lies over tape and a sanda
   expect_true_presses(twins, 38, 60.0, [:blister, :tape, :sandal])
 }
 
-test "a press goes to what shows, where a split has writhed over a sandal" {
+test "a press goes to what shows, where a split has writhed over a sandal" with test_tabs {
   set_time_limit(4m)
   var twins = Twins()
   twins.block(40, 11600ms)
@@ -270,7 +426,7 @@ test "a press goes to what shows, where a split has writhed over a sandal" {
   expect_true_presses(twins, 37, 30.0, [:split, :sandal])
 }
 
-test "a press goes to what shows, where tape lies over the blister behind a tie" {
+test "a press goes to what shows, where tape lies over the blister behind a tie" with test_tabs {
   set_time_limit(4m)
   var twins = Twins()
   for tool in [Tool.poke, Tool.tape] { twins.press(tool, 29) }
@@ -301,12 +457,12 @@ fn expect_true_wheel(take twins: Twins, in_sight: [Sight]) {
 
   for (spot, shown) in sights {
     sight = shown else continue
-    used = Tool.all.filter(tool => not tool.works_wheel(twins.garden, spot))
+    used = Tool.all.filter(tool => not works_wheel(tool, twins.garden, spot))
     expect (sight, used) == (sight, tools_by_wheel(sight))
   }
 }
 
-test "by the wheel, a sandal and a blister take just the tools that act on them" {
+test "by the wheel, a sandal and a blister take just the tools that act on them" with test_tabs {
   set_time_limit(4m)
   var twins = sandal_by_wheel()
   twins.turn(100)
@@ -314,7 +470,7 @@ test "by the wheel, a sandal and a blister take just the tools that act on them"
   expect_true_wheel(twins, [:sandal, :blister])
 }
 
-test "by the wheel, a tie takes just Kink" {
+test "by the wheel, a tie takes just Kink" with test_tabs {
   set_time_limit(4m)
   var twins = Twins()
   twins.turn(0)
@@ -324,7 +480,8 @@ test "by the wheel, a tie takes just Kink" {
   expect_true_wheel(twins, [:tie])
 }
 
-test "under the wheel, a patch, tape or a split takes its tools just where it shows" {
+test "under the wheel, a patch, tape or a split takes its tools just where it shows"
+    with test_tabs {
   set_time_limit(4m)
   var twins = tape_over_patch()
   twins.press(:step, 40)

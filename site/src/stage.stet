@@ -7,6 +7,7 @@ import ./outlines
 import ./paint/picture { Picture, Rings }
 import ./play
 import ./pointers
+import ./presses
 import ./yard
 
 // Denser screens cost much more to fill, and look no better in motion.
@@ -27,7 +28,7 @@ live shown_captions = if play.has_turned_spigot {
 }
 
 live marked = if pointers.hover is some(spot) and not pointers.is_over_wheel {
-  play.tool.place_near(play.scene, spot)
+  presses.place_near(play.tool, play.scene, spot)
 } else {
   none
 }

@@ -2,10 +2,10 @@
 // picture and the presses both go by this order, so that a press lands on what the player sees.
 import ./blister { Blister, clearance }
 import ./garden { Garden }
-import ./geometry { Point, angle_of, toward }
+import ./geometry { Point, angle_of, distance, toward }
 import ./hose { Hose }
 import ./meddling { Foot }
-import ./outlines
+import ./outlines { blister_radius, split_radius }
 import ./plumbing { Place }
 import ./section { Percent, Wall }
 
@@ -13,37 +13,35 @@ pub type Thing = blister(Blister) | wall(Place, Wall) | spigot(Percent) | tie(Pl
 
 // What's drawn under the pots and the cat, from the bottom up.
 pub fn low(garden: Garden) -> List<Thing> {
-  var all = List<Thing>()
-  if garden.plumbing.blister is some(blister) { all.push(:blister(blister)) }
+  var pile = List<Thing>()
+  if garden.plumbing.blister is some(blister) { pile.push(:blister(blister)) }
   for place, section in garden.plumbing.sections {
-    if section.wall != :sound { all.push(:wall(place, section.wall)) }
+    if section.wall != :sound { pile.push(:wall(place, section.wall)) }
   }
 
-  all.push(:spigot(garden.spigot))
-  all
+  pile.push(:spigot(garden.spigot))
+  pile
 }
 
 // What's drawn over them.
 pub fn high(garden: Garden) -> List<Thing> {
   feet = garden.meddling.feet
-  var all = garden.meddling.ties.map(tie => Thing.tie(tie.place))
-  for foot in feet { all.push(:sandal(foot)) }
+  var pile = garden.meddling.ties.map(tie => Thing.tie(tie.place))
+  for foot in feet { pile.push(:sandal(foot)) }
 
   // A blister forms as close behind a foot as it can, and a writhing hose swings that place under
   // the sandal. So any damage there is drawn again.
   for foot in feet {
     behind = foot.place - clearance
     if feet.any(other => other.place == behind) { continue }
-    all.append(low(garden).filter(thing => thing.place() == behind and thing.is_damage()))
+    pile.append(low(garden).filter(thing => thing.place() == behind and thing.is_damage()))
   }
 
-  all
+  pile
 }
 
-// All that's drawn at this spot, from the bottom up.
-pub fn at(garden: Garden, spot: Point) -> List<Thing> {
-  (low(garden) + high(garden)).filter(thing => thing.covers(garden.hose, spot))
-}
+// Both of those, from the bottom up.
+pub fn all(garden: Garden) -> List<Thing> { low(garden) + high(garden) }
 
 pub fn Thing.place(self) -> Place {
   match self {
@@ -56,7 +54,8 @@ pub fn Thing.place(self) -> Place {
 
 pub fn Thing.is_damage(self) -> Bool { self is :blister(_) | :wall(_, :split | :patched) }
 
-fn Thing.covers(self, hose: Hose, spot: Point) -> Bool {
+// Whether it's drawn at this spot.
+pub fn Thing.covers(self, hose: Hose, spot: Point) -> Bool {
   offset = spot - hose.joints[@place()]
   along_hose = offset.rotate(toward(-angle_of(hose.direction(@place()))))
   match self {
@@ -65,5 +64,17 @@ fn Thing.covers(self, hose: Hose, spot: Point) -> Bool {
     :spigot(opening) => outlines.is_on_spigot(spot, opening)
     :tie(place) => outlines.is_on_tie(spot, outlines.band(hose, place))
     :sandal(foot) => outlines.is_on_sandal(offset.rotate(toward(-foot.angle)), foot)
+  }
+}
+
+// Whether a press here is close enough to have just missed it.
+pub fn Thing.is_near(self, hose: Hose, spot: Point) -> Bool {
+  joint = hose.joints[@place()]
+  match self {
+    :blister(blister) => distance(spot, joint) < max(blister_radius(blister), split_radius)
+    :wall(_, _) => @is_damage() and distance(spot, joint) < split_radius
+    :spigot(_) => false
+    :tie(place) => outlines.near_tie(hose, place).contains(spot)
+    :sandal(foot) => outlines.near_sandal(joint, foot).contains(spot)
   }
 }

@@ -1,49 +1,16 @@
 import ./garden { first_pinhole }
-import ./geometry { point, toward }
+import ./geometry { distance, point }
 import ./helpers { blistered, growth, is_near_kilopascals, patched, run, run_ticks, wall_at }
-import ./plumbing { nozzle }
+import ./plumbing { nozzle, section_count }
 import ./section
-
-test "a press finds the nearest place that suits the tool" {
-  garden = Garden()
-  beside_hole = garden.hose.joints[first_pinhole + 2]
-  expect Tool.poke.place_near(garden, beside_hole) == first_pinhole + 2
-  expect Tool.tape.place_near(garden, beside_hole) == first_pinhole
-  expect Tool.thumb.place_near(garden, garden.hose.joints[nozzle - 2]) == nozzle
-  expect Tool.tape.place_near(garden, garden.hose.joints[30]) is none
-  expect Tool.hold.place_near(garden, point(300.0, 650.0)) is none
-}
-
-test "a press reaches 55 units from the hose" {
-  garden = Garden()
-  tip = garden.hose.joints[nozzle]
-  expect Tool.hold.place_near(garden, tip + garden.hose.direction(nozzle) * 54.0) == nozzle
-  expect Tool.hold.place_near(garden, tip + garden.hose.direction(nozzle) * 56.0) is none
-}
 
 test "a pin goes through tape, which takes no thumb" {
   var garden = Garden()
   Tool.tape.apply(edit garden, first_pinhole, 1)
-  expect not Tool.thumb.suits(garden, first_pinhole)
+  expect not presses.suits(:thumb, garden, first_pinhole)
   Tool.poke.apply(edit garden, first_pinhole, 1)
   run(edit garden, 1)
   expect garden.plumbing.left_by_leaks > 0
-}
-
-test "a pin that's pressed on the brass at either end goes into the bare rubber beside it" {
-  garden = Garden()
-  (pressed, poked) = each((0, 1), (nozzle, nozzle - 2))
-  expect Tool.poke.place_near(garden, garden.hose.joints[pressed]) == poked
-}
-
-test "a pin that's pressed on each place in turn makes all 58 pinholes" {
-  var garden = Garden()
-  for joint in copy garden.hose.joints {
-    place = Tool.poke.place_near(garden, joint) else panic("the press is on the hose")
-    Tool.poke.apply(edit garden, place, 1)
-  }
-
-  expect garden.plumbing.sections.count(section => section.is_leaking()) == 58
 }
 
 test "a hand holds one place, and a place takes one hand" {
@@ -81,66 +48,6 @@ test "undoing one of two blockages leaves the other" {
   tool.apply(edit garden, undone, 1)
   run(edit garden, 2)
   expect garden.plumbing.first_blockage() == left
-}
-
-// A foot lies across the hose, so one end of this one is close to the far leg of the fold.
-test "a press on a foot's heel or toes lifts it, even where another part of the hose is nearer" {
-  var garden = Garden()
-  Tool.kink.apply(edit garden, 30, 1)
-  run(edit garden, 2)
-  Tool.step.apply(edit garden, 25, 1)
-  run(edit garden, 1)
-  to_end = point(0.0, each(-40.0, 40.0)).rotate(toward(garden.meddling.feet[0].angle))
-  expect Tool.step.place_near(garden, garden.hose.joints[25] + to_end) == 25
-}
-
-// Spots on a sandal as it's drawn, from the toes to the heel, and on the band of a tie.
-fn spots_on(tool: Tool, garden: Garden, place: Place) -> List<Point> {
-  joints = garden.hose.joints
-  if tool == :kink {
-    return [-0.2, 0.5, 1.2].map(t => joints[place - 1].mix(joints[place + 1], t))
-  }
-
-  turn = toward(garden.meddling.feet[0].angle)
-  [(0.0, -54.0), (-22.0, -30.0), (20.0, -30.0), (0.0, 0.0), (18.0, 34.0), (0.0, 52.0)].map(
-    ((x, y)) => joints[place] + point(x, y).rotate(turn)
-  )
-}
-
-fn is_on_blister(garden: Garden, place: Place, spot: Point) -> Bool {
-  blister = garden.plumbing.blister else return false
-  blister.place == place
-    and distance(spot, garden.hose.joints[place]) < blister_radius(blister) + 2.0
-}
-
-test "however the hose lies, a press anywhere that a foot or a tie shows undoes it" {
-  set_time_limit(120s)
-  tool = each(Tool.kink, Tool.step)
-  var thrashing = Garden()
-  thrashing.spigot = 100
-  for _ in 0..12 {
-    run(edit thrashing, 1)
-    for place in 4..=56 by 4 {
-      var garden = copy thrashing
-      tool.apply(edit garden, place, 1)
-      run(edit garden, 1)
-      for spot in spots_on(tool, garden, place) {
-        // The blister behind a foot is drawn over the sandal.
-        is_covered = tool == :step and is_on_blister(garden, place - 3, spot)
-        expect tool.place_near(garden, spot) == if is_covered { place - 3 } else { place }
-      }
-    }
-  }
-}
-
-test "a press on the bare hose beside a foot or a tie makes another" {
-  var garden = Garden()
-  tool = each(Tool.kink, Tool.step)
-  tool.apply(edit garden, 30, 1)
-  run(edit garden, 1)
-  for place in [25, 35] {
-    expect tool.place_near(garden, garden.hose.joints[place]) == place
-  }
 }
 
 test "a foot chokes the nozzle little by little, and is planted in a fifth of a second" {
@@ -374,56 +281,6 @@ test "a pin reopens a patch, with or without a small blister, and does nothing t
   before = copy garden.plumbing
   Tool.poke.apply(edit garden, 37, 2)
   expect garden.plumbing == before
-}
-
-test "a pin or a foot that's pressed anywhere on a blister or a split lands on that" {
-  (seconds, radius) = each((0, 13.0), (7, 23.0), (9, 15.0))
-  garden = blistered(seconds: seconds)
-  for eighth in 0..8 {
-    spot = garden.hose.joints[37] + toward(0.8 * F64(eighth)) * radius
-    for tool in [Tool.poke, Tool.step] { expect tool.place_near(garden, spot) == 37 }
-  }
-
-  for tool in [Tool.poke, Tool.step] {
-    expect tool.place_near(garden, garden.hose.joints[35]) == 35
-  }
-}
-
-test "where two sandals overlap, a press lifts the later, and the other where it shows" {
-  var garden = blistered(seconds: 1)
-  Tool.step.apply(edit garden, 37, 1)
-  joints = copy garden.hose.joints
-
-  // A foot that's still coming down is drawn larger, and covers more of the other.
-  expect Tool.step.place_near(garden, joints[38].mix(joints[39], 0.9)) == 37
-  run_ticks(edit garden, 13)
-  expect Tool.step.place_near(garden, joints[38].mix(joints[39], 0.45)) == 37
-  expect Tool.step.place_near(garden, joints[38].mix(joints[39], 0.9)) == 40
-}
-
-test "a pin that's pressed on the end of a patch reopens it" {
-  garden = patched()
-  expect Tool.poke.place_near(garden, garden.hose.joints[each(36, 38)]) == 37
-}
-
-test "a pin or a foot that just misses a patch still goes to it, but not from 19 units away" {
-  var garden = Garden()
-  run(edit garden, 1)
-  Tool.step.apply(edit garden, 40, 1)
-  for (opening, seconds) in [(15, 1), (100, 9), (0, 2)] {
-    garden.spigot = section.Percent(opening)
-    run(edit garden, seconds)
-  }
-
-  Tool.tape.apply(edit garden, 37, 1)
-  Tool.step.apply(edit garden, 40, 1)
-  run(edit garden, 2)
-  joints = garden.hose.joints
-  for (units, expected) in [(17.0, 37), (19.0, 36)] {
-    spot = joints[37] + (joints[36] - joints[37]).normalize_or_zero() * units
-    expect things.at(garden, spot).is_empty()
-    for tool in [Tool.poke, Tool.step] { expect tool.place_near(garden, spot) == expected }
-  }
 }
 
 test "the second foot can stand on a blister beside the first, but not on the bare hose there" {
