@@ -1,16 +1,17 @@
 // The whole scene as one plain value, which moves on a tick at a time.
 import ./cat { Cat }
 import ./flowers { Flowers }
-import ./geometry { Point, toward }
+import ./geometry { Point }
 import ./history { Press, leads_to }
 import ./hose { Gush, Hose, Loads }
+import ./jets { jet_at }
 import ./meddling { Meddling }
 import ./plumbing {
   Place, Plumbing, blisters_by_the_rule, differ_only_in_walls, nozzle, section_count,
   wall_after_tick,
 }
-import ./section { Handling, Percent, Wall, obeys_kink_rule }
-import ./spray { Aim, Jet, Pattern, Spray }
+import ./section { Handling, Percent, obeys_kink_rule }
+import ./spray { Jet, Pattern, Spray }
 import ./wetness { Wetness }
 import ./yard
 
@@ -223,7 +224,9 @@ pub fn Garden.tick(edit self) {
     invariant every done in 0..place { @has_squirted(done, before) }
 
     milliliters = @plumbing.released[place]
-    if milliliters > 0 { @spray.squirt(@jet(place, before), milliliters) }
+    if milliliters > 0 {
+      @spray.squirt(jet_at(place, @plumbing, before, @hose), milliliters)
+    }
   }
 }
 
@@ -283,38 +286,4 @@ fn Garden.handling(self, place: Place) -> Handling {
     is_thumbed: @meddling.is_thumbed(place),
     is_tied: @meddling.is_tied(place),
   }
-}
-
-fn Garden.jet(self, place: Place, before: Hose) -> Jet {
-  section = @plumbing.sections[place]
-  Jet {
-    pattern: pattern_of(section.wall, section.handling.is_thumbed),
-    pressure: @plumbing.pressures[place],
-    from: aim_of(before, place, section.wall),
-    to: aim_of(@hose, place, section.wall),
-  }
-}
-
-table pattern_of(wall: Wall, is_thumbed: Bool) -> Pattern {
-  :nozzle or :split | true  => :fan
-  :nozzle           | false => :stream
-  :split            | false => :gush
-  _                 | _     => :fountain
-}
-
-// The nozzle points along the hose, a split across it, and the pinholes lean to alternate sides.
-fn aim_of(hose: Hose, place: Place, wall: Wall) -> Aim {
-  along = hose.direction(place)
-  if place == nozzle {
-    return Aim { position: hose.joints[place] + along * 10.0, direction: along }
-  }
-
-  side = if place % 2 == 0 { 1.0 } else { -1.0 }
-  direction = if wall == :split {
-    hose.gush_direction(place)
-  } else {
-    along.rotate(toward(0.7 * side))
-  }
-
-  Aim { position: hose.joints[place], direction }
 }
