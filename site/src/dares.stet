@@ -5,6 +5,7 @@ import ./hose { neck }
 import ./plumbing { Place, nozzle }
 import ./section { Percent, easing_limit }
 import ./spray { leap_decimeters }
+import ./tools { Tool }
 import ./yard
 
 const whipping_speed = 900.0
@@ -27,10 +28,20 @@ pub type Dares {
   pub readonly done: Set<Dare> = Set(),
   // There's one for each tie that kinks the hose, by its place and angle.
   chokes: Map<(Place, Int), Choke> = Map(),
+  has_patched_at_full_blast: Bool = false,
 }
 
 pub fn Dares.new() -> Dares { Dares {} }
 
+// Sees a tool just before it's used, since the spigot may be turned before the next tick.
+pub fn Dares.watch_tool(edit self, tool: Tool, garden: Garden, place: Place) {
+  water = garden.plumbing
+  is_patching =
+    tool == :tape and water.sections[place].wall == :split and not water.refuses_tape(place)
+  if is_patching and garden.spigot == 100 { @has_patched_at_full_blast = true }
+}
+
+// Sees the garden after each tick.
 pub fn Dares.watch(edit self, garden: Garden) {
   for dare in Dare.all {
     if not @done.has(dare) and @is_met(dare, garden) { _ = @done.add(dare) }
@@ -66,7 +77,7 @@ fn Dares.is_met(self, dare: Dare, garden: Garden) -> Bool {
       (fold, choke) => water.sections[fold.0].kink == 0 and garden.spigot > choke.spigot
     )
     :burst => water.bursts > 0
-    :patch => garden.has_patched_at_full_blast
+    :patch => @has_patched_at_full_blast
     :wake_cat => garden.cat.is_running()
     :water_pots => garden.flowers.count_in_bloom() == yard.pots.size
   }

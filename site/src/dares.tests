@@ -2,7 +2,6 @@ import ./captions
 import ./garden { first_pinhole }
 import ./geometry { point }
 import ./helpers { blistered, carry_nozzle }
-import ./tools { Tool }
 
 fn play(edit garden: Garden, edit dares: Dares, spigot: Percent, seconds: Int) {
   garden.spigot = spigot
@@ -214,17 +213,28 @@ test "the hose counts as burst by pressure or by a pin, but not when a blister m
   expect dares.done.has(:burst)
 }
 
+// As play.use_tool does.
+fn use_tool(edit garden: Garden, edit dares: Dares, tool: Tool, place: Place) {
+  dares.watch_tool(tool, garden, place)
+  tool.apply(edit garden, place, 1)
+}
+
 test "a patch counts only if the spigot is fully open as the tape sticks" {
   var garden = blistered(seconds: 9), dares = Dares()
   (taped_at, then) = each((10, 100), (99, 100), (100, 100), (100, 0))
 
   // Neither tape that won't stick nor tape on a pinhole counts.
-  for place in [37, first_pinhole] { Tool.tape.apply(edit garden, place, 1) }
+  for place in [37, first_pinhole] { use_tool(edit garden, edit dares, :tape, place) }
 
   if taped_at > 10 { Tool.step.apply(edit garden, 20, 1) }
   play(edit garden, edit dares, taped_at, 1)
   expect not dares.done.has(:patch)
-  Tool.tape.apply(edit garden, 37, 1)
+
+  // Nor does another tool, on a split that would take tape.
+  use_tool(edit garden, edit dares, :poke, 37)
+  play(edit garden, edit dares, taped_at, 1)
+  expect not dares.done.has(:patch)
+  use_tool(edit garden, edit dares, :tape, 37)
   play(edit garden, edit dares, then, 1)
   expect garden.plumbing.sections[37].wall == :patched
   expect dares.done.has(:patch) == (taped_at == 100)

@@ -26,8 +26,6 @@ pub type Garden {
   pub readonly wetness: Wetness = Wetness(),
   pub readonly flowers: Flowers = Flowers(),
   pub readonly cat: Cat = Cat(),
-  // This is noted as the tape goes on, since the spigot may be turned before the next tick.
-  pub readonly has_patched_at_full_blast: Bool = false,
   // What Undo can take back, with the latest last.
   pub readonly history: List<Press> = [],
 }
@@ -66,8 +64,6 @@ pub fn Garden.poke(edit self, place: Place) {
 
 pub fn Garden.tape(edit self, place: Place) {
   found = @plumbing.sections[place].wall
-  is_patching = found == :split and not @plumbing.refuses_tape(place)
-  if is_patching and @spigot == 100 { @has_patched_at_full_blast = true }
   @plumbing.tape(place)
   press = Press { place, found, left: @plumbing.sections[place].wall }
   if press.can_be_undone() { @history.push(press) }

@@ -101,6 +101,7 @@ pub fn choose(chosen: Tool) {
 }
 
 pub fn use_tool(id: Int, place: Place) {
+  @progress.watch_tool(@tool, @scene, place)
   @tool.apply(edit @scene, place, id)
   @failed_tape = if @tool == :tape and @scene.plumbing.refuses_tape(place) { place } else { none }
 }
