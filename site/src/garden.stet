@@ -2,7 +2,7 @@
 import ./cat { Cat }
 import ./flowers { Flowers }
 import ./geometry { Point }
-import ./history { Press, leads_to }
+import ./history { Press, leads_to, press_and_note }
 import ./hose { Gush, Hose, Loads }
 import ./jets { jet_at }
 import ./meddling { Meddling }
@@ -56,17 +56,11 @@ pub fn Garden.new() -> Garden {
 }
 
 pub fn Garden.poke(edit self, place: Place) {
-  found = @plumbing.sections[place].wall
-  @plumbing.poke(place)
-  press = Press { place, found, left: @plumbing.sections[place].wall }
-  if press.can_be_undone() { @history.push(press) }
+  press_and_note(Plumbing.poke, place, edit @plumbing, edit @history)
 }
 
 pub fn Garden.tape(edit self, place: Place) {
-  found = @plumbing.sections[place].wall
-  @plumbing.tape(place)
-  press = Press { place, found, left: @plumbing.sections[place].wall }
-  if press.can_be_undone() { @history.push(press) }
+  press_and_note(Plumbing.tape, place, edit @plumbing, edit @history)
 }
 
 // Takes back the latest press that it can, and returns the place that it changed.

@@ -1,13 +1,26 @@
 // The pokes and pieces of tape that Undo can take back.
-import ./plumbing { Place }
+import ./plumbing { Place, Plumbing }
 import ./section { Section, Wall }
 
 // One use of the pin or the tape, with the wall that it found and the wall that it left.
 pub data Press { place: Place, found: Wall, left: Wall }
 
+// Uses the pin or the tape on this place, and adds that to the history if it can be undone.
+pub fn press_and_note(
+  act: fn(edit Plumbing, Place),
+  place: Place,
+  edit water: Plumbing,
+  edit history: List<Press>,
+) {
+  found = water.sections[place].wall
+  act(edit water, place)
+  press = Press { place, found, left: water.sections[place].wall }
+  if press.can_be_undone() { history.push(press) }
+}
+
 // Only a blister or the pin may split the hose, and only tape may mend it. So a press that left a
 // split or a patch is for good.
-pub fn Press.can_be_undone(self) -> Bool { @left != @found and @left is :holed | :taped }
+fn Press.can_be_undone(self) -> Bool { @left != @found and @left is :holed | :taped }
 
 // The presses that count, in the README's words and not the code's: a new pinhole, tape over one,
 // and the pin through that tape.
