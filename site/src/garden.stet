@@ -136,12 +136,6 @@ pub fn Garden.tick(edit self) {
     )
   }
 
-  // Straightening the hose always eases a kink.
-  claim every place, was in old @plumbing.sections {
-    kink = @plumbing.sections[place].kink
-    if @hose.bend(place) <= 30 { kink == 0 or kink < was.kink }
-  }
-
   // The hose never leaves the spigot, or slips out from under a foot.
   claim identical(@hose.joints[0], (old @hose.joints)[0])
   claim every foot in @meddling.feet {

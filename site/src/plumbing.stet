@@ -2,7 +2,7 @@
 // enters during a tick pushes the same amount out during that tick.
 import ./blister { Blister, after_tick, obeys_blister_rule }
 import ./flow
-import ./section { Handling, Pascals, Percent, Section, Wall, bend_limit, obeys_kink_rule }
+import ./section { Handling, Pascals, Percent, Section, Wall, obeys_kink_rule }
 import ./shares
 
 pub const ticks_per_second = 60
@@ -108,20 +108,10 @@ pub fn Plumbing.tick(edit self, spigot: Percent, handlings: [Handling]) {
     (units * @drawn() - (@entered - old @entered) * @outflow(i)).abs() < max(@drawn(), 1)
   }
 
-  // A kink forms or deepens where the bend beats the pressure inside, and nowhere else.
-  claim every i in 0..section_count {
-    (@sections[i].kink > (old @sections)[i].kink)
-      == (handlings[i].bend > bend_limit((old @pressures)[i]) and (old @sections)[i].kink < 100)
-  }
-
-  // Otherwise it keeps its depth while the bend is within 6° of the limit, and eases below that.
+  // A kink forms or deepens where the bend beats the pressure inside, and nowhere else. It keeps
+  // its depth while the bend is within 6° of the limit, and eases below that.
   claim every i, section in @sections {
     obeys_kink_rule((old @sections)[i].kink, section.kink, handlings[i].bend, (old @pressures)[i])
-  }
-
-  // Straightening the hose always eases a kink, whatever the pressure.
-  claim every i, section in @sections {
-    if handlings[i].bend <= 30 { section.kink == 0 or section.kink < (old @sections)[i].kink }
   }
 
   // A blister answers to the pressures that the tick leaves.

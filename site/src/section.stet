@@ -57,6 +57,17 @@ pub spec fn obeys_kink_rule(was: Percent, now: Percent, bend: Degrees, pressure:
   }
 }
 
+// What follows from that rule, on any tick that obeys it.
+pub proof fn kinks_follow_the_bend(was: Percent, now: Percent, bend: Degrees, pressure: Pascals) {
+  require obeys_kink_rule(was, now, bend, pressure)
+
+  // A kink forms or deepens where the bend beats the pressure inside, and nowhere else.
+  claim (now > was) == (bend > bend_limit(pressure) and was < 100)
+
+  // Straightening the hose always eases a kink, whatever the pressure.
+  claim if bend <= 30 { now == 0 or now < was }
+}
+
 // How much of the bore is left for water to pass through.
 pub fn Section.opening(self) -> Percent { 100 - max(@kink, @handling.squash) }
 
