@@ -8,10 +8,10 @@ import ./jets { jet_at }
 import ./meddling { Meddling }
 import ./plumbing {
   Place, Plumbing, blisters_by_the_rule, differ_only_in_walls, nozzle, section_count,
-  wall_after_tick,
 }
-import ./section { Handling, Percent, obeys_kink_rule }
-import ./spray { Jet, Pattern, Spray }
+import ./section { Handling, Percent }
+import ./spray { Spray }
+import ./tick_rules
 import ./wetness { Wetness }
 import ./yard
 
@@ -95,103 +95,31 @@ pub fn Garden.undo(edit self) -> Place? {
 }
 
 pub fn Garden.tick(edit self) {
+  // The player's hands, feet and ties.
+  claim tick_rules.keeps_hands_and_feet(old self, self)
+  claim tick_rules.keeps_hose_pinned(old self, self)
+  claim tick_rules.presses_feet_down(old self, self)
+  claim tick_rules.squeezes_under_feet(self)
+  claim tick_rules.feels_just_the_player(self)
+
   // The water runs once, from the spigot as it's set.
   claim Plumbing.tick.calls.size == 1
   claim before Plumbing.tick(_, spigot, _) { spigot == old @spigot }
+  claim tick_rules.counts_what_came_out(old self, self)
+  claim tick_rules.releases_only_at_outlets(old self, self)
+  claim tick_rules.stops_at_planted_feet(self)
 
-  // Hands and feet stay as the player left them, so the claims below are about those.
-  claim identical(@meddling.hands, old @meddling.hands)
-  claim @meddling.feet.map(foot => foot.place) == (old @meddling.feet).map(foot => foot.place)
-
-  // The only wall that changes is that of a full blister, which splits.
-  claim every place, section in @plumbing.sections {
-    section.wall == wall_after_tick(old @plumbing, place)
-  }
-
+  // Kinks, blisters and splits.
+  claim tick_rules.kinks_by_the_rule(old self, self)
   claim blisters_by_the_rule(old @plumbing, @plumbing)
+  claim tick_rules.splits_only_a_full_blister(old self, self)
+  claim tick_rules.spares_a_relieved_hose(old self, self)
+  claim tick_rules.takes_tape_once_shut(old self, self)
 
-  // Nothing beyond a full blockage is harmed, and the player can always save the hose, by turning
-  // the spigot below 70%. A blister that's there in either case is the old one, and has shrunk.
-  claim if @plumbing.blister is some(now) {
-    is_cut_off = any place in 0..now.place { @plumbing.sections[place].is_blocked() }
-    if is_cut_off or old @spigot < 70 {
-      old @plumbing.blister is some(was) and was.place == now.place and now.growth < was.growth
-    }
-  }
-
-  // No split is beyond mending, since shutting the spigot lets tape stick anywhere.
-  claim every place in 0..section_count { old @spigot > 0 or not @plumbing.refuses_tape(place) }
-
-  // The totals grow by just what came out on this tick.
-  claim @plumbing.left_by_nozzle == old @plumbing.left_by_nozzle + @plumbing.released[nozzle]
-  claim @plumbing.left_by_leaks == old @plumbing.left_by_leaks + @plumbing.released[..nozzle].sum()
-
-  // Each kink answers to the bend of the hose as it now lies, and the pressure that was in it.
-  claim every place, was in old @plumbing.sections {
-    obeys_kink_rule(
-      was.kink,
-      @plumbing.sections[place].kink,
-      @hose.bend(place),
-      (old @plumbing.pressures)[place],
-    )
-  }
-
-  // The hose never leaves the spigot, or slips out from under a foot.
-  claim identical(@hose.joints[0], (old @hose.joints)[0])
-  claim every foot in @meddling.feet {
-    identical(@hose.joints[foot.place], (old @hose.joints)[foot.place])
-  }
-
-  // A foot presses harder on each tick, until it's planted.
-  claim every i, was in old @meddling.feet {
-    @meddling.feet[i].squash > was.squash or @meddling.feet[i].squash == 100
-  }
-
-  // A foot squeezes the place that it's on, and nothing gets past once it's planted.
-  claim every foot in @meddling.feet {
-    @plumbing.sections[foot.place].handling.squash == foot.squash
-  }
-
-  claim every foot in @meddling.feet {
-    every place in foot.place + 1..section_count {
-      if foot.squash == 100 {
-        @plumbing.released[place] == 0 and @plumbing.pressures[place] == 0
-      }
-    }
-  }
-
-  // Water leaves only by the nozzle, a bare pinhole or a split with no foot on it, and only while
-  // the spigot is open.
-  claim every place, section in @plumbing.sections {
-    is_underfoot = @meddling.feet.any(foot => foot.place == place)
-    is_thumbed = @meddling.hands.any(hand => hand.place == place and hand.is_thumbing)
-    is_open = section.wall == :split or (section.wall == :holed and not is_thumbed)
-    if @plumbing.released[place] > 0 {
-      old @spigot > 0 and (place == nozzle or (is_open and not is_underfoot))
-    }
-  }
-
-  // Nothing but a foot squashes the hose, and nothing but a thumb thumbs it.
-  claim every place, section in @plumbing.sections {
-    (section.handling.squash > 0) == @meddling.feet.any(foot => foot.place == place)
-      and section.handling.is_thumbed
-        == @meddling.hands.any(hand => hand.place == place and hand.is_thumbing)
-  }
-
-  // The blister's rule is told of each tie, and of no other.
-  claim every place, section in @plumbing.sections {
-    section.handling.is_tied == @meddling.ties.any(tie => tie.place == place)
-  }
-
-  // Each outlet that released water squirts just that much, and nothing else squirts.
-  claim every place in 0..section_count { @has_squirted(place, old @hose) }
-  claim every Spray.squirt(_, jet, milliliters) returned _ {
-    any place, released in @plumbing.released {
-      released > 0 and milliliters == released and @is_jet_of(place, jet, old @hose)
-    }
-  }
-
-  // Each milliliter that enters is one more drop, and a drop leaves the air only by splashing.
+  // The spray. Each milliliter that enters is one more drop, which leaves the air only by
+  // splashing.
+  claim every place in 0..section_count { tick_rules.has_squirted(self, place, old @hose) }
+  claim tick_rules.squirts_nothing_else(self, old @hose)
   claim @spray.drops.size + Wetness.splash.calls.size
     == old @spray.drops.size + @plumbing.entered - old @plumbing.entered
 
@@ -205,45 +133,13 @@ pub fn Garden.tick(edit self) {
   spec still_flying = @spray.drops.size
   for place in 0..section_count {
     invariant @spray.drops.size == still_flying + @plumbing.released[..place].sum()
-    invariant every done in 0..place { @has_squirted(done, before) }
+    invariant every done in 0..place { tick_rules.has_squirted(self, done, before) }
 
     milliliters = @plumbing.released[place]
     if milliliters > 0 {
       @spray.squirt(jet_at(place, @plumbing, before, @hose), milliliters)
     }
   }
-}
-
-spec fn Garden.has_squirted(self, place: Place, before: Hose) -> Bool {
-  released = @plumbing.released[place]
-  released == 0
-    or any Spray.squirt(_, jet, milliliters) returned _ {
-      milliliters == released and @is_jet_of(place, jet, before)
-    }
-}
-
-// Whether a jet has this outlet's pressure and pattern, and follows it from where it was before.
-spec fn Garden.is_jet_of(self, place: Place, jet: Jet, before: Hose) -> Bool {
-  section = @plumbing.sections[place]
-  pattern: Pattern = if section.wall == :holed {
-    :fountain
-  } else if section.handling.is_thumbed {
-    :fan
-  } else if place == nozzle {
-    :stream
-  } else {
-    :gush
-  }
-
-  jet.pressure == @plumbing.pressures[place]
-    and jet.pattern == pattern
-    and identical(jet.from.position, mouth_of(before, place))
-    and identical(jet.to.position, mouth_of(@hose, place))
-}
-
-spec fn mouth_of(hose: Hose, place: Place) -> Point {
-  joint = hose.joints[place]
-  if place < nozzle { joint } else { joint + hose.direction(nozzle) * 10.0 }
 }
 
 fn Garden.splash(edit self, landing: Point) {
