@@ -13,11 +13,12 @@ import ./yard { units_per_meter }
 const snaking_flow = 230
 pub const thrashing_flow = 340
 
-pub type Tone = water | alarm | calm
+// A leak's label gives its leap. The others warn of something, or say that it's under control.
+pub type Kind = leak | alarm | calm
 
 // Words to show over a spot in the yard, at some height above it. What they're about is drawn
 // within `radius` of that spot. A long text is broken into lines, so that it fits on a phone.
-pub data Caption { text: Text, tone: Tone, spot: Point, radius: F64, height: F64 }
+pub data Caption { text: Text, kind: Kind, spot: Point, radius: F64, height: F64 }
 
 // A few sentences about the hose as a whole.
 pub fn summary(garden: Garden) -> Text {
@@ -121,16 +122,16 @@ pub fn captions(garden: Garden, refused: Place? = none) -> List<Caption> {
 }
 
 fn about_blister(garden: Garden, blister: Blister) -> Caption {
-  (trend, tone) = if is_growing(garden, blister) {
-    ("swelling", Tone.alarm)
+  (trend, kind) = if is_growing(garden, blister) {
+    ("swelling", Kind.alarm)
   } else {
-    ("shrinking", Tone.calm)
+    ("shrinking", Kind.calm)
   }
 
   text = "Blister {trend}\n{blister.percent()}% to bursting"
   Caption {
     text,
-    tone,
+    kind,
     spot: garden.hose.joints[blister.place],
     radius: full_blister_radius,
     height: 60.0,
@@ -140,10 +141,10 @@ fn about_blister(garden: Garden, blister: Blister) -> Caption {
 fn about_bend(garden: Garden, place: Place) -> Caption {
   section = garden.plumbing.sections[place]
   pressure = garden.plumbing.pressures[place]
-  (verdict, tone) = if section.kink > 0 {
-    ("Kinked: {section.kink}% shut,", Tone.alarm)
+  (verdict, kind) = if section.kink > 0 {
+    ("Kinked: {section.kink}% shut,", Kind.alarm)
   } else {
-    ("Open:", Tone.calm)
+    ("Open:", Kind.calm)
   }
 
   // A kink outlasts the bend that made it, and then that limit no longer explains it.
@@ -154,17 +155,17 @@ fn about_bend(garden: Garden, place: Place) -> Caption {
   }
 
   text = "{verdict} bent {section.handling.bend}°\n{reason}"
-  Caption { text, tone, spot: garden.hose.joints[place], radius: 18.0, height: 30.0 }
+  Caption { text, kind, spot: garden.hose.joints[place], radius: 18.0, height: 30.0 }
 }
 
 // It gives the pressure, since that decides whether tape will stick.
 fn about_split(garden: Garden, place: Place) -> Caption {
-  tone = if garden.plumbing.refuses_tape(place) { Tone.alarm } else { Tone.calm }
-  at_split(garden, place, "Split: {kilopascals(garden.plumbing.pressures[place])}", tone)
+  kind = if garden.plumbing.refuses_tape(place) { Kind.alarm } else { Kind.calm }
+  at_split(garden, place, "Split: {kilopascals(garden.plumbing.pressures[place])}", kind)
 }
 
-fn at_split(garden: Garden, place: Place, text: Str, tone: Tone) -> Caption {
-  Caption { text, tone, spot: garden.hose.joints[place], radius: split_radius, height: 40.0 }
+fn at_split(garden: Garden, place: Place, text: Str, kind: Kind) -> Caption {
+  Caption { text, kind, spot: garden.hose.joints[place], radius: split_radius, height: 40.0 }
 }
 
 fn about_leak(garden: Garden, place: Place) -> Caption {
@@ -172,7 +173,7 @@ fn about_leak(garden: Garden, place: Place) -> Caption {
   decimeters = leap_decimeters(pressure)
   Caption {
     text: "{decimeters / 10}.{decimeters % 10} m",
-    tone: :water,
+    kind: :leak,
     spot: garden.hose.joints[place],
     radius: outlines.pinhole.radius,
     height: leap_meters(pressure) * units_per_meter,

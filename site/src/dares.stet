@@ -67,11 +67,12 @@ fn Dares.remember_kinks(edit self, garden: Garden) {
 
 fn Dares.is_met(self, dare: Dare, garden: Garden) -> Bool {
   water = garden.plumbing
-  is_gushing = water.outflow(nozzle) >= thrashing_flow
+  is_nozzle_strong = water.outflow(nozzle) >= thrashing_flow
   match dare {
-    :thrash => is_gushing and garden.hose.velocity(nozzle).length() > whipping_speed
-    :tame =>
-      is_gushing and garden.spigot == 100 and garden.meddling.hands.any(hand => hand.place >= neck)
+    :thrash => is_nozzle_strong and garden.hose.velocity(nozzle).length() > whipping_speed
+    :tame => is_nozzle_strong
+      and garden.spigot == 100
+      and garden.meddling.hands.any(hand => hand.place >= neck)
     :leap => highest_leap_decimeters(garden) >= 20
     :unkink => @chokes.any(
       (fold, choke) => water.sections[fold.0].kink == 0 and garden.spigot > choke.spigot

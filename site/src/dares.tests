@@ -30,7 +30,7 @@ test "a dribble earns nothing, and then each dare is earned by doing it" {
 test "a near miss earns no dare" {
   var garden = Garden(), dares = Dares()
 
-  // The nozzle gushes, but it's held still, and the spigot isn't quite full.
+  // The nozzle is strong, but it's held still, and the spigot isn't quite full.
   Tool.hold.apply(edit garden, 58, 1)
   play(edit garden, edit dares, 99, 2)
   expect not dares.done.has(:thrash) and not dares.done.has(:tame)

@@ -103,7 +103,7 @@ test "the chart marks 350 kPa, and a blister that grows more slowly in slow moti
   expect tab.attribute(css(".chart .blister"), "cx") == "187"
   expect tab.has_text(css(".summary"), "to relieve the blister")
 
-  // A second of slow motion undoes only two fifths of that growth.
+  // A second of slow motion shrinks away only two fifths of that growth.
   tab.click("Slow motion")
   tab.type("Spigot", "50")
   wait(2300ms)

@@ -32,7 +32,7 @@ pub fn labels_for(
   var taken: List<Area> = [area_round(yard.spigot, outlines.wheel_radius, camera)]
   for ring in rings { taken.push(area_round(ring.center, ring.radius, camera)) }
   for caption in captions {
-    if caption.tone != :water { taken.push(area_round(caption.spot, caption.radius, camera)) }
+    if caption.kind != :leak { taken.push(area_round(caption.spot, caption.radius, camera)) }
   }
 
   var labels = List<Label>()
@@ -40,8 +40,8 @@ pub fn labels_for(
     wanted = area_over(caption, size_of(caption.text) / 2.0, camera)
 
     // There can be dozens of leaks, and their labels would fill the patio if they all moved over.
-    is_crowded = labels.any(other => other.caption.tone == :water and other.area.overlaps(wanted))
-    if caption.tone == :water and is_crowded { continue }
+    is_crowded = labels.any(other => other.caption.kind == :leak and other.area.overlaps(wanted))
+    if caption.kind == :leak and is_crowded { continue }
     place = area_round(caption.spot, caption.radius, camera)
     area = choices(wanted, place, camera).first_where(choice => choice.is_clear_of(place, taken))
       else continue

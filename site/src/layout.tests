@@ -38,7 +38,7 @@ test "anywhere on any screen, a kink's label is shown, and leaves the wheel and 
   for x in 41..=959 by 17 {
     for y in 41..=659 by 17 {
       spot = point(F64(x), F64(y))
-      caption = Caption { text, tone: :alarm, spot, radius: 18.0, height: 30.0 }
+      caption = Caption { text, kind: :alarm, spot, radius: 18.0, height: 30.0 }
       labels = labels_for([caption], camera, roomy_size)
       expect labels.size == 1 and is_on_screen(labels[0].area, camera)
       expect not is_hidden(spot, 17.0, labels, camera)
@@ -55,7 +55,7 @@ test "wherever Undo's ring is beside a kink, the kink's label is still shown, an
       for eighth in 0..8 {
         spot = point(F64(x), F64(y))
         ring = Circle { center: spot + toward(0.8 * F64(eighth)) * 90.0, radius: 35.5 }
-        caption = Caption { text, tone: :alarm, spot, radius: 18.0, height: 30.0 }
+        caption = Caption { text, kind: :alarm, spot, radius: 18.0, height: 30.0 }
         labels = labels_for([caption], camera, roomy_size, rings: [ring])
         expect labels.size == 1 and not is_hidden(ring.center, 35.0, labels, camera)
       }
@@ -65,7 +65,7 @@ test "wherever Undo's ring is beside a kink, the kink's label is still shown, an
 
 test "a leak's label stays over its crest, where there's room" {
   spot = point(500.0, 350.0)
-  caption = Caption { text: "1.0 m", tone: :water, spot, radius: 5.0, height: 150.0 }
+  caption = Caption { text: "1.0 m", kind: :leak, spot, radius: 5.0, height: 150.0 }
   labels = labels_for([caption], Camera { width: 1000.0, height: 700.0 }, roomy_size)
   expect labels.map(label => label.area.center) == [point(500.0, 350.0 - 75.0 - 19.0)]
 }

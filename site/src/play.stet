@@ -14,7 +14,7 @@ const longest_frame_seconds = 0.1
 
 const slow_motion_pace = 0.4
 
-const undo_mark_time = 1s
+const undo_ring_time = 1s
 
 pub var scene = Garden()
 pub var progress = Dares()
@@ -64,7 +64,7 @@ pub action undo() {
 
   place = @scene.undo() else return
   @undone.push(place)
-  await sleep(undo_mark_time)
+  await sleep(undo_ring_time)
   _ = @undone.remove(0)
 }
 

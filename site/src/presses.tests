@@ -72,7 +72,7 @@ fn is_on_blister(garden: Garden, place: Place, spot: Point) -> Bool {
     and distance(spot, garden.hose.joints[place]) < blister_radius(blister) + 2.0
 }
 
-test "however the hose lies, a press anywhere that a foot or a tie shows undoes it" {
+test "however the hose lies, a press wherever a foot or a tie shows lifts or unties it" {
   set_time_limit(120s)
   tool = each(Tool.kink, Tool.step)
   var thrashing = Garden()

@@ -15,7 +15,7 @@ const max_pixel_ratio = 2.0
 
 const invitation: Caption = Caption {
   text: "Turn me up!",
-  tone: :alarm,
+  kind: :alarm,
   spot: yard.spigot,
   radius: outlines.wheel_radius,
   height: 70.0,
@@ -27,19 +27,20 @@ live shown_captions = if play.has_turned_spigot {
   [invitation] + captions.captions(play.scene, refused: play.refused)
 }
 
-live marked = if pointers.hover is some(spot) and not pointers.is_over_wheel {
+// The place that a click would act on.
+live mouse_place = if pointers.hover is some(spot) and not pointers.is_over_wheel {
   presses.place_near(play.tool, play.scene, spot)
 } else {
   none
 }
 
-live rings = Rings { mouse: @marked, keyboard: keyboard.cursor, undone: play.undone }
+live rings = Rings { mouse: @mouse_place, keyboard: keyboard.cursor, undone: play.undone }
 
 pub view Stage() {
   <canvas
     role="application"
     aria-label="The patio, with the hose"
-    class.can-press={@marked is not none or pointers.is_over_wheel}
+    class.can-press={@mouse_place is not none or pointers.is_over_wheel}
     tabindex="0"
     aria-describedby="keys"
     on.keydown={keyboard.press_on_canvas(event)}

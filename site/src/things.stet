@@ -1,4 +1,4 @@
-// The things on the hose, in the order that they're drawn, and the ground that each one covers. The
+// The things on the hose, in the order that they're drawn, and where each one's outline lies. The
 // picture and the presses both go by this order, so that a press lands on what the player sees.
 import ./blister { Blister, clearance }
 import ./garden { Garden }
@@ -11,8 +11,8 @@ import ./section { Percent, Wall }
 
 pub type Thing = blister(Blister) | wall(Place, Wall) | spigot(Percent) | tie(Place) | sandal(Foot)
 
-// What's drawn under the pots and the cat, from the bottom up.
-pub fn low(garden: Garden) -> List<Thing> {
+// Each of these three lists goes from the bottom up.
+pub fn under_pots_and_cat(garden: Garden) -> List<Thing> {
   var pile = List<Thing>()
   if garden.plumbing.blister is some(blister) { pile.push(:blister(blister)) }
   for place, section in garden.plumbing.sections {
@@ -23,8 +23,7 @@ pub fn low(garden: Garden) -> List<Thing> {
   pile
 }
 
-// What's drawn over them.
-pub fn high(garden: Garden) -> List<Thing> {
+pub fn over_pots_and_cat(garden: Garden) -> List<Thing> {
   feet = garden.meddling.feet
   var pile = garden.meddling.ties.map(tie => Thing.tie(tie.place))
   for foot in feet { pile.push(:sandal(foot)) }
@@ -34,14 +33,15 @@ pub fn high(garden: Garden) -> List<Thing> {
   for foot in feet {
     behind = foot.place - clearance
     if feet.any(other => other.place == behind) { continue }
-    pile.append(low(garden).filter(thing => thing.place() == behind and thing.is_damage()))
+    pile.append(
+      under_pots_and_cat(garden).filter(thing => thing.place() == behind and thing.is_damage())
+    )
   }
 
   pile
 }
 
-// Both of those, from the bottom up.
-pub fn all(garden: Garden) -> List<Thing> { low(garden) + high(garden) }
+pub fn all(garden: Garden) -> List<Thing> { under_pots_and_cat(garden) + over_pots_and_cat(garden) }
 
 pub fn Thing.place(self) -> Place {
   match self {

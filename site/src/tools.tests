@@ -38,14 +38,14 @@ test "a tie folds the hose the way that it already curves" {
   expect garden.hose.turn(place).to_degrees().is_near(degrees, 5.0)
 }
 
-test "undoing one of two blockages leaves the other" {
+test "untying one of two folds, or lifting one of two feet, leaves the other" {
   var garden = Garden()
   tool = each(Tool.kink, Tool.step)
-  (undone, left) = each((20, 40), (40, 20))
+  (freed, left) = each((20, 40), (40, 20))
   for place in [20, 40] { tool.apply(edit garden, place, 1) }
 
   run(edit garden, 1)
-  tool.apply(edit garden, undone, 1)
+  tool.apply(edit garden, freed, 1)
   run(edit garden, 2)
   expect garden.plumbing.first_blockage() == left
 }

@@ -1,15 +1,15 @@
 // Draws captions. They're measured in CSS pixels, so they're upright and legible on any screen.
 import browser
 import ../camera { Camera }
-import ../captions { Caption, Tone }
+import ../captions { Caption, Kind }
 import ../geometry { Circle, Point, point }
 import ../layout { Label }
 import ./pen { Pen, slab }
 
 const padding: Point = point(9.0, 3.0)
 
-table color_of(tone: Tone) -> Str {
-  :water => "#1672ad"
+table color_of(kind: Kind) -> Str {
+  :leak  => "#1672ad"
   :alarm => "#b52a17"
   :calm  => "#17573a"
 }
@@ -36,7 +36,7 @@ fn size_of(pen: Pen, text: Str, line_height: F64) -> Point {
 
 fn paint_label(pen: Pen, label: Label, line_height: F64) {
   corner = label.area.center - label.area.half_size
-  slab(pen, corner, label.area.half_size * 2.0, 11.0, color_of(label.caption.tone))
+  slab(pen, corner, label.area.half_size * 2.0, 11.0, color_of(label.caption.kind))
   pen.fill_style = "white"
   for row, line in label.caption.text.lines() {
     middle = corner.y + padding.y + line_height * (F64(row) + 0.5)

@@ -52,17 +52,17 @@ pub fn Picture.paint(self, garden: Garden, rings: Rings, captions: [Caption]) {
   @use_yard_units(@pen)
   @stains.paint(@pen, garden.wetness)
   rubber.paint_hose(@pen, garden.hose, garden.plumbing)
-  props.paint_things(@pen, garden.hose, things.low(garden))
+  props.paint_things(@pen, garden.hose, things.under_pots_and_cat(garden))
   pots.paint_pots(@pen, garden.flowers)
   fur.paint_cat(@pen, garden.cat)
-  props.paint_things(@pen, garden.hose, things.high(garden))
+  props.paint_things(@pen, garden.hose, things.over_pots_and_cat(garden))
   props.paint_hands(@pen, garden.hose, garden.meddling.hands)
-  for marked in [rings.mouse, rings.keyboard] {
-    if marked is some(place) { props.paint_marker(@pen, joints[place]) }
+  for cursor in [rings.mouse, rings.keyboard] {
+    if cursor is some(place) { props.paint_cursor_ring(@pen, joints[place]) }
   }
 
   water.paint_spray(@pen, garden.spray.drops, @camera.up())
-  for place in rings.undone { props.paint_undo_mark(@pen, joints[place]) }
+  for place in rings.undone { props.paint_undo_ring(@pen, joints[place]) }
   @pen.set_transform(@pixel_ratio, 0, 0, @pixel_ratio, 0, 0)
   labels.paint_captions(@pen, @camera, captions, rings.to_keep_in_sight(joints))
 }
@@ -70,9 +70,9 @@ pub fn Picture.paint(self, garden: Garden, rings: Rings, captions: [Caption]) {
 // The pointer shows where the mouse is, so labels needn't run away from its ring.
 fn Rings.to_keep_in_sight(self, joints: [Point]) -> List<Circle> {
   var circles =
-    @undone.map(place => Circle { center: joints[place], radius: props.undo_mark_reach })
+    @undone.map(place => Circle { center: joints[place], radius: props.undo_ring_reach })
   if @keyboard is some(place) {
-    circles.push(Circle { center: joints[place], radius: props.marker_reach })
+    circles.push(Circle { center: joints[place], radius: props.cursor_ring_reach })
   }
 
   circles

@@ -16,8 +16,8 @@ const skin = "#e9ae83"
 const dark_skin = "#a96a45"
 
 // How far each kind of ring reaches from its place, with its outline.
-pub const marker_reach = 22.0
-pub const undo_mark_reach = 35.5
+pub const cursor_ring_reach = 22.0
+pub const undo_ring_reach = 35.5
 
 pub fn paint_things(pen: Pen, hose: Hose, pile: [Thing]) {
   for thing in pile {
@@ -42,18 +42,18 @@ pub fn paint_hands(pen: Pen, hose: Hose, hands: [Hand]) {
   }
 }
 
-// A ring round the place that a press would act on.
-pub fn paint_marker(pen: Pen, spot: Point) {
+// A white ring round the place that the mouse or the keyboard would act on.
+pub fn paint_cursor_ring(pen: Pen, spot: Point) {
   pen.begin_path()
-  pen.arc(spot.x, spot.y, marker_reach - 3.0, 0, math.tau)
+  pen.arc(spot.x, spot.y, cursor_ring_reach - 3.0, 0, math.tau)
   stroke(pen, 6.0, "rgb(20 50 40 / 0.6)")
   stroke(pen, 3.0, "white")
 }
 
-// A purple ring round a place that Undo has changed. It's wide enough to go round a marker.
-pub fn paint_undo_mark(pen: Pen, spot: Point) {
+// A purple ring round a place that Undo has changed. It's wide enough to go round the white one.
+pub fn paint_undo_ring(pen: Pen, spot: Point) {
   pen.begin_path()
-  pen.arc(spot.x, spot.y, undo_mark_reach - 5.5, 0, math.tau)
+  pen.arc(spot.x, spot.y, undo_ring_reach - 5.5, 0, math.tau)
   stroke(pen, 11.0, "white")
   stroke(pen, 7.0, "#8a1fd6")
 }
