@@ -3,6 +3,7 @@ import ./helpers { canvas, end_pressures, ledger, open_patio, summary_of }
 
 with test_tabs
 
+// This is the example in README.md.
 test "a foot in the middle of the patio blocks the hose, which blisters and bursts at full blast" {
   set_time_limit(120s)
   tab = open_patio()

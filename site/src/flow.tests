@@ -31,6 +31,12 @@ test "a blocked hose holds the whole mains pressure behind the blockage" {
   expect (pressures[0], pressures[30], pressures[31]) == (400_000, 400_000, 0)
 }
 
+test "a pinhole or a split on a shut kink counts as behind it" {
+  var sections = hose_with_holes([])
+  sections[30] = Section { wall: each(section.Wall.holed, section.Wall.split), kink: 100 }
+  expect outflow(sections[30], pressures_along(sections, 100)[30]) > 0
+}
+
 test "a kink raises the pressure behind it, and lowers it beyond" (holes: [Place], at: Place) {
   var sections = hose_with_holes(holes)
   before = pressures_along(sections, 100)

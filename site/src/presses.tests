@@ -152,6 +152,15 @@ test "a pin or a foot that just misses a patch still goes to it, but not from 19
   }
 }
 
+test "feet or ties keep five places apart, and four from the ends" {
+  var garden = Garden()
+  tool = each(Tool.kink, Tool.step)
+  tool.apply(edit garden, 30, 1)
+  for place in 0..section_count {
+    expect suits(tool, garden, place) == (place is 4..=25 | 30 | 35..=56)
+  }
+}
+
 test "just off a split, the pin and a foot go to it, but a thumb and tape go to a nearer pinhole" {
   var garden = blistered(seconds: 5)
   for place in [37, 36] { Tool.poke.apply(edit garden, place, 1) }
