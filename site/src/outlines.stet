@@ -1,8 +1,8 @@
 // The size and shape of each thing on the hose. paint/ draws these outlines, and presses are tested
-// against them, so neither has sizes of its own. Shadows and a blister's glow aren't part of them.
+// against them, so a thing is resized here for both. Shadows and a blister's glow aren't included.
 //
-// The spigot's and the tie's are in the yard. The rest have their place at the origin, and x along
-// the hose.
+// The spigot, a tie and the shapes for near misses are in the yard. The rest have their place at
+// the origin, and x along the hose.
 import math { tau }
 import ./blister { Blister, full_growth }
 import ./geometry { Circle, Line, Oval, Point, Slab, distance, origin, point, toward }
